@@ -1,0 +1,1 @@
+// Sends each emptied timber truck to a harvest site.
