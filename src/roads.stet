@@ -1,0 +1,122 @@
+// The road map, and the quickest routes over it that a given truck may drive.
+
+// The service chooses its own numbers for junctions and roads.
+pub type JunctionId = distinct Int
+pub type RoadId = distinct Int
+
+pub type Kilograms = u32
+pub type Span = Duration where it >= 0s
+
+// An open road bears trucks up to a gross weight.
+pub type Condition = open(Kilograms) | closed
+
+// A road can be driven in both directions.
+pub data Road {
+  ends: (JunctionId, JunctionId),
+  empty_time: Span,
+  loaded_time: Span,
+  condition: Condition,
+}
+
+// One road of a route, with the time when the truck should reach its far end.
+pub data Leg { road: RoadId, from: JunctionId, to: JunctionId, arrives: Moment }
+
+// A route has no legs if the truck is already there.
+pub data Route { leaves: Moment, legs: List<Leg>, arrives: Moment }
+
+// What the roads need to know about a truck.
+pub data Rig { weight: Kilograms, is_loaded: Bool }
+
+pub type Network { pub readonly roads: Map<RoadId, Road>, exits: Map<JunctionId, List<RoadId>> }
+
+pub fn Network.new(take roads: Map<RoadId, Road>) -> Network {
+  var exits = Map<JunctionId, List<RoadId>>()
+  for id, road in roads {
+    exits.get_or_insert(road.ends.0, []).push(id)
+    exits.get_or_insert(road.ends.1, []).push(id)
+  }
+
+  Network { roads, exits }
+}
+
+pub fn Network.has_junction(self, junction: JunctionId) -> Bool { @exits.has(junction) }
+
+fn Road.bears(self, rig: Rig) -> Bool { @condition is :open(limit) and rig.weight <= limit }
+
+fn Road.time_for(self, rig: Rig) -> Span {
+  if rig.is_loaded { @loaded_time } else { @empty_time }
+}
+
+fn Road.far_end(self, from: JunctionId) -> JunctionId? {
+  if @ends.0 == from { @ends.1 } else if @ends.1 == from { @ends.0 } else { none }
+}
+
+// A leg that hasn't been given a time of day yet.
+data Hop { road: RoadId, from: JunctionId, to: JunctionId, takes: Span }
+
+// The quickest ways between one junction, the root, and all others that a rig can reach.
+pub type Ways { root: JunctionId, toward_root: Map<JunctionId, Hop> }
+
+// This is Dijkstra's search.
+pub fn Network.ways(self, root: JunctionId, rig: Rig) -> Ways {
+  var toward_root = Map<JunctionId, Hop>()
+  var quickest = Map<JunctionId, Duration>(), frontier = Heap<Reached>()
+  quickest[root] = 0s
+  frontier.push(Reached { junction: root, after: 0s }, is_sooner)
+
+  while frontier.pop(is_sooner) is some(reached) {
+    if quickest.get(reached.junction) != reached.after { continue }
+    exits = @exits.get(reached.junction) else continue
+    for id in exits {
+      road = @roads.get(id) else panic("an exit is one of the roads")
+      if not road.bears(rig) { continue }
+
+      next = road.far_end(reached.junction) else panic("an exit touches its junction")
+      takes = road.time_for(rig)
+      after = reached.after + takes
+      if quickest.get(next) is some(known) and known <= after { continue }
+
+      quickest[next] = after
+      toward_root[next] = Hop { road: id, from: next, to: reached.junction, takes }
+      frontier.push(Reached { junction: next, after }, is_sooner)
+    }
+  }
+
+  Ways { root, toward_root }
+}
+
+data Reached { junction: JunctionId, after: Duration }
+
+fn is_sooner(a: Reached, b: Reached) -> Bool { a.after < b.after }
+
+// Returns the route from `start` to the root, if there is one.
+pub fn Ways.route_from(self, start: JunctionId, leaves: Moment) -> Route? {
+  timed(try @hops_from(start), leaves)
+}
+
+// Returns the route from the root to `end`, if there is one.
+pub fn Ways.route_to(self, end: JunctionId, leaves: Moment) -> Route? {
+  hops = try @hops_from(end)
+  timed(hops.reversed().map(hop => Hop { ..hop, from: hop.to, to: hop.from }), leaves)
+}
+
+fn Ways.hops_from(self, start: JunctionId) -> List<Hop>? {
+  var hops = List<Hop>(), at = start
+  while at != @root {
+    hop = try @toward_root.get(at)
+    hops.push(hop)
+    at = hop.to
+  }
+
+  hops
+}
+
+fn timed(hops: [Hop], leaves: Moment) -> Route {
+  var legs = List<Leg>(), arrives = leaves
+  for hop in hops {
+    arrives += hop.takes
+    legs.push(Leg { road: hop.road, from: hop.from, to: hop.to, arrives })
+  }
+
+  Route { leaves, legs, arrives }
+}
