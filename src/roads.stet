@@ -1,5 +1,7 @@
 // The road map, and the quickest routes over it that a given truck may drive.
 
+import ./rules { driving_time, is_drivable, is_passable }
+
 // The service chooses its own numbers for junctions and roads.
 pub type JunctionId = distinct Int
 pub type RoadId = distinct Int
@@ -54,11 +56,34 @@ fn Road.far_end(self, from: JunctionId) -> JunctionId? {
 // A leg that hasn't been given a time of day yet.
 data Hop { road: RoadId, from: JunctionId, to: JunctionId, takes: Span }
 
-// The quickest ways between one junction, the root, and all others that a rig can reach.
-pub type Ways { root: JunctionId, toward_root: Map<JunctionId, Hop> }
+spec fn is_sound(hop: Hop, roads: Map<RoadId, Road>, rig: Rig) -> Bool {
+  roads.get(hop.road) is some(road)
+    and is_passable(road, rig, hop.from, hop.to)
+    and hop.takes == driving_time(road, rig)
+}
+
+spec fn is_chain(hops: [Hop], from: JunctionId, to: JunctionId) -> Bool {
+  if hops.size == 0 { return from == to }
+
+  hops[0].from == from
+    and hops[hops.size - 1].to == to
+    and every i in 1..hops.size { hops[i].from == hops[i - 1].to }
+}
+
+// The quickest ways between one junction, the root, and all others that a rig can reach. It borrows
+// the roads, so it can't outlive a change to them.
+pub type Ways {
+  pub readonly roads: read Map<RoadId, Road>,
+  pub readonly rig: Rig,
+  pub readonly root: JunctionId,
+  toward_root: Map<JunctionId, Hop>,
+}
+  claim every junction, hop in @toward_root { hop.from == junction and is_sound(hop, @roads, @rig) }
 
 // This is Dijkstra's search.
 pub fn Network.ways(self, root: JunctionId, rig: Rig) -> Ways {
+  claim identical(result.roads, @roads) and result.rig == rig and result.root == root
+
   var toward_root = Map<JunctionId, Hop>()
   var quickest = Map<JunctionId, Duration>(), frontier = Heap<Reached>()
   quickest[root] = 0s
@@ -82,7 +107,7 @@ pub fn Network.ways(self, root: JunctionId, rig: Rig) -> Ways {
     }
   }
 
-  Ways { root, toward_root }
+  Ways { roads: @roads, rig, root, toward_root }
 }
 
 data Reached { junction: JunctionId, after: Duration }
@@ -91,18 +116,32 @@ fn is_sooner(a: Reached, b: Reached) -> Bool { a.after < b.after }
 
 // Returns the route from `start` to the root, if there is one.
 pub fn Ways.route_from(self, start: JunctionId, leaves: Moment) -> Route? {
+  claim if result is some(route) {
+    route.leaves == leaves and is_drivable(@roads, route, @rig, start, @root)
+  }
+
   timed(try @hops_from(start), leaves)
 }
 
 // Returns the route from the root to `end`, if there is one.
 pub fn Ways.route_to(self, end: JunctionId, leaves: Moment) -> Route? {
+  claim if result is some(route) {
+    route.leaves == leaves and is_drivable(@roads, route, @rig, @root, end)
+  }
+
   hops = try @hops_from(end)
   timed(hops.reversed().map(hop => Hop { ..hop, from: hop.to, to: hop.from }), leaves)
 }
 
 fn Ways.hops_from(self, start: JunctionId) -> List<Hop>? {
+  claim if result is some(hops) {
+    is_chain(hops, start, @root) and every hop in hops { is_sound(hop, @roads, @rig) }
+  }
+
   var hops = List<Hop>(), at = start
   while at != @root {
+    invariant is_chain(hops, start, at)
+
     hop = try @toward_root.get(at)
     hops.push(hop)
     at = hop.to
@@ -111,9 +150,24 @@ fn Ways.hops_from(self, start: JunctionId) -> List<Hop>? {
   hops
 }
 
+spec fn follows(legs: [Leg], hops: [Hop], leaves: Moment) -> Bool {
+  legs.size == hops.size and every i, leg in legs {
+    leg.road == hops[i].road
+      and leg.from == hops[i].from
+      and leg.to == hops[i].to
+      and leg.arrives == (if i == 0 { leaves } else { legs[i - 1].arrives }) + hops[i].takes
+  }
+}
+
 fn timed(hops: [Hop], leaves: Moment) -> Route {
+  claim result.leaves == leaves and follows(result.legs, hops, leaves)
+  claim result.arrives == (result.legs.last()?.arrives else leaves)
+
   var legs = List<Leg>(), arrives = leaves
-  for hop in hops {
+  for at, hop in hops {
+    invariant follows(legs, hops[..at], leaves)
+    invariant arrives == (legs.last()?.arrives else leaves)
+
     arrives += hop.takes
     legs.push(Leg { road: hop.road, from: hop.from, to: hop.to, arrives })
   }
