@@ -1,0 +1,89 @@
+// Predicts the queue at a station, which is a stand's loaders or the mill's cranes. Trucks are
+// served in the order that they arrive, each by the first machine that comes free.
+
+import ./roads { Span }
+
+pub type MachineCount = u8 where it >= 1
+
+pub type LoaderStatus =
+  | working
+  // Trucks may be sent to meet the repair. Once it's overdue, the loader counts as `down`.
+  | down_until(Moment)
+  // Nobody knows how long the repair will take.
+  | down
+
+// A truck's predicted stop. It queues from `arrives` until `starts`.
+pub data Visit { arrives: Moment, starts: Moment, ends: Moment }
+
+// `holds_up` is the total time that the visit would cost the trucks that arrive later.
+pub data Forecast { visit: Visit, holds_up: Duration }
+
+// The service doesn't report when a machine starts on a truck, so that's worked out from
+// `free_since`.
+data Machine { status: LoaderStatus, free_since: Moment }
+
+pub type Station { pub readonly takes: Span, machines: List<Machine> }
+
+pub fn Station.new(count: MachineCount, takes: Span, now: Moment) -> Station {
+  Station { takes, machines: List.filled(count, Machine { status: :working, free_since: now }) }
+}
+
+pub fn Station.machine_count(self) -> Size { @machines.size }
+
+pub fn Station.set_status(edit self, index: Size, status: LoaderStatus, now: Moment) {
+  require index < @machine_count()
+
+  // Hearing again that a machine works mustn't restart the truck that it's serving.
+  if @machines[index].status != status { @machines[index] = Machine { status, free_since: now } }
+}
+
+// Records that a truck has been served, by the working machine that has been at it longest.
+pub fn Station.finish_truck(edit self, now: Moment) {
+  index = @machines.find_min_by(machine => (machine.status != :working, machine.free_since))
+  if index is some(at) { @machines[at].free_since = now }
+}
+
+fn Machine.ready_at(self, now: Moment) -> Moment? {
+  match @status {
+    :working => @free_since
+    :down_until(repaired) if repaired >= now => repaired
+    :down_until(_) | :down => none
+  }
+}
+
+// Predicts the visit of a truck that arrives at `arrives`, given the other trucks' arrivals in
+// order. It loses any tie. Returns none if no machine can be counted on.
+pub fn Station.forecast(self, others: [Moment], arrives: Moment, now: Moment) -> Forecast? {
+  claim if result is some(Forecast { visit, .. }) {
+    visit.arrives == arrives
+      and visit.starts >= arrives
+      and visit.starts >= now
+      and visit.ends == visit.starts + @takes
+  }
+
+  var ready = @machines.filter_map(machine => machine.ready_at(now))
+  if ready.is_empty() { return none }
+
+  ahead = others.partition_point(other => other <= arrives)
+  for other in others[..ahead] { _ = @serve(edit ready, other, now) }
+
+  var ready_without = copy ready
+  starts = @serve(edit ready, max(arrives, now), now)
+
+  var holds_up = 0s
+  for other in others[ahead..] {
+    holds_up += @serve(edit ready, other, now) - @serve(edit ready_without, other, now)
+  }
+
+  Forecast { visit: Visit { arrives, starts, ends: starts + @takes }, holds_up }
+}
+
+// Gives a truck the first machine to be ready, and returns when its turn starts.
+fn Station.serve(self, edit ready: [Moment], arrives: Moment, now: Moment) -> Moment {
+  first = ready.find_min_by(time => time) else panic("a forecast has at least one machine")
+  starts = max(ready[first], arrives)
+
+  // A truck that should have finished by now but hasn't said so still holds its machine.
+  ready[first] = max(starts + @takes, now)
+  starts
+}
