@@ -4,7 +4,8 @@
 import ./src/fleet { Fleet, Shift, Truck, TruckId, Weights }
 import ./src/forest { Forest, Harvest, Mill, Stand, StandId }
 import ./src/orders { Order }
-import ./src/planner { Policy, Request, choose_order }
+import ./src/planner { Request, choose_order }
+import ./src/policy { Policy }
 import ./src/roads { JunctionId, Network, Road, RoadId }
 
 // The junctions are those that the roads end at.
@@ -77,7 +78,7 @@ export fn Dispatcher.next_order(edit self, id: TruckId, at: JunctionId, now: Mom
   truck = @trucks.get(id) else fail :unknown_truck(id)
   shift = truck.shift else fail :no_driver(id)
 
-  order = choose_order(@forest, @policy, Request { truck, shift, at, now })
+  order = choose_order(@forest, @trucks, @policy, Request { id, truck, shift, at, now })
   @trucks[id] = Truck { ..truck, order }
   order
 }

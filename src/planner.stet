@@ -1,31 +1,109 @@
 // Chooses one truck's next order. It changes nothing.
 
-import ./fleet { Shift, Truck }
-import ./forest { Forest }
-import ./orders { Obstacle, Order, Wait }
-import ./roads { JunctionId, Span, Ways }
-
-// How the dispatcher weighs its choices. No setting can make it break a rule.
-pub data Policy {
-  // How long a truck with nothing to do waits before it asks again.
-  ask_again_after: Span = 5m,
-}
+import ./fleet { Fleet, Shift, Truck, TruckId, promised_loads }
+import ./forest { Forest, Harvest, StandId }
+import ./orders { Delivery, Obstacle, Order, Trip, Wait }
+import ./policy { Policy }
+import ./roads { JunctionId, Route, Ways }
+import ./traffic { Traffic }
 
 // A truck at a junction, asking where to go.
-pub data Request { truck: read Truck, shift: Shift, at: JunctionId, now: Moment }
+pub data Request { id: TruckId, truck: read Truck, shift: Shift, at: JunctionId, now: Moment }
 
-pub fn choose_order(forest: Forest, policy: Policy, request: Request) -> Order {
-  from_here = forest.network.ways(request.at, request.truck.empty_rig())
-  stand_by(from_here, policy, request, :no_wood)
+// Three searches of the map serve for all of the stands.
+type Planner {
+  forest: read Forest,
+  trucks: read Fleet,
+  policy: Policy,
+  request: read Request,
+  traffic: Traffic,
+  from_here: Ways,
+  loaded_to_mill: Ways,
+  empty_from_mill: Ways,
 }
 
-// A truck without a trip stays where it is, since work may turn up, until it has to leave for home.
-fn stand_by(from_here: Ways, policy: Policy, request: Request, reason: Obstacle) -> Order {
-  ask_again_at = request.now + policy.ask_again_after
-  route = from_here.route_to(request.shift.home, request.now)
+pub fn choose_order(forest: Forest, trucks: Fleet, policy: Policy, request: Request) -> Order {
+  truck = request.truck
+  planner = Planner {
+    forest,
+    trucks,
+    policy,
+    request,
+    traffic: Traffic(trucks, request.id, request.now),
+    from_here: forest.network.ways(request.at, truck.empty_rig()),
+    loaded_to_mill: forest.network.ways(forest.mill.junction, truck.full_rig()),
+    empty_from_mill: forest.network.ways(forest.mill.junction, truck.empty_rig()),
+  }
+
+  trip = planner.best_trip() catch obstacle { return planner.stand_by(obstacle) }
+  :fetch(trip)
+}
+
+// A trip that keeps every rule. The lowest cost wins.
+data Candidate { trip: Trip, cost: Duration }
+
+fn Planner.best_trip(self) -> Trip fails Obstacle {
+  var best: Candidate? = none, furthest = Obstacle.no_wood
+  for id, stand in @forest.stands {
+    candidate = @consider(id, stand) catch obstacle {
+      if Int(obstacle) > Int(furthest) { furthest = obstacle }
+      continue
+    }
+
+    if best is some(other) and other.cost <= candidate.cost { continue }
+    best = candidate
+  }
+
+  (best else fail furthest).trip
+}
+
+fn Planner.consider(self, id: StandId, stand: Harvest) -> Candidate fails Obstacle {
+  now = @request.now
+  is_under_way = @request.truck.is_bound_for(id)
+  if not is_under_way and promised_loads(@trucks, id) >= stand.loads_left { fail :no_wood }
+  if not stand.site.station.can_serve(now) { fail :no_loader }
+
+  to_stand = @from_here.route_to(stand.site.junction, now) else fail :no_road
+  arrives = @arrival_at_stand(id, to_stand)
+  forecast = stand.site.station.forecast(@traffic.at_stand(id), arrives, now)
+  loading = forecast.visit
+
+  margin = if is_under_way { 0s } else { @policy.shift_margin }
+  delivery = @plan_delivery(stand.site.junction, loading.ends)
+  if delivery.to_home.arrives + margin > @request.shift.ends { fail :no_time }
+
+  own_wait = loading.starts - to_stand.arrives
+  working = delivery.unloading.ends - now - own_wait
+  cost = working + (own_wait + forecast.holds_up) * @policy.queue_weight
+  Candidate {
+    trip: Trip { stand: id, to_stand, loading, delivery },
+    cost: if is_under_way { cost - @policy.diversion_gain } else { cost },
+  }
+}
+
+// A truck that asks again from within a queue keeps its place.
+fn Planner.arrival_at_stand(self, id: StandId, route: Route) -> Moment {
+  :fetch(trip) = @request.truck.order else return route.arrives
+  is_queueing = trip.stand == id and trip.to_stand.legs.is_empty() and route.legs.is_empty()
+  if is_queueing { trip.loading.arrives } else { route.arrives }
+}
+
+fn Planner.plan_delivery(self, from: JunctionId, leaves: Moment) -> Delivery fails Obstacle {
+  to_mill = @loaded_to_mill.route_from(from, leaves) else fail :no_road
+  unloading = @forest.mill.station.forecast(@traffic.at_mill, to_mill.arrives, @request.now).visit
+  to_home = @empty_from_mill.route_to(@request.shift.home, unloading.ends) else fail :no_road
+  if to_home.arrives > @request.shift.ends { fail :no_time }
+  Delivery { to_mill, unloading, to_home }
+}
+
+// A truck without a trip stays where it is while work may turn up, until it has to leave for home.
+fn Planner.stand_by(self, reason: Obstacle) -> Order {
+  Request { shift, at, now, .. } = @request
+  ask_again_at = now + @policy.ask_again_after
+  route = @from_here.route_to(shift.home, now)
     else return :wait(Wait { reason: :no_way_home, ask_again_at })
 
-  must_leave = route.arrives + policy.ask_again_after > request.shift.ends
-  if must_leave and request.at != request.shift.home { return :go_home(route) }
+  must_leave = reason == :no_time or route.arrives + @policy.ask_again_after > shift.ends
+  if must_leave and at != shift.home { return :go_home(route) }
   :wait(Wait { reason, ask_again_at })
 }

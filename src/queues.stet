@@ -51,19 +51,18 @@ fn Machine.ready_at(self, now: Moment) -> Moment? {
   }
 }
 
+pub fn Station.can_serve(self, now: Moment) -> Bool {
+  @machines.any(machine => machine.ready_at(now) is not none)
+}
+
 // Predicts the visit of a truck that arrives at `arrives`, given the other trucks' arrivals in
-// order. It loses any tie. Returns none if no machine can be counted on.
-pub fn Station.forecast(self, others: [Moment], arrives: Moment, now: Moment) -> Forecast? {
-  claim if result is some(Forecast { visit, .. }) {
-    visit.arrives == arrives
-      and visit.starts >= arrives
-      and visit.starts >= now
-      and visit.ends == visit.starts + @takes
-  }
+// order. It loses any tie.
+pub fn Station.forecast(self, others: [Moment], arrives: Moment, now: Moment) -> Forecast {
+  require @can_serve(now)
+  claim result.visit.starts >= arrives and result.visit.starts >= now
+  claim result.visit.ends == result.visit.starts + @takes
 
   var ready = @machines.filter_map(machine => machine.ready_at(now))
-  if ready.is_empty() { return none }
-
   ahead = others.partition_point(other => other <= arrives)
   for other in others[..ahead] { _ = @serve(edit ready, other, now) }
 

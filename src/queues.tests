@@ -2,7 +2,8 @@ fn at(minute: Int) -> Moment { Moment.epoch() + minute * 1m }
 
 // Returns the minute when a truck's turn would start.
 fn Station.turn(self, others: [Int], arrives: Int, now: Int = 0) -> Int? {
-  forecast = try @forecast(others.map(at), at(arrives), at(now))
+  if not @can_serve(at(now)) { return none }
+  forecast = @forecast(others.map(at), at(arrives), at(now))
   (forecast.visit.starts - at(0)) / 1m
 }
 
@@ -17,7 +18,7 @@ test "a truck waits for those that arrive before it or with it" {
 
 test "cutting in is charged with the delay to everyone behind" {
   forecast = Station(1, 20m, at(0)).forecast([at(15), at(40), at(200)], at(10), at(0))
-  expect forecast?.holds_up == 15m + 10m
+  expect forecast.holds_up == 15m + 10m
 }
 
 test "the truck under the loader started when the last one finished" {

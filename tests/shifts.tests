@@ -1,6 +1,6 @@
 import ../dispatcher { Dispatcher }
 import ../src/fleet { Shift, TruckId }
-import ../src/planner { Policy }
+import ../src/policy { Policy }
 import ../src/roads { JunctionId, RoadId }
 import ./valley { ana, ask, at, depot, fork, mill, near, setup, shift_until, start, weights }
 

@@ -9,8 +9,8 @@ import ../dispatcher { Dispatcher, Setup }
 import ../src/fleet { Shift, TruckId, Weights }
 import ../src/forest { AgeClass, Mill, Stand, StandId }
 import ../src/orders { Order }
-import ../src/planner { Policy }
-import ../src/roads { JunctionId, Road, RoadId }
+import ../src/policy { Policy }
+import ../src/roads { JunctionId, Road, RoadId, Route }
 
 pub const depot = JunctionId(0)
 pub const mill = JunctionId(1)
@@ -72,10 +72,14 @@ pub fn start(layout: Setup = setup(), policy: Policy = Policy {}) -> Dispatcher 
   dispatcher
 }
 
+pub fn road_numbers(route: Route) -> List<Int> { route.legs.map(leg => Int(leg.road)) }
+
 // Returns an order in a few words, with the numbers of the roads to its next stop.
 pub fn summary(order: Order) -> Text {
   match order {
-    :go_home(route) => "home by {route.legs.map(leg => Int(leg.road))}"
+    :fetch(trip) =>
+      "{if trip.stand == near { "near" } else { "far" }} by {road_numbers(trip.to_stand)}"
+    :go_home(route) => "home by {road_numbers(route)}"
     :wait(wait) => "wait: {wait.reason.name}"
   }
 }
