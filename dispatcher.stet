@@ -1,30 +1,40 @@
 // Sends each emptied timber truck to a harvest site. The calling service keeps the radios and the
 // clock. It reports what happens, and asks for an order whenever a truck reaches a junction.
 
-import ./src/fleet { Fleet, Shift, Truck, TruckId, Weights }
+import ./src/fleet { Cargo, Fleet, Shift, Truck, TruckId, Weights, promised_loads, withdraw_excess }
 import ./src/forest { Forest, Harvest, Mill, Stand, StandId }
 import ./src/orders { Order }
 import ./src/planner { Request, choose_order }
 import ./src/policy { Policy }
-import ./src/roads { JunctionId, Network, Road, RoadId }
+import ./src/roads { JunctionId, Kilograms, Network, Road, RoadId }
 
 // The junctions are those that the roads end at.
 pub data Setup { roads: Map<RoadId, Road>, mill: Mill, stands: Map<StandId, Stand> }
 
+pub data Loads { left: u32, promised: Size }
+
 // Why a call was refused. A refused call changes nothing.
 pub type Problem =
   | unknown_junction(JunctionId)
+  | unknown_stand(StandId)
   | unknown_truck(TruckId)
   | duplicate_truck(TruckId)
   | no_driver(TruckId)
+  | already_loaded(TruckId)
+  | not_loaded(TruckId)
+  | too_light(TruckId)
 
 Problem is Shown {
   fn text(self) -> Text {
     match self {
       :unknown_junction(id) => "no road ends at junction {Int(id)}"
+      :unknown_stand(id) => "there's no stand {Int(id)}"
       :unknown_truck(id) => "there's no truck {Int(id)}"
       :duplicate_truck(id) => "there's already a truck {Int(id)}"
       :no_driver(id) => "truck {Int(id)} has no driver on shift"
+      :already_loaded(id) => "truck {Int(id)} is already loaded"
+      :not_loaded(id) => "truck {Int(id)} has no load"
+      :too_light(id) => "truck {Int(id)} can't be loaded and weigh no more than it does empty"
     }
   }
 }
@@ -81,6 +91,45 @@ export fn Dispatcher.next_order(edit self, id: TruckId, at: JunctionId, now: Mom
   order = choose_order(@forest, @trucks, @policy, Request { id, truck, shift, at, now })
   @trucks[id] = Truck { ..truck, order }
   order
+}
+
+// Reports that a truck has been loaded, and now weighs `gross` in all. That ends its order. It's
+// accepted even if the truck wasn't sent there, and then returns any truck that has lost its
+// promise as a result.
+export fn Dispatcher.report_loaded(
+  edit self,
+  id: TruckId,
+  from: StandId,
+  gross: Kilograms,
+  now: Moment,
+) -> List<TruckId> fails Problem {
+  truck = @trucks.get(id) else fail :unknown_truck(id)
+  edit stand = @forest.stands.get(from) else fail :unknown_stand(from)
+  if truck.cargo is not none { fail :already_loaded(id) }
+  if gross <= truck.weights.empty { fail :too_light(id) }
+
+  @trucks[id] = Truck { ..truck, cargo: Cargo { age_class: stand.age_class, gross }, order: none }
+  stand.site.station.finish_truck(now)
+
+  // A stand's count is an estimate, so a truck may be loaded where none was thought to be left.
+  if stand.loads_left > 0 { stand.loads_left -= 1 }
+  withdraw_excess(edit @trucks, from, stand.loads_left)
+}
+
+// Reports that a truck has been emptied at the mill. That ends its order.
+export fn Dispatcher.report_unloaded(edit self, id: TruckId, now: Moment) fails Problem {
+  edit truck = @trucks.get(id) else fail :unknown_truck(id)
+  if truck.cargo is none { fail :not_loaded(id) }
+
+  truck.cargo = none
+  truck.order = none
+  @forest.mill.station.finish_truck(now)
+}
+
+// Returns how many loads a stand has left, and how many of those are promised to trucks.
+export fn Dispatcher.loads(self, id: StandId) -> Loads fails Problem {
+  stand = @forest.stands.get(id) else fail :unknown_stand(id)
+  Loads { left: stand.loads_left, promised: promised_loads(@trucks, id) }
 }
 
 fn check_junction(network: Network, id: JunctionId) fails Problem {

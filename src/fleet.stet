@@ -1,6 +1,6 @@
 // The trucks, and what each was last told.
 
-import ./forest { StandId }
+import ./forest { AgeClass, StandId }
 import ./orders { Order }
 import ./roads { JunctionId, Kilograms, Rig }
 
@@ -13,13 +13,28 @@ pub data Weights { empty: Kilograms, full: Kilograms }
 // The driver has to be at `home` by `ends`.
 pub data Shift { home: JunctionId, ends: Moment }
 
-pub data Truck { weights: Weights, shift: Shift? = none, order: Order? = none }
+// `gross` is the whole truck's weight, which may be above its `full` one.
+pub data Cargo { age_class: AgeClass, gross: Kilograms }
+
+pub data Truck {
+  weights: Weights,
+  shift: Shift? = none,
+  cargo: Cargo? = none,
+  order: Order? = none,
+}
 
 pub type Fleet = Map<TruckId, Truck>
 
 pub fn Truck.empty_rig(self) -> Rig { Rig { weight: @weights.empty, is_loaded: false } }
 
-pub fn Truck.full_rig(self) -> Rig { Rig { weight: @weights.full, is_loaded: true } }
+// The truck with the load that it has, or else the one that it would get.
+pub fn Truck.loaded_rig(self) -> Rig {
+  Rig { weight: @cargo?.gross else @weights.full, is_loaded: true }
+}
+
+pub fn Truck.rig(self) -> Rig {
+  if @cargo is none { @empty_rig() } else { @loaded_rig() }
+}
 
 // A promise is nothing more than an order to fetch, so replacing the order frees the load.
 pub fn Truck.is_bound_for(self, stand: StandId) -> Bool {
@@ -28,4 +43,29 @@ pub fn Truck.is_bound_for(self, stand: StandId) -> Bool {
 
 pub fn promised_loads(trucks: Fleet, stand: StandId) -> Size {
   trucks.count((_, truck) => truck.is_bound_for(stand))
+}
+
+// Withdraws promises until no more are out than `loads_left`, starting with the truck that would be
+// loaded last. Returns the trucks that lost theirs.
+pub fn withdraw_excess(edit trucks: Fleet, stand: StandId, loads_left: u32) -> List<TruckId> {
+  var withdrawn = List<TruckId>()
+  while promised_loads(trucks, stand) > loads_left {
+    id = last_in_line(trucks, stand) else panic("a promise belongs to a truck")
+    trucks[id].order = none
+    withdrawn.push(id)
+  }
+
+  withdrawn
+}
+
+fn last_in_line(trucks: Fleet, stand: StandId) -> TruckId? {
+  var last: (TruckId, Moment)? = none
+  for id, truck in trucks {
+    :fetch(trip) = truck.order else continue
+    if trip.stand != stand { continue }
+    if last is some((_, arrives)) and arrives > trip.loading.arrives { continue }
+    last = (id, trip.loading.arrives)
+  }
+
+  (try last).0
 }

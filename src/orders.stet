@@ -7,6 +7,8 @@ import ./roads { Route }
 pub type Order =
   // Drive empty to a stand, where a load is now promised to this truck.
   | fetch(Trip)
+  // Take the load to the mill.
+  | deliver(Delivery)
   // Drive to the shift change. If the truck is loaded, the next driver delivers. This is the
   // quickest way, and is given even if it ends after the shift.
   | go_home(Route)

@@ -30,13 +30,17 @@ pub fn choose_order(forest: Forest, trucks: Fleet, policy: Policy, request: Requ
     policy,
     request,
     traffic: Traffic(trucks, request.id, request.now),
-    from_here: forest.network.ways(request.at, truck.empty_rig()),
-    loaded_to_mill: forest.network.ways(forest.mill.junction, truck.full_rig()),
+    from_here: forest.network.ways(request.at, truck.rig()),
+    loaded_to_mill: forest.network.ways(forest.mill.junction, truck.loaded_rig()),
     empty_from_mill: forest.network.ways(forest.mill.junction, truck.empty_rig()),
   }
 
-  trip = planner.best_trip() catch obstacle { return planner.stand_by(obstacle) }
-  :fetch(trip)
+  planner.find_work() catch obstacle { planner.stand_by(obstacle) }
+}
+
+fn Planner.find_work(self) -> Order fails Obstacle {
+  if @request.truck.cargo is none { return :fetch(@best_trip()) }
+  :deliver(@plan_delivery(@request.at, @request.now))
 }
 
 // A trip that keeps every rule. The lowest cost wins.
@@ -88,9 +92,16 @@ fn Planner.arrival_at_stand(self, id: StandId, route: Route) -> Moment {
   if is_queueing { trip.loading.arrives } else { route.arrives }
 }
 
+fn Planner.arrival_at_mill(self, route: Route) -> Moment {
+  :deliver(delivery) = @request.truck.order else return route.arrives
+  is_queueing = delivery.to_mill.legs.is_empty() and route.legs.is_empty()
+  if is_queueing { delivery.unloading.arrives } else { route.arrives }
+}
+
 fn Planner.plan_delivery(self, from: JunctionId, leaves: Moment) -> Delivery fails Obstacle {
   to_mill = @loaded_to_mill.route_from(from, leaves) else fail :no_road
-  unloading = @forest.mill.station.forecast(@traffic.at_mill, to_mill.arrives, @request.now).visit
+  arrives = @arrival_at_mill(to_mill)
+  unloading = @forest.mill.station.forecast(@traffic.at_mill, arrives, @request.now).visit
   to_home = @empty_from_mill.route_to(@request.shift.home, unloading.ends) else fail :no_road
   if to_home.arrives > @request.shift.ends { fail :no_time }
   Delivery { to_mill, unloading, to_home }

@@ -17,6 +17,7 @@ pub fn Traffic.new(trucks: Fleet, asking: TruckId, now: Moment) -> Traffic {
         at_stands.get_or_insert(trip.stand, []).push(arrival(trip.to_stand, trip.loading, now))
         at_mill.push(max(trip.delivery.unloading.arrives, now))
       }
+      some(:deliver(delivery)) => at_mill.push(arrival(delivery.to_mill, delivery.unloading, now))
       some(:go_home(_) | :wait(_)) | none => {}
     }
   }

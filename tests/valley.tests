@@ -79,6 +79,7 @@ pub fn summary(order: Order) -> Text {
   match order {
     :fetch(trip) =>
       "{if trip.stand == near { "near" } else { "far" }} by {road_numbers(trip.to_stand)}"
+    :deliver(delivery) => "mill by {road_numbers(delivery.to_mill)}"
     :go_home(route) => "home by {road_numbers(route)}"
     :wait(wait) => "wait: {wait.reason.name}"
   }
