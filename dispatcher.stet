@@ -2,11 +2,12 @@
 // clock. It reports what happens, and asks for an order whenever a truck reaches a junction.
 
 import ./src/fleet { Cargo, Fleet, Shift, Truck, TruckId, Weights, promised_loads, withdraw_excess }
-import ./src/forest { Forest, Harvest, Mill, Stand, StandId }
+import ./src/forest { Forest, Mill, Stand, StandId }
 import ./src/orders { Order }
 import ./src/planner { Request, choose_order }
 import ./src/policy { Policy }
-import ./src/roads { JunctionId, Kilograms, Network, Road, RoadId }
+import ./src/queues { LoaderStatus }
+import ./src/roads { Condition, JunctionId, Kilograms, Network, Road, RoadId }
 
 // The junctions are those that the roads end at.
 pub data Setup { roads: Map<RoadId, Road>, mill: Mill, stands: Map<StandId, Stand> }
@@ -16,8 +17,11 @@ pub data Loads { left: u32, promised: Size }
 // Why a call was refused. A refused call changes nothing.
 pub type Problem =
   | unknown_junction(JunctionId)
+  | unknown_road(RoadId)
   | unknown_stand(StandId)
+  | unknown_loader(StandId)
   | unknown_truck(TruckId)
+  | duplicate_stand(StandId)
   | duplicate_truck(TruckId)
   | no_driver(TruckId)
   | already_loaded(TruckId)
@@ -28,8 +32,11 @@ Problem is Shown {
   fn text(self) -> Text {
     match self {
       :unknown_junction(id) => "no road ends at junction {Int(id)}"
+      :unknown_road(id) => "there's no road {Int(id)}"
       :unknown_stand(id) => "there's no stand {Int(id)}"
+      :unknown_loader(id) => "stand {Int(id)} has no such loader"
       :unknown_truck(id) => "there's no truck {Int(id)}"
+      :duplicate_stand(id) => "there's already a stand {Int(id)}"
       :duplicate_truck(id) => "there's already a truck {Int(id)}"
       :no_driver(id) => "truck {Int(id)} has no driver on shift"
       :already_loaded(id) => "truck {Int(id)} is already loaded"
@@ -47,13 +54,17 @@ export fn Dispatcher.new(setup: Setup, policy: Policy, now: Moment) -> Dispatche
   network = Network(setup.roads)
   check_junction(network, setup.mill.junction)
 
-  var stands = Map<StandId, Harvest>()
-  for id, stand in setup.stands {
-    check_junction(network, stand.junction)
-    stands[id] = stand.open(now)
-  }
+  forest = Forest { network, mill: setup.mill.open(now), stands: Map() }
+  var dispatcher = Dispatcher { forest, policy }
+  for id, stand in setup.stands { dispatcher.add_stand(id, stand, now) }
+  dispatcher
+}
 
-  Dispatcher { forest: Forest { network, mill: setup.mill.open(now), stands }, policy }
+// Opens another stand. To close one, report that it has no loads left.
+export fn Dispatcher.add_stand(edit self, id: StandId, stand: Stand, now: Moment) fails Problem {
+  if @forest.stands.has(id) { fail :duplicate_stand(id) }
+  check_junction(@forest.network, stand.junction)
+  @forest.stands[id] = stand.open(now)
 }
 
 // Adds an empty truck, which has no driver until `start_shift`.
@@ -124,6 +135,47 @@ export fn Dispatcher.report_unloaded(edit self, id: TruckId, now: Moment) fails 
   truck.cargo = none
   truck.order = none
   @forest.mill.station.finish_truck(now)
+}
+
+// Reports that a road has closed or opened, or that its weight limit has changed. Returns the
+// trucks to call at once: those whose orders can no longer be driven, and those that are waiting.
+// Each has to ask for a new order before it goes past a junction.
+export fn Dispatcher.report_road(edit self, id: RoadId, condition: Condition) -> List<TruckId>
+    fails Problem {
+  if not @forest.network.roads.has(id) { fail :unknown_road(id) }
+  @forest.network.set_condition(id, condition)
+
+  // A waiting truck may now have work, or a longer way home.
+  @trucks.filter_map((truck_id, truck) => {
+    if truck.is_blocked(@forest.network) or truck.order is some(:wait(_)) { truck_id } else { none }
+  })
+}
+
+// Reports a loader's breakdown or repair. After a breakdown, returns the trucks that are bound for
+// its stand or queueing there, which should ask again. Their loads stay promised until they do.
+export fn Dispatcher.report_loader(
+  edit self,
+  id: StandId,
+  loader: Size,
+  status: LoaderStatus,
+  now: Moment,
+) -> List<TruckId> fails Problem {
+  edit stand = @forest.stands.get(id) else fail :unknown_stand(id)
+  if loader >= stand.site.station.machine_count() { fail :unknown_loader(id) }
+  stand.site.station.set_status(loader, status, now)
+
+  if status == :working { return [] }
+  @trucks.filter_map((truck_id, truck) => if truck.is_bound_for(id) { truck_id } else { none })
+}
+
+// Reports a new count of the loads at a stand, including those that are promised. If there are now
+// too few, the last trucks in line lose their orders. Returns those trucks, which have to ask
+// again.
+export fn Dispatcher.report_loads_left(edit self, id: StandId, loads_left: u32) -> List<TruckId>
+    fails Problem {
+  edit stand = @forest.stands.get(id) else fail :unknown_stand(id)
+  stand.loads_left = loads_left
+  withdraw_excess(edit @trucks, id, loads_left)
 }
 
 // Returns how many loads a stand has left, and how many of those are promised to trucks.

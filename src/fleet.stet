@@ -1,8 +1,8 @@
 // The trucks, and what each was last told.
 
 import ./forest { AgeClass, StandId }
-import ./orders { Order }
-import ./roads { JunctionId, Kilograms, Rig }
+import ./orders { Delivery, Order }
+import ./roads { JunctionId, Kilograms, Network, Rig }
 
 pub type TruckId = distinct Int
 
@@ -39,6 +39,21 @@ pub fn Truck.rig(self) -> Rig {
 // A promise is nothing more than an order to fetch, so replacing the order frees the load.
 pub fn Truck.is_bound_for(self, stand: StandId) -> Bool {
   @order is some(:fetch(trip)) and trip.stand == stand
+}
+
+// Whether any part of the truck's order, as far as the driver's home, can no longer be driven.
+pub fn Truck.is_blocked(self, network: Network) -> Bool {
+  match @order {
+    some(:fetch(trip)) =>
+      network.blocks(trip.to_stand, @empty_rig()) or @is_delivery_blocked(trip.delivery, network)
+    some(:deliver(delivery)) => @is_delivery_blocked(delivery, network)
+    some(:go_home(route)) => network.blocks(route, @rig())
+    some(:wait(_)) | none => false
+  }
+}
+
+fn Truck.is_delivery_blocked(self, delivery: Delivery, network: Network) -> Bool {
+  network.blocks(delivery.to_mill, @loaded_rig()) or network.blocks(delivery.to_home, @empty_rig())
 }
 
 pub fn promised_loads(trucks: Fleet, stand: StandId) -> Size {

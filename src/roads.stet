@@ -43,6 +43,17 @@ pub fn Network.new(take roads: Map<RoadId, Road>) -> Network {
 
 pub fn Network.has_junction(self, junction: JunctionId) -> Bool { @exits.has(junction) }
 
+pub fn Network.set_condition(edit self, id: RoadId, condition: Condition) {
+  require @roads.has(id)
+
+  @roads[id].condition = condition
+}
+
+// Whether the route takes the rig along a road that's now closed or too weak.
+pub fn Network.blocks(self, route: Route, rig: Rig) -> Bool {
+  route.legs.any(leg => not (@roads.get(leg.road) is some(road) and road.bears(rig)))
+}
+
 fn Road.bears(self, rig: Rig) -> Bool { @condition is :open(limit) and rig.weight <= limit }
 
 fn Road.time_for(self, rig: Rig) -> Span {
