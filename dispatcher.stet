@@ -2,7 +2,8 @@
 // clock. It reports what happens, and asks for an order whenever a truck reaches a junction.
 
 import ./src/fleet { Cargo, Fleet, Shift, Truck, TruckId, Weights, promised_loads, withdraw_excess }
-import ./src/forest { Forest, Mill, Stand, StandId }
+import ./src/forest { AgeClass, Forest, Mill, Stand, StandId }
+import ./src/mix { Recipe, Tonnes, Yard }
 import ./src/orders { Order }
 import ./src/planner { Request, choose_order }
 import ./src/policy { Policy }
@@ -10,12 +11,13 @@ import ./src/queues { LoaderStatus }
 import ./src/roads { Condition, JunctionId, Kilograms, Network, Road, RoadId }
 
 // The junctions are those that the roads end at.
-pub data Setup { roads: Map<RoadId, Road>, mill: Mill, stands: Map<StandId, Stand> }
+pub data Setup { roads: Map<RoadId, Road>, mill: Mill, recipe: Recipe, stands: Map<StandId, Stand> }
 
 pub data Loads { left: u32, promised: Size }
 
 // Why a call was refused. A refused call changes nothing.
 pub type Problem =
+  | unknown_age_class(AgeClass)
   | unknown_junction(JunctionId)
   | unknown_road(RoadId)
   | unknown_stand(StandId)
@@ -31,6 +33,7 @@ pub type Problem =
 Problem is Shown {
   fn text(self) -> Text {
     match self {
+      :unknown_age_class(id) => "age class {Int(id)} isn't in the mill's recipe"
       :unknown_junction(id) => "no road ends at junction {Int(id)}"
       :unknown_road(id) => "there's no road {Int(id)}"
       :unknown_stand(id) => "there's no stand {Int(id)}"
@@ -47,15 +50,15 @@ Problem is Shown {
 }
 
 // All that's known about one mill's roads, stands and trucks.
-pub type Dispatcher { forest: Forest, policy: Policy, trucks: Fleet = Map() }
+pub type Dispatcher { forest: Forest, yard: Yard, policy: Policy, trucks: Fleet = Map() }
 
-// Starts with every loader working, and no trucks.
+// Starts with every loader working, an empty yard and no trucks.
 export fn Dispatcher.new(setup: Setup, policy: Policy, now: Moment) -> Dispatcher fails Problem {
   network = Network(setup.roads)
   check_junction(network, setup.mill.junction)
 
   forest = Forest { network, mill: setup.mill.open(now), stands: Map() }
-  var dispatcher = Dispatcher { forest, policy }
+  var dispatcher = Dispatcher { forest, yard: Yard(setup.recipe), policy }
   for id, stand in setup.stands { dispatcher.add_stand(id, stand, now) }
   dispatcher
 }
@@ -64,6 +67,7 @@ export fn Dispatcher.new(setup: Setup, policy: Policy, now: Moment) -> Dispatche
 export fn Dispatcher.add_stand(edit self, id: StandId, stand: Stand, now: Moment) fails Problem {
   if @forest.stands.has(id) { fail :duplicate_stand(id) }
   check_junction(@forest.network, stand.junction)
+  check_age_class(@yard, stand.age_class)
   @forest.stands[id] = stand.open(now)
 }
 
@@ -99,7 +103,7 @@ export fn Dispatcher.next_order(edit self, id: TruckId, at: JunctionId, now: Mom
   truck = @trucks.get(id) else fail :unknown_truck(id)
   shift = truck.shift else fail :no_driver(id)
 
-  order = choose_order(@forest, @trucks, @policy, Request { id, truck, shift, at, now })
+  order = choose_order(@forest, @trucks, @yard, @policy, Request { id, truck, shift, at, now })
   @trucks[id] = Truck { ..truck, order }
   order
 }
@@ -130,8 +134,9 @@ export fn Dispatcher.report_loaded(
 // Reports that a truck has been emptied at the mill. That ends its order.
 export fn Dispatcher.report_unloaded(edit self, id: TruckId, now: Moment) fails Problem {
   edit truck = @trucks.get(id) else fail :unknown_truck(id)
-  if truck.cargo is none { fail :not_loaded(id) }
+  cargo = truck.cargo else fail :not_loaded(id)
 
+  @yard.receive(cargo.age_class, cargo.gross - truck.weights.empty)
   truck.cargo = none
   truck.order = none
   @forest.mill.station.finish_truck(now)
@@ -178,6 +183,13 @@ export fn Dispatcher.report_loads_left(edit self, id: StandId, loads_left: u32) 
   withdraw_excess(edit @trucks, id, loads_left)
 }
 
+// Reports all of the wood in the mill's yard. An age class that's left out has none. Only this
+// tells the dispatcher what the mill has used, so call it regularly.
+export fn Dispatcher.report_yard(edit self, stock: Map<AgeClass, Tonnes>) fails Problem {
+  for class, _ in stock { check_age_class(@yard, class) }
+  @yard.set_stock(stock)
+}
+
 // Returns how many loads a stand has left, and how many of those are promised to trucks.
 export fn Dispatcher.loads(self, id: StandId) -> Loads fails Problem {
   stand = @forest.stands.get(id) else fail :unknown_stand(id)
@@ -186,4 +198,8 @@ export fn Dispatcher.loads(self, id: StandId) -> Loads fails Problem {
 
 fn check_junction(network: Network, id: JunctionId) fails Problem {
   if not network.has_junction(id) { fail :unknown_junction(id) }
+}
+
+fn check_age_class(yard: Yard, id: AgeClass) fails Problem {
+  if not yard.recipe.has(id) { fail :unknown_age_class(id) }
 }

@@ -1,6 +1,6 @@
 // The trucks, and what each was last told.
 
-import ./forest { AgeClass, StandId }
+import ./forest { AgeClass, Forest, StandId }
 import ./orders { Delivery, Order }
 import ./roads { JunctionId, Kilograms, Network, Rig }
 
@@ -39,6 +39,15 @@ pub fn Truck.rig(self) -> Rig {
 // A promise is nothing more than an order to fetch, so replacing the order frees the load.
 pub fn Truck.is_bound_for(self, stand: StandId) -> Bool {
   @order is some(:fetch(trip)) and trip.stand == stand
+}
+
+// The kilograms of wood that the truck has on board or has been promised.
+pub fn Truck.wood_coming(self, forest: Forest) -> (AgeClass, Int)? {
+  kilograms = Int(@loaded_rig().weight) - @weights.empty
+  if @cargo is some(cargo) { return (cargo.age_class, kilograms) }
+  :fetch(trip) = @order else return none
+  stand = forest.stands.get(trip.stand) else panic("stands are never removed")
+  (stand.age_class, kilograms)
 }
 
 // Whether any part of the truck's order, as far as the driver's home, can no longer be driven.

@@ -2,6 +2,7 @@
 
 import ./fleet { Fleet, Shift, Truck, TruckId, promised_loads }
 import ./forest { Forest, Harvest, StandId }
+import ./mix { Yard }
 import ./orders { Delivery, Obstacle, Order, Trip, Wait }
 import ./policy { Policy }
 import ./roads { JunctionId, Route, Ways }
@@ -14,6 +15,7 @@ pub data Request { id: TruckId, truck: read Truck, shift: Shift, at: JunctionId,
 type Planner {
   forest: read Forest,
   trucks: read Fleet,
+  yard: read Yard,
   policy: Policy,
   request: read Request,
   traffic: Traffic,
@@ -22,11 +24,18 @@ type Planner {
   empty_from_mill: Ways,
 }
 
-pub fn choose_order(forest: Forest, trucks: Fleet, policy: Policy, request: Request) -> Order {
+pub fn choose_order(
+  forest: Forest,
+  trucks: Fleet,
+  yard: Yard,
+  policy: Policy,
+  request: Request,
+) -> Order {
   truck = request.truck
   planner = Planner {
     forest,
     trucks,
+    yard,
     policy,
     request,
     traffic: Traffic(trucks, request.id, request.now),
@@ -43,22 +52,42 @@ fn Planner.find_work(self) -> Order fails Obstacle {
   :deliver(@plan_delivery(@request.at, @request.now))
 }
 
-// A trip that keeps every rule. The lowest cost wins.
-data Candidate { trip: Trip, cost: Duration }
+// A trip that keeps every rule. `queueing` is this truck's wait at the stand and the waits that it
+// adds for others, and `working` is the rest of the time until it's unloaded.
+data Candidate { trip: Trip, working: Duration, queueing: Duration }
 
 fn Planner.best_trip(self) -> Trip fails Obstacle {
-  var best: Candidate? = none, furthest = Obstacle.no_wood
+  handicaps = @yard.handicaps(@forest, @trucks, @request.id, @policy)
+  var best: (Trip, Duration)? = none, furthest = Obstacle.no_wood
   for id, stand in @forest.stands {
     candidate = @consider(id, stand) catch obstacle {
       if Int(obstacle) > Int(furthest) { furthest = obstacle }
       continue
     }
 
-    if best is some(other) and other.cost <= candidate.cost { continue }
-    best = candidate
+    cost = @cost(
+      candidate,
+      handicaps.get(stand.age_class) else panic("a stand's class is in the recipe"),
+    )
+    if best is some((_, lowest)) and lowest <= cost { continue }
+    best = (candidate.trip, cost)
   }
 
-  (best else fail furthest).trip
+  (best else fail furthest).0
+}
+
+fn Planner.cost(self, candidate: Candidate, mix_handicap: Duration) -> Duration {
+  cost = if @yard.is_low(@policy) {
+    candidate.working + candidate.queueing
+  } else {
+    candidate.working + candidate.queueing * @policy.queue_weight + mix_handicap
+  }
+
+  if @request.truck.is_bound_for(candidate.trip.stand) {
+    cost - @policy.diversion_gain
+  } else {
+    cost
+  }
 }
 
 fn Planner.consider(self, id: StandId, stand: Harvest) -> Candidate fails Obstacle {
@@ -77,11 +106,10 @@ fn Planner.consider(self, id: StandId, stand: Harvest) -> Candidate fails Obstac
   if delivery.to_home.arrives + margin > @request.shift.ends { fail :no_time }
 
   own_wait = loading.starts - to_stand.arrives
-  working = delivery.unloading.ends - now - own_wait
-  cost = working + (own_wait + forecast.holds_up) * @policy.queue_weight
   Candidate {
     trip: Trip { stand: id, to_stand, loading, delivery },
-    cost: if is_under_way { cost - @policy.diversion_gain } else { cost },
+    working: delivery.unloading.ends - now - own_wait,
+    queueing: own_wait + forecast.holds_up,
   }
 }
 

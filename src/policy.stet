@@ -1,3 +1,4 @@
+import ./mix { Tonnes }
 import ./roads { Span }
 
 // How the dispatcher weighs its choices. No setting can make it break a rule.
@@ -5,6 +6,15 @@ pub data Policy {
   // How many minutes of driving are worth spending to save one minute of queueing at a stand. A
   // higher weight spreads the trucks over more loaders.
   queue_weight: u8 = 2,
+  // The driving that it's worth to fetch an age class, for each percentage point that it's short.
+  // One that's in surplus is avoided at the same rate.
+  mix_time_per_point: Span = 20m,
+  // The most that the mix counts for or against a stand, so that a shortage can't draw the whole
+  // fleet into one queue.
+  mix_time_limit: Span = 90m,
+  // With less than this in the yard, the mill is at risk of stopping. Each truck then fetches
+  // whichever wood it can deliver soonest, allowing for the trucks that it would hold up.
+  low_yard: Tonnes = 500,
   // How much better another stand has to be before a truck is diverted to it.
   diversion_gain: Span = 15m,
   // The time that a new trip has to leave spare before the shift ends. A trip that's under way may

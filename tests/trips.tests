@@ -33,7 +33,8 @@ test "the queue at the mill counts toward the expected return" {
 
 test "a truck is diverted at a junction, but only for a real gain" {
   (gain, expected) = each((5m, "far by [3]"), (15m, "near by [2]"))
-  var dispatcher = start(policy: Policy { queue_weight: 4, diversion_gain: gain })
+  var dispatcher =
+    start(policy: Policy { queue_weight: 4, diversion_gain: gain, mix_time_limit: 0s })
   expect ask(edit dispatcher, ana, mill, 0) == "near by [1, 2]"
 
   // Another truck gets there first. Ten minutes of queueing now cost 40, and the far stand 30.

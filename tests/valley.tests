@@ -57,13 +57,23 @@ pub fn setup(near_loads: u32 = 10, far_loads: u32 = 10) -> Setup {
   Setup {
     roads,
     mill: Mill { junction: mill, cranes: 1, unloading_time: 10m },
+    recipe: Map.of_pairs([(young, 50), (mature, 50)]),
     stands: Map.of_pairs([(near, near_stand), (far, far_stand)]),
   }
 }
 
-// Returns a dispatcher with three trucks, whose shifts end at minute 600.
-pub fn start(layout: Setup = setup(), policy: Policy = Policy {}) -> Dispatcher {
+pub fn stock(young_tonnes: u32, mature_tonnes: u32) -> Map<AgeClass, u32> {
+  Map.of_pairs([(young, young_tonnes), (mature, mature_tonnes)])
+}
+
+// Returns a dispatcher with three trucks, whose shifts end at minute 600. The mix is ignored unless
+// a test passes its own policy.
+pub fn start(
+  layout: Setup = setup(),
+  policy: Policy = Policy { mix_time_limit: 0s },
+) -> Dispatcher {
   var dispatcher = Dispatcher(layout, policy, at(0))
+  dispatcher.report_yard(stock(1000, 1000))
   for truck in [ana, bia, caio] {
     dispatcher.add_truck(truck, weights)
     dispatcher.start_shift(truck, shift_until(600))

@@ -1,0 +1,59 @@
+import ../src/forest { AgeClass, StandId }
+import ../src/policy { Policy }
+import ./valley { ana, ask, at, bia, caio, far, mill, near, setup, start, stock }
+
+// The near stand is young and the far one mature, and the far trip takes 30 minutes longer.
+
+test "a truck drives further for an age class that's short" {
+  (young_tonnes, expected) = each((u32(5050), "near by [1, 2]"), (u32(5100), "far by [1, 3]"))
+  var dispatcher = start(policy: Policy {})
+  dispatcher.report_yard(stock(young_tonnes, 10_000 - young_tonnes))
+  expect ask(edit dispatcher, ana, mill, 0) == expected
+}
+
+test "wood counts toward the mix when it's promised, on the road, and unloaded" {
+  var dispatcher = start(policy: Policy { queue_weight: 0 })
+  dispatcher.report_yard(stock(1000, 950))
+  expect ask(edit dispatcher, ana, mill, 0) == "far by [1, 3]"
+
+  stage = each(0..3)
+  if stage >= 1 { _ = dispatcher.report_loaded(ana, far, 70_000, at(65)) }
+  if stage >= 2 { dispatcher.report_unloaded(ana, at(120)) }
+  expect ask(edit dispatcher, bia, mill, 120) == "near by [1, 2]"
+}
+
+test "a truck's own promise doesn't turn it away from its stand" {
+  var dispatcher = start(policy: Policy { diversion_gain: 0s })
+  dispatcher.report_yard(stock(1000, 950))
+  for _ in 0..2 { expect ask(edit dispatcher, ana, mill, 0) == "far by [1, 3]" }
+}
+
+test "a shortage doesn't put every truck in one queue" {
+  var layout = setup()
+  layout.stands[far].loading_time = 40m
+  var dispatcher = start(layout, Policy {})
+  dispatcher.report_yard(stock(10_000, 0))
+  expect ask(edit dispatcher, ana, mill, 0) == "far by [1, 3]"
+  expect ask(edit dispatcher, bia, mill, 0) == "far by [1, 3]"
+  expect ask(edit dispatcher, caio, mill, 0) == "near by [1, 2]"
+}
+
+test "a mill that's running out gets the quickest wood of any age" {
+  (young_tonnes, expected) = each((u32(499), "near by [1, 2]"), (u32(500), "far by [1, 3]"))
+  var dispatcher = start(policy: Policy {})
+  dispatcher.report_yard(stock(young_tonnes, 0))
+  expect ask(edit dispatcher, ana, mill, 0) == expected
+}
+
+test "wood that's in surplus is fetched when there's no other" {
+  var dispatcher = start(setup(10, 0), Policy {})
+  dispatcher.report_yard(stock(u32.max_value(), 0))
+  expect ask(edit dispatcher, ana, mill, 0) == "near by [1, 2]"
+}
+
+test "an age class has to be in the recipe" {
+  var dispatcher = start(), stand = copy setup().stands[near]
+  stand.age_class = AgeClass(9)
+  expect dispatcher.add_stand(StandId(9), stand, at(0)) fails :unknown_age_class(_)
+  expect dispatcher.report_yard(Map.of_pairs([(AgeClass(9), u32(1))])) fails :unknown_age_class(_)
+}
