@@ -1,0 +1,2 @@
+//! A small dispatch service that calls the library, for a simulated fleet.
+pub mod region;

@@ -1,0 +1,68 @@
+//! A made-up region: a paved loop through the mill, and dirt roads out to six stands.
+use std::time::{Duration, SystemTime};
+use stet_dispatcher::{stet::Micros, *};
+
+pub const MILL_GATE: JunctionId = JunctionId(0);
+pub const DEPOT: JunctionId = JunctionId(1);
+pub const WEIGHTS: Weights = Weights { empty: 22_000, full: 72_000 };
+pub const FIRM: Condition = Condition::Open(74_000);
+
+/// The service's clock, which counts minutes.
+pub fn clock(minute: u64) -> SystemTime {
+    SystemTime::UNIX_EPOCH + Duration::from_secs(minute * 60)
+}
+
+pub fn minutes(count: i64) -> Micros {
+    Micros::from_secs(count * 60)
+}
+
+/// A loaded truck takes a third longer.
+pub fn road(from: i64, to: i64, empty_minutes: i64, condition: Condition) -> Road {
+    Road {
+        ends: (JunctionId(from), JunctionId(to)),
+        empty_time: minutes(empty_minutes),
+        loaded_time: minutes(empty_minutes * 4 / 3),
+        condition,
+    }
+}
+
+pub fn stand(gate: i64, age_class: i64, loads_left: u32) -> Stand {
+    Stand {
+        junction: JunctionId(gate),
+        age_class: AgeClass(age_class),
+        loads_left,
+        loaders: 1,
+        loading_time: minutes(24),
+    }
+}
+
+pub fn setup() -> Setup {
+    let roads = [
+        // Roads 0 to 5 are paved.
+        road(0, 1, 6, FIRM),
+        road(0, 2, 18, FIRM),
+        road(2, 3, 24, FIRM),
+        road(3, 4, 30, FIRM),
+        road(4, 5, 24, FIRM),
+        road(5, 0, 21, FIRM),
+        // The rest are dirt, and the last has a wooden bridge.
+        road(2, 11, 12, FIRM),
+        road(2, 12, 21, FIRM),
+        road(3, 13, 15, FIRM),
+        road(4, 14, 18, FIRM),
+        road(4, 15, 27, FIRM),
+        road(5, 16, 15, FIRM),
+        road(12, 13, 18, FIRM),
+        road(16, 15, 21, Condition::Open(30_000)),
+    ];
+
+    // Each age class is named by its trees' years.
+    let stands =
+        [(11, 5, 40), (12, 7, 300), (13, 7, 300), (14, 9, 300), (15, 9, 300), (16, 5, 300)];
+    Setup {
+        roads: (0..).map(RoadId).zip(roads).collect(),
+        mill: Mill { junction: MILL_GATE, cranes: 2, unloading_time: minutes(10) },
+        recipe: [(AgeClass(5), 25), (AgeClass(7), 45), (AgeClass(9), 30)].into(),
+        stands: stands.map(|(gate, age, loads)| (StandId(gate), stand(gate, age, loads))).into(),
+    }
+}

@@ -1,0 +1,81 @@
+//! What the library's refusals look like from Rust, and how it shares between threads.
+use dispatch_service::region::{self, clock, minutes, DEPOT, MILL_GATE, WEIGHTS};
+use std::{sync::Mutex, thread, time::SystemTime};
+use stet_dispatcher::*;
+
+fn start(setup: &Setup, trucks: i64, shift_ends: SystemTime) -> Dispatcher {
+    let mut dispatcher = Dispatcher::new(setup, &Policy::default(), clock(0)).unwrap();
+    for id in (0..trucks).map(TruckId) {
+        dispatcher.add_truck(id, &WEIGHTS).unwrap();
+        dispatcher.start_shift(id, &Shift { home: DEPOT, ends: shift_ends }).unwrap();
+    }
+    dispatcher
+}
+
+#[test]
+fn a_refusal_has_its_own_type_and_leaves_the_dispatcher_working() {
+    let mut dispatcher = start(&region::setup(), 1, clock(600));
+    let error = dispatcher.next_order(TruckId(5), MILL_GATE, clock(0)).unwrap_err();
+    assert!(matches!(error, stet::Error::Failed(Problem::UnknownTruck(TruckId(5)))));
+    assert_eq!(error.to_string(), "there's no truck 5");
+
+    let upside_down = Weights { empty: 70_000, full: 20_000 };
+    assert!(matches!(dispatcher.add_truck(TruckId(1), &upside_down), Err(stet::Error::Call(_))));
+    assert!(matches!(dispatcher.next_order(TruckId(0), MILL_GATE, clock(0)), Ok(Order::Fetch(_))));
+}
+
+#[test]
+fn a_setup_that_makes_no_sense_is_refused() {
+    let mistakes: [fn(&mut Setup); 3] = [
+        |setup| setup.mill.cranes = 0,
+        |setup| setup.roads.get_mut(&RoadId(0)).unwrap().empty_time = minutes(-1),
+        |setup| *setup.recipe.get_mut(&AgeClass(5)).unwrap() += 1,
+    ];
+    for mistake in mistakes {
+        let mut setup = region::setup();
+        mistake(&mut setup);
+        let result = Dispatcher::new(&setup, &Policy::default(), clock(0));
+        assert!(matches!(result, Err(stet::Error::Call(_))));
+    }
+}
+
+#[test]
+fn radios_on_many_threads_share_out_the_last_loads() {
+    let mut setup = region::setup();
+    setup.stands.values_mut().for_each(|stand| stand.loads_left = 2);
+    let dispatcher = Mutex::new(start(&setup, 20, clock(600)));
+
+    let ask = |id| dispatcher.lock().unwrap().next_order(TruckId(id), MILL_GATE, clock(0)).unwrap();
+    let orders: Vec<Order> = thread::scope(|scope| {
+        let radios: Vec<_> = (0..20).map(|id| scope.spawn(move || ask(id))).collect();
+        radios.into_iter().map(|radio| radio.join().unwrap()).collect()
+    });
+
+    for id in setup.stands.keys() {
+        let sent =
+            orders.iter().filter(|order| matches!(order, Order::Fetch(trip) if trip.stand == *id));
+        assert_eq!(sent.count(), 2);
+    }
+}
+
+#[test]
+fn a_large_region_gives_every_truck_a_trip() {
+    // A grid of 10,000 junctions, with 200 stands and 500 trucks.
+    const SIDE: i64 = 100;
+    let across = (0..SIDE * SIDE).filter(|at| at % SIDE != SIDE - 1).map(|at| (at, at + 1));
+    let down = (0..SIDE * (SIDE - 1)).map(|at| (at, at + SIDE));
+    let roads =
+        across.chain(down).map(|(a, b)| region::road(a, b, 1 + (a * 7 + b) % 3, region::FIRM));
+    let mut setup = region::setup();
+    setup.roads = (0..).map(RoadId).zip(roads).collect();
+    setup.stands =
+        (0..200).map(|n| (StandId(n), region::stand(n * 49, 5 + n % 3 * 2, 3))).collect();
+
+    let mut dispatcher = start(&setup, 500, clock(6000));
+    let began = std::time::Instant::now();
+    for id in 0..500 {
+        let order = dispatcher.next_order(TruckId(id), JunctionId(id * 19), clock(0)).unwrap();
+        assert!(matches!(order, Order::Fetch(_)));
+    }
+    println!("{:?} for each order", began.elapsed() / 500);
+}
