@@ -105,11 +105,14 @@ fn Planner.consider(self, id: StandId, stand: Harvest) -> Candidate fails Obstac
   delivery = @plan_delivery(stand.site.junction, loading.ends)
   if delivery.to_home.arrives + margin > @request.shift.ends { fail :no_time }
 
+  // The trucks behind one that's under way have allowed for it already. To charge it for them too
+  // would turn away the front of a queue instead of the back.
+  holds_up = if is_under_way { 0s } else { forecast.holds_up }
   own_wait = loading.starts - to_stand.arrives
   Candidate {
     trip: Trip { stand: id, to_stand, loading, delivery },
     working: delivery.unloading.ends - now - own_wait,
-    queueing: own_wait + forecast.holds_up,
+    queueing: own_wait + holds_up,
   }
 }
 

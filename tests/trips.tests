@@ -1,7 +1,8 @@
 import ../src/policy { Policy }
 import ../src/roads { RoadId }
 import ./valley {
-  ana, ask, at, bia, caio, depot, fork, mill, near_gate, road_numbers, setup, shift_until, start,
+  ana, ask, at, bia, caio, depot, far, fork, mill, near_gate, road_numbers, setup, shift_until,
+  start,
 }
 
 test "a trip is timed from here to the driver's home" {
@@ -93,4 +94,12 @@ test "a new trip needs its margin, and one under way only has to end with the sh
   expect ask(edit dispatcher, ana, fork, 520) == "near by [2]"
   expect ask(edit dispatcher, ana, fork, 521) == "home by [1, 0]"
   expect ask(edit dispatcher, ana, depot, 551) == "wait: no_time"
+}
+
+test "the truck at the front of a queue isn't diverted for the sake of those behind it" {
+  var dispatcher = start(setup(10, 0))
+  for minute, truck in [ana, bia, caio] { _ = dispatcher.next_order(truck, mill, at(minute)) }
+  _ = dispatcher.report_loads_left(far, 10)
+  expect ask(edit dispatcher, ana, fork, 20) == "near by [2]"
+  expect ask(edit dispatcher, caio, fork, 22) == "far by [3]"
 }

@@ -66,3 +66,26 @@ pub fn setup() -> Setup {
         stands: stands.map(|(gate, age, loads)| (StandId(gate), stand(gate, age, loads))).into(),
     }
 }
+
+/// Something that comes in over the radio.
+#[derive(Clone, Debug)]
+pub enum Incident {
+    Road(RoadId, Condition),
+    Loader(StandId, LoaderStatus),
+    Recount(StandId, u32),
+}
+
+/// A wet spell, with the minute of each incident.
+pub fn storm() -> Vec<(u64, Incident)> {
+    vec![
+        (300, Incident::Loader(StandId(13), LoaderStatus::DownUntil(clock(420)))),
+        (450, Incident::Loader(StandId(13), LoaderStatus::Working)),
+        (600, Incident::Recount(StandId(11), 1)),
+        (900, Incident::Road(RoadId(7), Condition::Closed)),
+        (930, Incident::Road(RoadId(9), Condition::Open(40_000))),
+        (1260, Incident::Road(RoadId(9), FIRM)),
+        (1500, Incident::Road(RoadId(7), FIRM)),
+        (1900, Incident::Loader(StandId(16), LoaderStatus::Down)),
+        (2080, Incident::Loader(StandId(16), LoaderStatus::Working)),
+    ]
+}
