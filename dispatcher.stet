@@ -9,6 +9,7 @@ import ./src/planner { Request, choose_order }
 import ./src/policy { Policy }
 import ./src/queues { LoaderStatus }
 import ./src/roads { Condition, JunctionId, Kilograms, Network, Road, RoadId }
+import ./src/rules { is_home_in_time, is_sound_order }
 
 // The junctions are those that the roads end at.
 pub data Setup { roads: Map<RoadId, Road>, mill: Mill, recipe: Recipe, stands: Map<StandId, Stand> }
@@ -51,6 +52,11 @@ Problem is Shown {
 
 // All that's known about one mill's roads, stands and trucks.
 pub type Dispatcher { forest: Forest, yard: Yard, policy: Policy, trucks: Fleet = Map() }
+  claim every _, truck in @trucks { is_home_in_time(truck) }
+  // Nothing but a report makes it forget that a road is closed or weak.
+  claim every method except [report_road] {
+    identical(@forest.network.roads, old @forest.network.roads)
+  }
 
 // Starts with every loader working, an empty yard and no trucks.
 export fn Dispatcher.new(setup: Setup, policy: Policy, now: Moment) -> Dispatcher fails Problem {
@@ -80,6 +86,8 @@ export fn Dispatcher.add_truck(edit self, id: TruckId, weights: Weights) fails P
 // Gives a truck a new driver, or changes its driver's shift. Its order is withdrawn, so ask for
 // another.
 export fn Dispatcher.start_shift(edit self, id: TruckId, shift: Shift) fails Problem {
+  claim if succeeds { @trucks.get(id)?.shift == shift }
+
   check_junction(@forest.network, shift.home)
   edit truck = @trucks.get(id) else fail :unknown_truck(id)
   truck.shift = shift
@@ -99,6 +107,14 @@ export fn Dispatcher.end_shift(edit self, id: TruckId) fails Problem {
 // unloaded.
 export fn Dispatcher.next_order(edit self, id: TruckId, at: JunctionId, now: Moment) -> Order
     fails Problem {
+  claim succeeds == (@forest.network.has_junction(at) and (old @trucks).get(id)?.shift is not none)
+  claim if succeeds {
+    (old @trucks).get(id) is some(before)
+      and before.shift is some(on_duty)
+      and is_sound_order(@forest, before, on_duty, result, at, now)
+      and @trucks.get(id) == Truck { ..before, order: result }
+  }
+
   check_junction(@forest.network, at)
   truck = @trucks.get(id) else fail :unknown_truck(id)
   shift = truck.shift else fail :no_driver(id)
@@ -118,6 +134,8 @@ export fn Dispatcher.report_loaded(
   gross: Kilograms,
   now: Moment,
 ) -> List<TruckId> fails Problem {
+  claim if succeeds { @trucks.get(id)?.cargo?.gross == gross }
+
   truck = @trucks.get(id) else fail :unknown_truck(id)
   edit stand = @forest.stands.get(from) else fail :unknown_stand(from)
   if truck.cargo is not none { fail :already_loaded(id) }
@@ -147,6 +165,11 @@ export fn Dispatcher.report_unloaded(edit self, id: TruckId, now: Moment) fails 
 // Each has to ask for a new order before it goes past a junction.
 export fn Dispatcher.report_road(edit self, id: RoadId, condition: Condition) -> List<TruckId>
     fails Problem {
+  claim if succeeds { @forest.network.roads.get(id)?.condition == condition }
+  claim every other: RoadId {
+    other == id or @forest.network.roads.get(other) == (old @forest.network.roads).get(other)
+  }
+
   if not @forest.network.roads.has(id) { fail :unknown_road(id) }
   @forest.network.set_condition(id, condition)
 

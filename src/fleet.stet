@@ -69,11 +69,26 @@ pub fn promised_loads(trucks: Fleet, stand: StandId) -> Size {
   trucks.count((_, truck) => truck.is_bound_for(stand))
 }
 
+// The listed trucks have lost their orders, and nothing else has changed.
+pub spec fn only_withdraws(before: Fleet, after: Fleet, listed: [TruckId]) -> Bool {
+  every id: TruckId {
+    if listed.has(id) {
+      before.get(id) is some(truck) and after.get(id) == Truck { ..truck, order: none }
+    } else {
+      after.get(id) == before.get(id)
+    }
+  }
+}
+
 // Withdraws promises until no more are out than `loads_left`, starting with the truck that would be
 // loaded last. Returns the trucks that lost theirs.
 pub fn withdraw_excess(edit trucks: Fleet, stand: StandId, loads_left: u32) -> List<TruckId> {
+  claim only_withdraws(old trucks, trucks, result)
+
   var withdrawn = List<TruckId>()
   while promised_loads(trucks, stand) > loads_left {
+    invariant only_withdraws(old trucks, trucks, withdrawn)
+
     id = last_in_line(trucks, stand) else panic("a promise belongs to a truck")
     trucks[id].order = none
     withdrawn.push(id)

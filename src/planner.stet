@@ -6,6 +6,7 @@ import ./mix { Yard }
 import ./orders { Delivery, Obstacle, Order, Trip, Wait }
 import ./policy { Policy }
 import ./roads { JunctionId, Route, Ways }
+import ./rules { is_sound_delivery, is_sound_order, is_sound_trip }
 import ./traffic { Traffic }
 
 // A truck at a junction, asking where to go.
@@ -23,6 +24,21 @@ type Planner {
   loaded_to_mill: Ways,
   empty_from_mill: Ways,
 }
+  claim @from_here.is_search_of(@forest.network, @request.at, @request.truck.rig())
+  claim @loaded_to_mill.is_search_of(
+    @forest.network,
+    @forest.mill.junction,
+    @request.truck.loaded_rig(),
+  )
+  claim @empty_from_mill.is_search_of(
+    @forest.network,
+    @forest.mill.junction,
+    @request.truck.empty_rig(),
+  )
+
+spec fn Request.allows(self, forest: Forest, order: Order) -> Bool {
+  is_sound_order(forest, @truck, @shift, order, @at, @now)
+}
 
 pub fn choose_order(
   forest: Forest,
@@ -31,6 +47,8 @@ pub fn choose_order(
   policy: Policy,
   request: Request,
 ) -> Order {
+  claim request.allows(forest, result)
+
   truck = request.truck
   planner = Planner {
     forest,
@@ -48,6 +66,8 @@ pub fn choose_order(
 }
 
 fn Planner.find_work(self) -> Order fails Obstacle {
+  claim if succeeds { @request.allows(@forest, result) }
+
   if @request.truck.cargo is none { return :fetch(@best_trip()) }
   :deliver(@plan_delivery(@request.at, @request.now))
 }
@@ -56,10 +76,19 @@ fn Planner.find_work(self) -> Order fails Obstacle {
 // adds for others, and `working` is the rest of the time until it's unloaded.
 data Candidate { trip: Trip, working: Duration, queueing: Duration }
 
+spec fn Planner.may_assign(self, trip: Trip) -> Bool {
+  is_sound_trip(@forest, @request.truck, @request.shift, trip, @request.at, @request.now)
+}
+
 fn Planner.best_trip(self) -> Trip fails Obstacle {
+  proved require @request.truck.cargo is none
+  claim if succeeds { @may_assign(result) }
+
   handicaps = @yard.handicaps(@forest, @trucks, @request.id, @policy)
   var best: (Trip, Duration)? = none, furthest = Obstacle.no_wood
   for id, stand in @forest.stands {
+    invariant if best is some((trip, _)) { @may_assign(trip) }
+
     candidate = @consider(id, stand) catch obstacle {
       if Int(obstacle) > Int(furthest) { furthest = obstacle }
       continue
@@ -91,6 +120,9 @@ fn Planner.cost(self, candidate: Candidate, mix_handicap: Duration) -> Duration 
 }
 
 fn Planner.consider(self, id: StandId, stand: Harvest) -> Candidate fails Obstacle {
+  proved require @request.truck.cargo is none and identical(@forest.stands.get(id), stand)
+  claim if succeeds { @may_assign(result.trip) }
+
   now = @request.now
   is_under_way = @request.truck.is_bound_for(id)
   if not is_under_way and promised_loads(@trucks, id) >= stand.loads_left { fail :no_wood }
@@ -119,17 +151,21 @@ fn Planner.consider(self, id: StandId, stand: Harvest) -> Candidate fails Obstac
 // A truck that asks again from within a queue keeps its place.
 fn Planner.arrival_at_stand(self, id: StandId, route: Route) -> Moment {
   :fetch(trip) = @request.truck.order else return route.arrives
-  is_queueing = trip.stand == id and trip.to_stand.legs.is_empty() and route.legs.is_empty()
+  is_queueing = trip.stand == id and trip.to_stand.legs.is_empty() and route.arrives == @request.now
   if is_queueing { trip.loading.arrives } else { route.arrives }
 }
 
 fn Planner.arrival_at_mill(self, route: Route) -> Moment {
   :deliver(delivery) = @request.truck.order else return route.arrives
-  is_queueing = delivery.to_mill.legs.is_empty() and route.legs.is_empty()
+  is_queueing = delivery.to_mill.legs.is_empty() and route.arrives == @request.now
   if is_queueing { delivery.unloading.arrives } else { route.arrives }
 }
 
 fn Planner.plan_delivery(self, from: JunctionId, leaves: Moment) -> Delivery fails Obstacle {
+  claim if succeeds {
+    is_sound_delivery(@forest, @request.truck, @request.shift, result, from, leaves)
+  }
+
   to_mill = @loaded_to_mill.route_from(from, leaves) else fail :no_road
   arrives = @arrival_at_mill(to_mill)
   unloading = @forest.mill.station.forecast(@traffic.at_mill, arrives, @request.now).visit
@@ -140,6 +176,8 @@ fn Planner.plan_delivery(self, from: JunctionId, leaves: Moment) -> Delivery fai
 
 // A truck without a trip stays where it is while work may turn up, until it has to leave for home.
 fn Planner.stand_by(self, reason: Obstacle) -> Order {
+  claim result is :go_home(_) | :wait(_) and @request.allows(@forest, result)
+
   Request { shift, at, now, .. } = @request
   ask_again_at = now + @policy.ask_again_after
   route = @from_here.route_to(shift.home, now)

@@ -91,9 +91,13 @@ pub type Ways {
 }
   claim every junction, hop in @toward_root { hop.from == junction and is_sound(hop, @roads, @rig) }
 
+pub spec fn Ways.is_search_of(self, network: Network, root: JunctionId, rig: Rig) -> Bool {
+  identical(@roads, network.roads) and @root == root and @rig == rig
+}
+
 // This is Dijkstra's search.
 pub fn Network.ways(self, root: JunctionId, rig: Rig) -> Ways {
-  claim identical(result.roads, @roads) and result.rig == rig and result.root == root
+  claim result.is_search_of(self, root, rig)
 
   var toward_root = Map<JunctionId, Hop>()
   var quickest = Map<JunctionId, Duration>(), frontier = Heap<Reached>()

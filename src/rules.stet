@@ -1,6 +1,10 @@
 // The rules of the specification, as the claims state them. Nothing here calls the code that it
 // judges.
 
+import ./fleet { Shift, Truck }
+import ./forest { Forest, Site }
+import ./orders { Delivery, Order, Trip }
+import ./queues { Visit }
 import ./roads { JunctionId, Leg, Rig, Road, RoadId, Route }
 
 pub type Roads = Map<RoadId, Road>
@@ -46,4 +50,84 @@ pub spec fn is_drivable(
     })
     and legs[legs.size - 1].to == to
     and legs[legs.size - 1].arrives == route.arrives
+}
+
+spec fn when_empty(truck: Truck) -> Rig { Rig { weight: truck.weights.empty, is_loaded: false } }
+
+spec fn when_loaded(truck: Truck) -> Rig {
+  weight = if truck.cargo is some(cargo) { cargo.gross } else { truck.weights.full }
+  Rig { weight, is_loaded: true }
+}
+
+spec fn as_it_is(truck: Truck) -> Rig {
+  if truck.cargo is none { when_empty(truck) } else { when_loaded(truck) }
+}
+
+// The truck isn't served before it gets there, and is allowed the machine's full time.
+spec fn is_served(site: Site, route: Route, visit: Visit) -> Bool {
+  visit.starts >= route.arrives and visit.ends == visit.starts + site.station.takes
+}
+
+pub spec fn is_sound_delivery(
+  forest: Forest,
+  truck: Truck,
+  shift: Shift,
+  delivery: Delivery,
+  from: JunctionId,
+  leaves: Moment,
+) -> Bool {
+  roads = forest.network.roads
+  delivery.to_mill.leaves == leaves
+    and is_drivable(roads, delivery.to_mill, when_loaded(truck), from, forest.mill.junction)
+    and is_served(forest.mill, delivery.to_mill, delivery.unloading)
+    and delivery.to_home.leaves == delivery.unloading.ends
+    and is_drivable(roads, delivery.to_home, when_empty(truck), forest.mill.junction, shift.home)
+    and delivery.to_home.arrives <= shift.ends
+}
+
+pub spec fn is_sound_trip(
+  forest: Forest,
+  truck: Truck,
+  shift: Shift,
+  trip: Trip,
+  at: JunctionId,
+  now: Moment,
+) -> Bool {
+  forest.stands.get(trip.stand) is some(stand)
+    and trip.to_stand.leaves == now
+    and is_drivable(forest.network.roads, trip.to_stand, when_empty(truck), at, stand.site.junction)
+    and is_served(stand.site, trip.to_stand, trip.loading)
+    and is_sound_delivery(
+      forest, truck, shift, trip.delivery, stand.site.junction, trip.loading.ends,
+    )
+}
+
+// The order runs without a gap from here and now to the driver's home, on roads that bear the truck
+// as it will then be loaded. If it's a trip, it ends within the shift.
+pub spec fn is_sound_order(
+  forest: Forest,
+  truck: Truck,
+  shift: Shift,
+  order: Order,
+  at: JunctionId,
+  now: Moment,
+) -> Bool {
+  match order {
+    :fetch(trip) => truck.cargo is none and is_sound_trip(forest, truck, shift, trip, at, now)
+    :deliver(delivery) =>
+      truck.cargo is not none and is_sound_delivery(forest, truck, shift, delivery, at, now)
+    :go_home(route) => route.leaves == now
+      and is_drivable(forest.network.roads, route, as_it_is(truck), at, shift.home)
+    :wait(_) => true
+  }
+}
+
+// No trip is left standing for a driver who has gone, or whose shift it would outlast.
+pub spec fn is_home_in_time(truck: Truck) -> Bool {
+  match truck.order {
+    some(:fetch(trip)) => truck.shift is some(shift) and trip.delivery.to_home.arrives <= shift.ends
+    some(:deliver(delivery)) =>
+      truck.shift is some(shift) and delivery.to_home.arrives <= shift.ends
+    some(:go_home(_) | :wait(_)) | none => true
+  }
 }
