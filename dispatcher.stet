@@ -9,7 +9,7 @@ import ./src/planner { Request, choose_order }
 import ./src/policy { Policy }
 import ./src/queues { LoaderStatus }
 import ./src/roads { Condition, JunctionId, Kilograms, Network, Road, RoadId }
-import ./src/rules { is_home_in_time, is_sound_order }
+import ./src/rules { is_home_in_time, is_sound_order, loads_at, promises, sets_loads }
 
 // The junctions are those that the roads end at.
 pub data Setup { roads: Map<RoadId, Road>, mill: Mill, recipe: Recipe, stands: Map<StandId, Stand> }
@@ -52,7 +52,11 @@ Problem is Shown {
 
 // All that's known about one mill's roads, stands and trucks.
 pub type Dispatcher { forest: Forest, yard: Yard, policy: Policy, trucks: Fleet = Map() }
+  claim every stand: StandId { promises(@trucks, stand) <= loads_at(@forest, stand) }
   claim every _, truck in @trucks { is_home_in_time(truck) }
+  claim every method except [add_stand, report_loaded, report_loads_left] {
+    every stand: StandId { loads_at(@forest, stand) == loads_at(old @forest, stand) }
+  }
   // Nothing but a report makes it forget that a road is closed or weak.
   claim every method except [report_road] {
     identical(@forest.network.roads, old @forest.network.roads)
@@ -71,6 +75,8 @@ export fn Dispatcher.new(setup: Setup, policy: Policy, now: Moment) -> Dispatche
 
 // Opens another stand. To close one, report that it has no loads left.
 export fn Dispatcher.add_stand(edit self, id: StandId, stand: Stand, now: Moment) fails Problem {
+  claim if succeeds { sets_loads(old @forest, @forest, id, stand.loads_left) }
+
   if @forest.stands.has(id) { fail :duplicate_stand(id) }
   check_junction(@forest.network, stand.junction)
   check_age_class(@yard, stand.age_class)
@@ -135,6 +141,9 @@ export fn Dispatcher.report_loaded(
   now: Moment,
 ) -> List<TruckId> fails Problem {
   claim if succeeds { @trucks.get(id)?.cargo?.gross == gross }
+  claim if succeeds {
+    sets_loads(old @forest, @forest, from, max(loads_at(old @forest, from) - 1, 0))
+  }
 
   truck = @trucks.get(id) else fail :unknown_truck(id)
   edit stand = @forest.stands.get(from) else fail :unknown_stand(from)
@@ -201,6 +210,8 @@ export fn Dispatcher.report_loader(
 // again.
 export fn Dispatcher.report_loads_left(edit self, id: StandId, loads_left: u32) -> List<TruckId>
     fails Problem {
+  claim if succeeds { sets_loads(old @forest, @forest, id, loads_left) }
+
   edit stand = @forest.stands.get(id) else fail :unknown_stand(id)
   stand.loads_left = loads_left
   withdraw_excess(edit @trucks, id, loads_left)

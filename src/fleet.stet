@@ -3,6 +3,7 @@
 import ./forest { AgeClass, Forest, StandId }
 import ./orders { Delivery, Order }
 import ./roads { JunctionId, Kilograms, Network, Rig }
+import ./rules { promises }
 
 pub type TruckId = distinct Int
 
@@ -66,6 +67,8 @@ fn Truck.is_delivery_blocked(self, delivery: Delivery, network: Network) -> Bool
 }
 
 pub fn promised_loads(trucks: Fleet, stand: StandId) -> Size {
+  claim result == promises(trucks, stand)
+
   trucks.count((_, truck) => truck.is_bound_for(stand))
 }
 
@@ -84,10 +87,13 @@ pub spec fn only_withdraws(before: Fleet, after: Fleet, listed: [TruckId]) -> Bo
 // loaded last. Returns the trucks that lost theirs.
 pub fn withdraw_excess(edit trucks: Fleet, stand: StandId, loads_left: u32) -> List<TruckId> {
   claim only_withdraws(old trucks, trucks, result)
+  claim promises(trucks, stand) <= loads_left
+  claim every other: StandId { promises(trucks, other) <= promises(old trucks, other) }
 
   var withdrawn = List<TruckId>()
   while promised_loads(trucks, stand) > loads_left {
     invariant only_withdraws(old trucks, trucks, withdrawn)
+    invariant every other: StandId { promises(trucks, other) <= promises(old trucks, other) }
 
     id = last_in_line(trucks, stand) else panic("a promise belongs to a truck")
     trucks[id].order = none

@@ -6,7 +6,7 @@ import ./mix { Yard }
 import ./orders { Delivery, Obstacle, Order, Trip, Wait }
 import ./policy { Policy }
 import ./roads { JunctionId, Route, Ways }
-import ./rules { is_sound_delivery, is_sound_order, is_sound_trip }
+import ./rules { is_sound_delivery, is_sound_order, is_sound_trip, loads_at, promises }
 import ./traffic { Traffic }
 
 // A truck at a junction, asking where to go.
@@ -40,6 +40,10 @@ spec fn Request.allows(self, forest: Forest, order: Order) -> Bool {
   is_sound_order(forest, @truck, @shift, order, @at, @now)
 }
 
+spec fn Request.finds_load(self, forest: Forest, trucks: Fleet, stand: StandId) -> Bool {
+  @truck.is_bound_for(stand) or promises(trucks, stand) < loads_at(forest, stand)
+}
+
 pub fn choose_order(
   forest: Forest,
   trucks: Fleet,
@@ -48,6 +52,7 @@ pub fn choose_order(
   request: Request,
 ) -> Order {
   claim request.allows(forest, result)
+  claim if result is :fetch(trip) { request.finds_load(forest, trucks, trip.stand) }
 
   truck = request.truck
   planner = Planner {
@@ -67,6 +72,7 @@ pub fn choose_order(
 
 fn Planner.find_work(self) -> Order fails Obstacle {
   claim if succeeds { @request.allows(@forest, result) }
+  claim if succeeds and result is :fetch(trip) { @may_assign(trip) }
 
   if @request.truck.cargo is none { return :fetch(@best_trip()) }
   :deliver(@plan_delivery(@request.at, @request.now))
@@ -78,6 +84,7 @@ data Candidate { trip: Trip, working: Duration, queueing: Duration }
 
 spec fn Planner.may_assign(self, trip: Trip) -> Bool {
   is_sound_trip(@forest, @request.truck, @request.shift, trip, @request.at, @request.now)
+    and @request.finds_load(@forest, @trucks, trip.stand)
 }
 
 fn Planner.best_trip(self) -> Trip fails Obstacle {

@@ -1,8 +1,8 @@
 // The rules of the specification, as the claims state them. Nothing here calls the code that it
 // judges.
 
-import ./fleet { Shift, Truck }
-import ./forest { Forest, Site }
+import ./fleet { Fleet, Shift, Truck }
+import ./forest { Forest, Site, StandId }
 import ./orders { Delivery, Order, Trip }
 import ./queues { Visit }
 import ./roads { JunctionId, Leg, Rig, Road, RoadId, Route }
@@ -129,5 +129,20 @@ pub spec fn is_home_in_time(truck: Truck) -> Bool {
     some(:deliver(delivery)) =>
       truck.shift is some(shift) and delivery.to_home.arrives <= shift.ends
     some(:go_home(_) | :wait(_)) | none => true
+  }
+}
+
+pub spec fn promises(trucks: Fleet, stand: StandId) -> Int {
+  trucks.values().count(truck => truck.order is some(:fetch(trip)) and trip.stand == stand)
+}
+
+pub spec fn loads_at(forest: Forest, stand: StandId) -> Int {
+  if forest.stands.get(stand) is some(harvest) { harvest.loads_left } else { 0 }
+}
+
+// One stand now has this many loads, and the others have what they had.
+pub spec fn sets_loads(before: Forest, after: Forest, stand: StandId, loads: Int) -> Bool {
+  every other: StandId {
+    loads_at(after, other) == if other == stand { loads } else { loads_at(before, other) }
   }
 }
