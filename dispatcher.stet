@@ -1,7 +1,9 @@
 // Sends each emptied timber truck to a harvest site. The calling service keeps the radios and the
 // clock. It reports what happens, and asks for an order whenever a truck reaches a junction.
 
-import ./src/fleet { Cargo, Fleet, Shift, Truck, TruckId, Weights, promised_loads, withdraw_excess }
+import ./src/fleet {
+  Cargo, Fleet, Shift, Truck, TruckId, Weights, only_withdraws, promised_loads, withdraw_excess,
+}
 import ./src/forest { AgeClass, Forest, Mill, Stand, StandId }
 import ./src/mix { Recipe, Tonnes, Yard }
 import ./src/orders { Order }
@@ -9,7 +11,7 @@ import ./src/planner { Request, choose_order }
 import ./src/policy { Policy }
 import ./src/queues { LoaderStatus }
 import ./src/roads { Condition, JunctionId, Kilograms, Network, Road, RoadId }
-import ./src/rules { is_home_in_time, is_sound_order, loads_at, promises, sets_loads }
+import ./src/rules { is_home_in_time, is_sound_order, loads_at, may_carry_on, promises, sets_loads }
 
 // The junctions are those that the roads end at.
 pub data Setup { roads: Map<RoadId, Road>, mill: Mill, recipe: Recipe, stands: Map<StandId, Stand> }
@@ -53,6 +55,9 @@ Problem is Shown {
 // All that's known about one mill's roads, stands and trucks.
 pub type Dispatcher { forest: Forest, yard: Yard, policy: Policy, trucks: Fleet = Map() }
   claim every stand: StandId { promises(@trucks, stand) <= loads_at(@forest, stand) }
+  claim every method {
+    if fails { identical(self, old self) }
+  }
   claim every _, truck in @trucks { is_home_in_time(truck) }
   claim every method except [add_stand, report_loaded, report_loads_left] {
     every stand: StandId { loads_at(@forest, stand) == loads_at(old @forest, stand) }
@@ -142,6 +147,12 @@ export fn Dispatcher.report_loaded(
 ) -> List<TruckId> fails Problem {
   claim if succeeds { @trucks.get(id)?.cargo?.gross == gross }
   claim if succeeds {
+    every other: TruckId {
+      other == id or result.has(other) or @trucks.get(other) == (old @trucks).get(other)
+    }
+  }
+
+  claim if succeeds {
     sets_loads(old @forest, @forest, from, max(loads_at(old @forest, from) - 1, 0))
   }
 
@@ -175,6 +186,12 @@ export fn Dispatcher.report_unloaded(edit self, id: TruckId, now: Moment) fails 
 export fn Dispatcher.report_road(edit self, id: RoadId, condition: Condition) -> List<TruckId>
     fails Problem {
   claim if succeeds { @forest.network.roads.get(id)?.condition == condition }
+  claim if succeeds {
+    every truck_id, truck in @trucks {
+      result.has(truck_id) or may_carry_on(@forest.network.roads, truck)
+    }
+  }
+
   claim every other: RoadId {
     other == id or @forest.network.roads.get(other) == (old @forest.network.roads).get(other)
   }
@@ -197,6 +214,12 @@ export fn Dispatcher.report_loader(
   status: LoaderStatus,
   now: Moment,
 ) -> List<TruckId> fails Problem {
+  claim if succeeds and status != :working {
+    every truck_id, truck in @trucks {
+      if truck.order is some(:fetch(trip)) and trip.stand == id { result.has(truck_id) }
+    }
+  }
+
   edit stand = @forest.stands.get(id) else fail :unknown_stand(id)
   if loader >= stand.site.station.machine_count() { fail :unknown_loader(id) }
   stand.site.station.set_status(loader, status, now)
@@ -211,6 +234,7 @@ export fn Dispatcher.report_loader(
 export fn Dispatcher.report_loads_left(edit self, id: StandId, loads_left: u32) -> List<TruckId>
     fails Problem {
   claim if succeeds { sets_loads(old @forest, @forest, id, loads_left) }
+  claim if succeeds { only_withdraws(old @trucks, @trucks, result) }
 
   edit stand = @forest.stands.get(id) else fail :unknown_stand(id)
   stand.loads_left = loads_left

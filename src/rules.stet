@@ -146,3 +146,23 @@ pub spec fn sets_loads(before: Forest, after: Forest, stand: StandId, loads: Int
     loads_at(after, other) == if other == stand { loads } else { loads_at(before, other) }
   }
 }
+
+spec fn is_clear(roads: Roads, route: Route, rig: Rig) -> Bool {
+  every leg in route.legs {
+    roads.get(leg.road)?.condition is some(:open(limit)) and rig.weight <= limit
+  }
+}
+
+// Every road of the order that the truck already has is open, and bears it as it will then be
+// loaded.
+pub spec fn may_carry_on(roads: Roads, truck: Truck) -> Bool {
+  match truck.order {
+    some(:fetch(trip)) => is_clear(roads, trip.to_stand, when_empty(truck))
+      and is_clear(roads, trip.delivery.to_mill, when_loaded(truck))
+      and is_clear(roads, trip.delivery.to_home, when_empty(truck))
+    some(:deliver(delivery)) => is_clear(roads, delivery.to_mill, when_loaded(truck))
+      and is_clear(roads, delivery.to_home, when_empty(truck))
+    some(:go_home(route)) => is_clear(roads, route, as_it_is(truck))
+    some(:wait(_)) | none => true
+  }
+}
