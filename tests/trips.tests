@@ -1,8 +1,8 @@
 import ../src/policy { Policy }
 import ../src/roads { RoadId }
 import ./valley {
-  ana, ask, at, bia, caio, depot, far, fork, mill, near_gate, road_numbers, setup, shift_until,
-  start,
+  ana, ask, at, bia, caio, depot, far, fork, mill, near, near_gate, road_numbers, setup,
+  shift_until, start,
 }
 
 test "a trip is timed from here to the driver's home" {
@@ -102,4 +102,20 @@ test "the truck at the front of a queue isn't diverted for the sake of those beh
   _ = dispatcher.report_loads_left(far, 10)
   expect ask(edit dispatcher, ana, fork, 20) == "near by [2]"
   expect ask(edit dispatcher, caio, fork, 22) == "far by [3]"
+}
+
+test "a road that takes forever is never part of a trip" {
+  var layout = setup(10, 0)
+  layout.roads[RoadId(2)].loaded_time = Duration.from_ms(Int.max_value())
+  var dispatcher = start(layout)
+  expect ask(edit dispatcher, ana, mill, 0) == "home by [0]"
+}
+
+test "a stand, the mill and the driver's home can share a junction" {
+  var layout = setup(10, 0)
+  layout.mill.junction = depot
+  layout.stands[near].junction = depot
+  var dispatcher = start(layout)
+  expect dispatcher.next_order(ana, depot, at(0)) is :fetch(trip)
+    and trip.delivery.to_home.arrives == at(30)
 }
