@@ -115,7 +115,8 @@ export fn Dispatcher.end_shift(edit self, id: TruckId) fails Problem {
 
 // Reports that a truck is at a junction, and returns an order that replaces its last one. Ask at
 // every junction, including the one where the route ends, and whenever the truck has been loaded or
-// unloaded.
+// unloaded. A route with no legs means that it has arrived, and should join the queue. Let a truck
+// that's under a loader or a crane finish first, since it would be taken to be starting over.
 export fn Dispatcher.next_order(edit self, id: TruckId, at: JunctionId, now: Moment) -> Order
     fails Problem {
   claim succeeds == (@forest.network.has_junction(at) and (old @trucks).get(id)?.shift is not none)
