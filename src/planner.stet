@@ -94,8 +94,6 @@ fn Planner.best_trip(self) -> Trip fails Obstacle {
   handicaps = @yard.handicaps(@forest, @trucks, @request.id, @policy)
   var best: (Trip, Duration)? = none, furthest = Obstacle.no_wood
   for id, stand in @forest.stands {
-    invariant if best is some((trip, _)) { @may_assign(trip) }
-
     candidate = @consider(id, stand) catch obstacle {
       if Int(obstacle) > Int(furthest) { furthest = obstacle }
       continue

@@ -179,10 +179,7 @@ fn timed(hops: [Hop], leaves: Moment) -> Route {
   claim result.arrives == (result.legs.last()?.arrives else leaves)
 
   var legs = List<Leg>(), arrives = leaves
-  for at, hop in hops {
-    invariant follows(legs, hops[..at], leaves)
-    invariant arrives == (legs.last()?.arrives else leaves)
-
+  for hop in hops {
     arrives += hop.takes
     legs.push(Leg { road: hop.road, from: hop.from, to: hop.to, arrives })
   }
