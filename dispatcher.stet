@@ -11,7 +11,9 @@ import ./src/planner { Request, choose_order }
 import ./src/policy { Policy }
 import ./src/queues { LoaderStatus }
 import ./src/roads { Condition, JunctionId, Kilograms, Network, Road, RoadId }
-import ./src/rules { is_home_in_time, is_sound_order, loads_at, may_carry_on, promises, sets_loads }
+import ./src/rules {
+  is_home_in_time, is_sound_order, keeps_others, loads_at, may_carry_on, promises, sets_loads,
+}
 
 // The junctions are those that the roads end at.
 pub data Setup { roads: Map<RoadId, Road>, mill: Mill, recipe: Recipe, stands: Map<StandId, Stand> }
@@ -62,6 +64,16 @@ pub type Dispatcher { forest: Forest, yard: Yard, policy: Policy, trucks: Fleet 
   claim every method except [add_stand, report_loaded, report_loads_left] {
     every stand: StandId { loads_at(@forest, stand) == loads_at(old @forest, stand) }
   }
+  // A truck's weights, load and shift are those last reported.
+  claim every method {
+    every id, truck in old @trucks { @trucks.get(id)?.weights == truck.weights }
+  }
+  claim every method except [report_loaded, report_unloaded] {
+    every id, truck in old @trucks { @trucks.get(id)?.cargo == truck.cargo }
+  }
+  claim every method except [start_shift, end_shift] {
+    every id, truck in old @trucks { @trucks.get(id)?.shift == truck.shift }
+  }
   // Nothing but a report makes it forget that a road is closed or weak.
   claim every method except [report_road] {
     identical(@forest.network.roads, old @forest.network.roads)
@@ -69,6 +81,13 @@ pub type Dispatcher { forest: Forest, yard: Yard, policy: Policy, trucks: Fleet 
 
 // Starts with every loader working, an empty yard and no trucks.
 export fn Dispatcher.new(setup: Setup, policy: Policy, now: Moment) -> Dispatcher fails Problem {
+  claim if succeeds { identical(result.forest.network.roads, setup.roads) }
+  claim if succeeds {
+    every id: StandId {
+      loads_at(result.forest, id) == (setup.stands.get(id)?.loads_left else 0)
+    }
+  }
+
   network = Network(setup.roads)
   check_junction(network, setup.mill.junction)
 
@@ -90,6 +109,8 @@ export fn Dispatcher.add_stand(edit self, id: StandId, stand: Stand, now: Moment
 
 // Adds an empty truck, which has no driver until `start_shift`.
 export fn Dispatcher.add_truck(edit self, id: TruckId, weights: Weights) fails Problem {
+  claim if succeeds { @trucks.get(id) == Truck { weights } }
+
   if @trucks.has(id) { fail :duplicate_truck(id) }
   @trucks[id] = Truck { weights }
 }
@@ -98,6 +119,7 @@ export fn Dispatcher.add_truck(edit self, id: TruckId, weights: Weights) fails P
 // another.
 export fn Dispatcher.start_shift(edit self, id: TruckId, shift: Shift) fails Problem {
   claim if succeeds { @trucks.get(id)?.shift == shift }
+  claim keeps_others(old @trucks, @trucks, id)
 
   check_junction(@forest.network, shift.home)
   edit truck = @trucks.get(id) else fail :unknown_truck(id)
@@ -108,6 +130,8 @@ export fn Dispatcher.start_shift(edit self, id: TruckId, shift: Shift) fails Pro
 // Takes a truck out of service, as when it breaks down or has no relief driver, and withdraws its
 // order.
 export fn Dispatcher.end_shift(edit self, id: TruckId) fails Problem {
+  claim keeps_others(old @trucks, @trucks, id)
+
   edit truck = @trucks.get(id) else fail :unknown_truck(id)
   truck.shift = none
   truck.order = none
@@ -147,6 +171,10 @@ export fn Dispatcher.report_loaded(
   now: Moment,
 ) -> List<TruckId> fails Problem {
   claim if succeeds { @trucks.get(id)?.cargo?.gross == gross }
+  claim every other, before in old @trucks {
+    other == id or @trucks.get(other)?.cargo == before.cargo
+  }
+
   claim if succeeds {
     every other: TruckId {
       other == id or result.has(other) or @trucks.get(other) == (old @trucks).get(other)
@@ -172,6 +200,8 @@ export fn Dispatcher.report_loaded(
 
 // Reports that a truck has been emptied at the mill. That ends its order.
 export fn Dispatcher.report_unloaded(edit self, id: TruckId, now: Moment) fails Problem {
+  claim keeps_others(old @trucks, @trucks, id)
+
   edit truck = @trucks.get(id) else fail :unknown_truck(id)
   cargo = truck.cargo else fail :not_loaded(id)
 
@@ -186,6 +216,7 @@ export fn Dispatcher.report_unloaded(edit self, id: TruckId, now: Moment) fails 
 // Each has to ask for a new order before it goes past a junction.
 export fn Dispatcher.report_road(edit self, id: RoadId, condition: Condition) -> List<TruckId>
     fails Problem {
+  claim succeeds == (old @forest.network.roads).has(id)
   claim if succeeds { @forest.network.roads.get(id)?.condition == condition }
   claim if succeeds {
     every truck_id, truck in @trucks {
@@ -234,6 +265,7 @@ export fn Dispatcher.report_loader(
 // again.
 export fn Dispatcher.report_loads_left(edit self, id: StandId, loads_left: u32) -> List<TruckId>
     fails Problem {
+  claim succeeds == (old @forest.stands).has(id)
   claim if succeeds { sets_loads(old @forest, @forest, id, loads_left) }
   claim if succeeds { only_withdraws(old @trucks, @trucks, result) }
 

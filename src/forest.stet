@@ -29,10 +29,14 @@ pub data Harvest { site: Site, age_class: AgeClass, loads_left: u32 }
 pub data Forest { network: Network, mill: Site, stands: Map<StandId, Harvest> }
 
 pub fn Stand.open(self, now: Moment) -> Harvest {
+  claim result.site.junction == @junction and result.site.station.takes == @loading_time
+
   site = Site { junction: @junction, station: Station(@loaders, @loading_time, now) }
   Harvest { site, age_class: @age_class, loads_left: @loads_left }
 }
 
 pub fn Mill.open(self, now: Moment) -> Site {
+  claim result.junction == @junction and result.station.takes == @unloading_time
+
   Site { junction: @junction, station: Station(@cranes, @unloading_time, now) }
 }

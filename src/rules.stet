@@ -1,7 +1,7 @@
 // The rules of the specification, as the claims state them. Nothing here calls the code that it
 // judges.
 
-import ./fleet { Fleet, Shift, Truck }
+import ./fleet { Fleet, Shift, Truck, TruckId }
 import ./forest { Forest, Site, StandId }
 import ./orders { Delivery, Order, Trip }
 import ./queues { Visit }
@@ -165,4 +165,8 @@ pub spec fn may_carry_on(roads: Roads, truck: Truck) -> Bool {
     some(:go_home(route)) => is_clear(roads, route, as_it_is(truck))
     some(:wait(_)) | none => true
   }
+}
+
+pub spec fn keeps_others(before: Fleet, after: Fleet, id: TruckId) -> Bool {
+  every other: TruckId { other == id or after.get(other) == before.get(other) }
 }
