@@ -1,6 +1,6 @@
 import ../src/forest { AgeClass, StandId }
 import ../src/policy { Policy }
-import ./valley { ana, ask, at, bia, caio, far, mill, near, setup, start, stock }
+import ./valley { ana, ask, at, bia, caio, far, mature, mill, near, setup, start, stock }
 
 // The near stand is young and the far one mature, and the far trip takes 30 minutes longer.
 
@@ -43,6 +43,23 @@ test "a mill that's running out gets the quickest wood of any age" {
   var dispatcher = start(policy: Policy {})
   dispatcher.report_yard(stock(young_tonnes, 0))
   expect ask(edit dispatcher, ana, mill, 0) == expected
+}
+
+test "an age class that a yard report leaves out has no wood" {
+  var dispatcher = start(policy: Policy {})
+  dispatcher.report_yard(stock(10_000, 0))
+  dispatcher.report_yard(Map.of_pairs([(mature, u32(1000))]))
+  expect ask(edit dispatcher, ana, mill, 0) == "near by [1, 2]"
+}
+
+test "an unloading adds the weight of the wood to the yard, without the truck's" {
+  // The yard is low until it has 500 tonnes, and the truck weighs 20.
+  (gross, expected) = each((u32(69_999), "near by [1, 2]"), (u32(70_000), "far by [1, 3]"))
+  var dispatcher = start(policy: Policy {})
+  dispatcher.report_yard(stock(450, 0))
+  _ = dispatcher.report_loaded(ana, near, gross, at(0))
+  dispatcher.report_unloaded(ana, at(40))
+  expect ask(edit dispatcher, ana, mill, 40) == expected
 }
 
 test "wood that's in surplus is fetched when there's no other" {

@@ -84,4 +84,5 @@ test "reports about things that don't exist are refused" {
   expect dispatcher.report_loader(StandId(9), 0, :down, at(0)) fails :unknown_stand(_)
   expect dispatcher.report_loader(near, 1, :down, at(0)) fails :unknown_loader(_)
   expect dispatcher.report_loads_left(StandId(9), 1) fails :unknown_stand(_)
+  expect dispatcher.loads(StandId(9)) fails :unknown_stand(_)
 }

@@ -32,6 +32,8 @@ test "calls about trucks and junctions that don't exist are refused" {
     _
   )
   expect dispatcher.end_shift(stranger) fails :unknown_truck(_)
+  expect dispatcher.report_loaded(stranger, near, 70_000, at(0)) fails :unknown_truck(_)
+  expect dispatcher.report_unloaded(stranger, at(0)) fails :unknown_truck(_)
   expect dispatcher.next_order(stranger, mill, at(0)) fails :unknown_truck(_)
   expect dispatcher.next_order(ana, nowhere, at(0)) fails :unknown_junction(_)
 

@@ -1,0 +1,91 @@
+// The queues that orders predict, as a caller sees them.
+
+import ../dispatcher { Dispatcher }
+import ../src/fleet { TruckId }
+import ../src/roads { JunctionId }
+import ./valley { ana, at, bia, caio, depot, fork, mill, near, near_gate, setup, start }
+
+// Asks for an order, and returns the minute when the truck's turn would start at its next stop.
+fn turn(edit dispatcher: Dispatcher, truck: TruckId, junction: JunctionId, minute: Int) -> Int? {
+  starts = match dispatcher.next_order(truck, junction, at(minute)) {
+    :fetch(trip) => trip.loading.starts
+    :deliver(delivery) => delivery.unloading.starts
+    :go_home(_) | :wait(_) => return none
+  }
+
+  (starts - at(0)) / 1m
+}
+
+// The near stand is the only one with wood, and the mill has a crane for every truck.
+fn with_loaders(loaders: u8) -> Dispatcher {
+  var layout = setup(10, 0)
+  layout.stands[near].loaders = loaders
+  layout.mill.cranes = 3
+  start(layout)
+}
+
+fn with_loaded_trucks(cranes: u8 = 1) -> Dispatcher {
+  var layout = setup()
+  layout.mill.cranes = cranes
+  var dispatcher = start(layout)
+  for truck in [ana, bia, caio] { _ = dispatcher.report_loaded(truck, near, 70_000, at(0)) }
+  dispatcher
+}
+
+test "a stand loads as many trucks at once as it has loaders" {
+  (loaders, turns) = each((u8(1), [30, 50, 70]), (u8(2), [30, 30, 50]), (u8(3), [30, 30, 30]))
+  var dispatcher = with_loaders(loaders)
+  for i, truck in [ana, bia, caio] { expect turn(edit dispatcher, truck, mill, 0) == turns[i] }
+}
+
+test "the mill unloads as many trucks at once as it has cranes" {
+  (cranes, turns) = each((u8(1), [30, 40, 50]), (u8(2), [30, 30, 40]), (u8(3), [30, 30, 30]))
+  var dispatcher = with_loaded_trucks(cranes)
+  for i, truck in [ana, bia, caio] {
+    expect turn(edit dispatcher, truck, near_gate, 0) == turns[i]
+  }
+}
+
+test "each loader breaks down and is repaired by itself" {
+  (first, second) = each((0, 1), (1, 0))
+  var dispatcher = with_loaders(2)
+  _ = dispatcher.report_loader(near, first, :down, at(0))
+  expect turn(edit dispatcher, ana, mill, 0) == 30
+  _ = dispatcher.report_loader(near, second, :down_until(at(45)), at(0))
+  expect turn(edit dispatcher, ana, mill, 0) == 45
+  _ = dispatcher.report_loader(near, first, :working, at(0))
+  expect turn(edit dispatcher, ana, mill, 0) == 30
+  expect turn(edit dispatcher, bia, mill, 0) == 45
+  expect dispatcher.report_loader(near, 2, :down, at(0)) fails :unknown_loader(_)
+}
+
+test "a stand's queue goes by who arrives first, and not by who was added or asked first" {
+  var dispatcher = with_loaders(1)
+  expect turn(edit dispatcher, ana, depot, 0) == 40
+  expect turn(edit dispatcher, bia, fork, 0) == 10
+  expect turn(edit dispatcher, caio, fork, 5) == 30
+  expect turn(edit dispatcher, caio, depot, 5) == 60
+}
+
+test "the mill's queue goes by who arrives first, and not by who was added or asked first" {
+  var dispatcher = with_loaded_trucks()
+  expect turn(edit dispatcher, ana, near_gate, 0) == 30
+  expect turn(edit dispatcher, bia, depot, 0) == 10
+  expect turn(edit dispatcher, caio, depot, 5) == 20
+  expect turn(edit dispatcher, caio, near_gate, 5) == 40
+}
+
+test "the next loading is timed from the end of the last one" {
+  var dispatcher = with_loaders(1)
+  expect turn(edit dispatcher, ana, near_gate, 0) == 0
+  expect turn(edit dispatcher, bia, near_gate, 1) == 20
+  _ = dispatcher.report_loaded(ana, near, 70_000, at(35))
+  expect turn(edit dispatcher, caio, near_gate, 36) == 55
+}
+
+test "a trip that fits only if there's no queue isn't given" {
+  // Alone, a truck would be home at 585, which leaves just its margin.
+  var dispatcher = with_loaders(1)
+  expect turn(edit dispatcher, ana, mill, 485) == 515
+  expect turn(edit dispatcher, bia, mill, 485) is none
+}
