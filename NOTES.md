@@ -21,7 +21,7 @@
 - A truck may be sent in ahead of one that's already on its way. The later one's trip is judged again when it next asks.
 - A truck that's overdue is expected at any moment. It keeps its promised load until it asks again, is loaded, or its shift is changed or ended.
 - A loader whose repair is overdue isn't counted on until it's reported working. The mill's cranes never break down.
-- When a stand has too few loads for its promises, the trucks that would arrive last lose theirs.
+- When a stand has too few loads for its promises, the trucks that would arrive last lose theirs. One that's overdue loses its promise before any that's already there.
 - A loading is accepted even if the truck wasn't sent there, or the stand was thought empty. Its count then stays at 0.
 - An unloading adds to the yard's stock until the next yard report replaces it. Trucks are sent however full the yard is.
 - A truck with no trip waits where it is. It goes home at once if time is what it lacks, and otherwise at the last moment.

@@ -103,13 +103,16 @@ pub fn withdraw_excess(edit trucks: Fleet, stand: StandId, loads_left: u32) -> L
   withdrawn
 }
 
+// A truck on the road is behind all those in the queue, even if it was due before they came.
 fn last_in_line(trucks: Fleet, stand: StandId) -> TruckId? {
-  var last: (TruckId, Moment)? = none
+  var last: (TruckId, (Bool, Moment))? = none
   for id, truck in trucks {
     :fetch(trip) = truck.order else continue
     if trip.stand != stand { continue }
-    if last is some((_, arrives)) and arrives > trip.loading.arrives { continue }
-    last = (id, trip.loading.arrives)
+
+    rank = (not trip.to_stand.legs.is_empty(), trip.loading.arrives)
+    if last is some((_, latest)) and latest > rank { continue }
+    last = (id, rank)
   }
 
   (try last).0

@@ -68,6 +68,17 @@ test "a recount withdraws the promises of the trucks that are furthest off" {
   expect ask(edit dispatcher, ana, fork, 20) == "wait: no_wood"
 }
 
+test "a truck that's at the stand keeps its promise before one that's overdue" {
+  var dispatcher = start(setup(2, 0))
+  _ = dispatcher.next_order(ana, mill, at(0))
+  _ = dispatcher.next_order(bia, near_gate, at(90))
+  if each(true, false) {
+    expect dispatcher.report_loads_left(near, 1) == [ana]
+  } else {
+    expect dispatcher.report_loaded(caio, near, 70_000, at(95)) == [ana]
+  }
+}
+
 test "a new stand gets trucks" {
   var layout = setup(0, 10)
   stand = layout.stands.swap_remove(far) else panic("no stand")
