@@ -55,7 +55,13 @@ Problem is Shown {
 }
 
 // All that's known about one mill's roads, stands and trucks.
-pub type Dispatcher { forest: Forest, yard: Yard, policy: Policy, trucks: Fleet = Map() }
+pub type Dispatcher {
+  forest: Forest,
+  yard: Yard,
+  policy: Policy,
+  trucks: Fleet = Map(),
+  last_ticket: Size = 0,
+}
   claim every stand: StandId { promises(@trucks, stand) <= loads_at(@forest, stand) }
   claim every method {
     if fails { identical(self, old self) }
@@ -148,7 +154,11 @@ export fn Dispatcher.next_order(edit self, id: TruckId, at: JunctionId, now: Mom
     (old @trucks).get(id) is some(before)
       and before.shift is some(on_duty)
       and is_sound_order(@forest, before, on_duty, result, at, now)
-      and @trucks.get(id) == Truck { ..before, order: result }
+      and @trucks.get(id) == Truck {
+        ..before,
+        order: result,
+        ticket: if before.stays_in_queue(result) { before.ticket } else { @last_ticket },
+      }
   }
 
   check_junction(@forest.network, at)
@@ -156,7 +166,9 @@ export fn Dispatcher.next_order(edit self, id: TruckId, at: JunctionId, now: Mom
   shift = truck.shift else fail :no_driver(id)
 
   order = choose_order(@forest, @trucks, @yard, @policy, Request { id, truck, shift, at, now })
-  @trucks[id] = Truck { ..truck, order }
+  @last_ticket += 1
+  ticket = if truck.stays_in_queue(order) { truck.ticket } else { @last_ticket }
+  @trucks[id] = Truck { ..truck, order, ticket }
   order
 }
 

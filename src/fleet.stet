@@ -2,6 +2,7 @@
 
 import ./forest { AgeClass, Forest, StandId }
 import ./orders { Delivery, Order }
+import ./queues { Place }
 import ./roads { JunctionId, Kilograms, Network, Rig }
 import ./rules { promises }
 
@@ -22,6 +23,8 @@ pub data Truck {
   shift: Shift? = none,
   cargo: Cargo? = none,
   order: Order? = none,
+  // Each order comes with the next ticket, but a truck keeps its own while it stays in a queue.
+  ticket: Int = 0,
 }
 
 pub type Fleet = Map<TruckId, Truck>
@@ -40,6 +43,29 @@ pub fn Truck.rig(self) -> Rig {
 // A promise is nothing more than an order to fetch, so replacing the order frees the load.
 pub fn Truck.is_bound_for(self, stand: StandId) -> Bool {
   @order is some(:fetch(trip)) and trip.stand == stand
+}
+
+// The truck's place, if it has joined the queue at this stand.
+pub fn Truck.place_at_stand(self, stand: StandId) -> Place? {
+  :fetch(trip) = @order else return none
+  if trip.stand != stand or not trip.to_stand.legs.is_empty() { return none }
+  Place { arrives: trip.loading.arrives, ticket: @ticket }
+}
+
+// The truck's place, if it has joined the queue at the mill.
+pub fn Truck.place_at_mill(self) -> Place? {
+  :deliver(delivery) = @order else return none
+  if not delivery.to_mill.legs.is_empty() { return none }
+  Place { arrives: delivery.unloading.arrives, ticket: @ticket }
+}
+
+// Whether a new order leaves the truck in the queue that it has already joined.
+pub fn Truck.stays_in_queue(self, order: Order) -> Bool {
+  match order {
+    :fetch(trip) => trip.to_stand.legs.is_empty() and @place_at_stand(trip.stand) is not none
+    :deliver(delivery) => delivery.to_mill.legs.is_empty() and @place_at_mill() is not none
+    :go_home(_) | :wait(_) => false
+  }
 }
 
 // The kilograms of wood that the truck has on board or has been promised.
@@ -105,12 +131,12 @@ pub fn withdraw_excess(edit trucks: Fleet, stand: StandId, loads_left: u32) -> L
 
 // A truck on the road is behind all those in the queue, even if it was due before they came.
 fn last_in_line(trucks: Fleet, stand: StandId) -> TruckId? {
-  var last: (TruckId, (Bool, Moment))? = none
+  var last: (TruckId, (Bool, Moment, Int))? = none
   for id, truck in trucks {
     :fetch(trip) = truck.order else continue
     if trip.stand != stand { continue }
 
-    rank = (not trip.to_stand.legs.is_empty(), trip.loading.arrives)
+    rank = (not trip.to_stand.legs.is_empty(), trip.loading.arrives, truck.ticket)
     if last is some((_, latest)) and latest > rank { continue }
     last = (id, rank)
   }

@@ -5,6 +5,7 @@ import ./forest { Forest, Harvest, StandId }
 import ./mix { Yard }
 import ./orders { Delivery, Obstacle, Order, Trip, Wait }
 import ./policy { Policy }
+import ./queues { Place }
 import ./roads { JunctionId, Route, Ways }
 import ./rules { is_sound_delivery, is_sound_order, is_sound_trip, loads_at, promises }
 import ./traffic { Traffic }
@@ -134,8 +135,8 @@ fn Planner.consider(self, id: StandId, stand: Harvest) -> Candidate fails Obstac
   if not stand.site.station.can_serve(now) { fail :no_loader }
 
   to_stand = @from_here.route_to(stand.site.junction, now) else fail :no_road
-  arrives = @arrival_at_stand(id, to_stand)
-  forecast = stand.site.station.forecast(@traffic.at_stand(id), arrives, now)
+  place = place_after(to_stand, @request.truck.place_at_stand(id))
+  forecast = stand.site.station.forecast(@traffic.at_stand(id), place, now)
   loading = forecast.visit
 
   margin = if is_under_way { 0s } else { @policy.shift_margin }
@@ -153,17 +154,9 @@ fn Planner.consider(self, id: StandId, stand: Harvest) -> Candidate fails Obstac
   }
 }
 
-// A truck that asks again from within a queue keeps its place.
-fn Planner.arrival_at_stand(self, id: StandId, route: Route) -> Moment {
-  :fetch(trip) = @request.truck.order else return route.arrives
-  is_queueing = trip.stand == id and trip.to_stand.legs.is_empty() and route.arrives == @request.now
-  if is_queueing { trip.loading.arrives } else { route.arrives }
-}
-
-fn Planner.arrival_at_mill(self, route: Route) -> Moment {
-  :deliver(delivery) = @request.truck.order else return route.arrives
-  is_queueing = delivery.to_mill.legs.is_empty() and route.arrives == @request.now
-  if is_queueing { delivery.unloading.arrives } else { route.arrives }
+// A truck that asks again from within a queue keeps the place that it holds.
+fn place_after(route: Route, held: Place?) -> Place {
+  if route.legs.is_empty() and held is some(place) { place } else { Place.newcomer(route.arrives) }
 }
 
 fn Planner.plan_delivery(self, from: JunctionId, leaves: Moment) -> Delivery fails Obstacle {
@@ -172,8 +165,8 @@ fn Planner.plan_delivery(self, from: JunctionId, leaves: Moment) -> Delivery fai
   }
 
   to_mill = @loaded_to_mill.route_from(from, leaves) else fail :no_road
-  arrives = @arrival_at_mill(to_mill)
-  unloading = @forest.mill.station.forecast(@traffic.at_mill, arrives, @request.now).visit
+  place = place_after(to_mill, @request.truck.place_at_mill())
+  unloading = @forest.mill.station.forecast(@traffic.at_mill, place, @request.now).visit
   to_home = @empty_from_mill.route_to(@request.shift.home, unloading.ends) else fail :no_road
   if to_home.arrives > @request.shift.ends { fail :no_time }
   Delivery { to_mill, unloading, to_home }

@@ -12,6 +12,14 @@ pub type LoaderStatus =
   // Nobody knows how long the repair will take.
   | down
 
+// A truck's place in a queue. Of the trucks that arrive together, the lowest ticket goes first.
+pub data Place { arrives: Moment, ticket: Int }
+
+Place is Ordered
+
+// The place of a truck that has no ticket yet, and so loses any tie.
+pub fn Place.newcomer(arrives: Moment) -> Place { Place { arrives, ticket: Int.max_value() } }
+
 // A truck's predicted stop. It queues from `arrives` until `starts`.
 pub data Visit { arrives: Moment, starts: Moment, ends: Moment }
 
@@ -55,26 +63,26 @@ pub fn Station.can_serve(self, now: Moment) -> Bool {
   @machines.any(machine => machine.ready_at(now) is not none)
 }
 
-// Predicts the visit of a truck that arrives at `arrives`, given the other trucks' arrivals in
-// order. It loses any tie.
-pub fn Station.forecast(self, others: [Moment], arrives: Moment, now: Moment) -> Forecast {
+// Predicts the visit of the truck that has `place`, given the other trucks' places in order.
+pub fn Station.forecast(self, others: [Place], place: Place, now: Moment) -> Forecast {
   require @can_serve(now)
-  claim result.visit.starts >= arrives and result.visit.starts >= now
+  claim result.visit.starts >= place.arrives and result.visit.starts >= now
   claim result.visit.ends == result.visit.starts + @takes
 
   var ready = @machines.filter_map(machine => machine.ready_at(now))
-  ahead = others.partition_point(other => other <= arrives)
-  for other in others[..ahead] { _ = @serve(edit ready, other, now) }
+  ahead = others.partition_point(other => other <= place)
+  for other in others[..ahead] { _ = @serve(edit ready, other.arrives, now) }
 
   var ready_without = copy ready
-  starts = @serve(edit ready, max(arrives, now), now)
+  starts = @serve(edit ready, max(place.arrives, now), now)
 
   var holds_up = 0s
   for other in others[ahead..] {
-    holds_up += @serve(edit ready, other, now) - @serve(edit ready_without, other, now)
+    holds_up += @serve(edit ready, other.arrives, now)
+      - @serve(edit ready_without, other.arrives, now)
   }
 
-  Forecast { visit: Visit { arrives, starts, ends: starts + @takes }, holds_up }
+  Forecast { visit: Visit { arrives: place.arrives, starts, ends: starts + @takes }, holds_up }
 }
 
 // Gives a truck the first machine to be ready, and returns when its turn starts.

@@ -2,8 +2,10 @@
 
 import ../dispatcher { Dispatcher }
 import ../src/fleet { TruckId }
-import ../src/roads { JunctionId }
-import ./valley { ana, at, bia, caio, depot, fork, mill, near, near_gate, setup, start }
+import ../src/roads { JunctionId, RoadId }
+import ./valley {
+  ana, at, bia, caio, depot, fork, mill, near, near_gate, setup, shift_until, start,
+}
 
 // Asks for an order, and returns the minute when the truck's turn would start at its next stop.
 fn turn(edit dispatcher: Dispatcher, truck: TruckId, junction: JunctionId, minute: Int) -> Int? {
@@ -73,6 +75,39 @@ test "the mill's queue goes by who arrives first, and not by who was added or as
   expect turn(edit dispatcher, bia, depot, 0) == 10
   expect turn(edit dispatcher, caio, depot, 5) == 20
   expect turn(edit dispatcher, caio, near_gate, 5) == 40
+}
+
+test "trucks that join a queue at the same moment keep the order that they reported in" {
+  (first, second, third) = each((ana, bia, caio), (caio, bia, ana), (bia, caio, ana))
+  var at_stand = with_loaders(1), at_mill = with_loaded_trucks()
+  for minute in [0, 0, 5] {
+    expect turn(edit at_stand, first, near_gate, minute) == minute
+    expect turn(edit at_stand, second, near_gate, minute) == 20
+    expect turn(edit at_stand, third, near_gate, minute) == 40
+
+    expect turn(edit at_mill, first, mill, minute) == minute
+    expect turn(edit at_mill, second, mill, minute) == 10
+    expect turn(edit at_mill, third, mill, minute) == 20
+  }
+
+  expect at_stand.report_loads_left(near, 1) == [third, second]
+}
+
+test "the truck at the front of a queue isn't sent home for one that came with it" {
+  var dispatcher = with_loaders(1)
+  dispatcher.start_shift(bia, shift_until(900))
+  expect turn(edit dispatcher, ana, near_gate, 515) == 515
+  expect turn(edit dispatcher, bia, near_gate, 515) == 535
+  expect turn(edit dispatcher, ana, near_gate, 515) == 515
+}
+
+test "a truck that leaves a queue loses its place, however short the road" {
+  var layout = setup(10, 0)
+  layout.roads[RoadId(2)].empty_time = 0s
+  var dispatcher = start(layout)
+  expect turn(edit dispatcher, ana, near_gate, 0) == 0
+  expect turn(edit dispatcher, bia, near_gate, 1) == 20
+  expect turn(edit dispatcher, ana, fork, 2) == 21
 }
 
 test "the next loading is timed from the end of the last one" {
