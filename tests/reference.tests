@@ -1,0 +1,231 @@
+// A slow, plain dispatcher, written from README.md and NOTES.md. It counts in whole minutes, tries
+// every road again and again, and watches each queue minute by minute. It calls none of the
+// library's code.
+
+import ../dispatcher { Setup }
+import ../src/fleet { TruckId, Weights }
+import ../src/forest { AgeClass, StandId }
+import ../src/orders { Obstacle, Order }
+import ../src/policy { Policy }
+import ../src/queues { LoaderStatus }
+import ../src/roads { JunctionId }
+
+pub fn minutes(time: Duration) -> Int { time / 1m }
+pub fn minute_of(time: Moment) -> Int { minutes(time - Moment.epoch()) }
+
+pub type Stop = stand(StandId) | mill
+pub data Machine { status: LoaderStatus, free_since: Int }
+
+// A stop that a truck is expected at. It's `there` once it has joined the queue.
+pub data Booking { stop: Stop, arrives: Int, is_there: Bool }
+
+pub data Lorry {
+  id: TruckId,
+  weights: Weights,
+  home: JunctionId,
+  shift_ends: Int? = none,
+  load: (AgeClass, Int)? = none,
+  order: Order? = none,
+  bookings: List<Booking> = [],
+}
+
+pub data Reference {
+  world: Setup,
+  policy: Policy,
+  machines: Map<Stop, List<Machine>>,
+  // In the order that they were booked, which settles ties.
+  lorries: List<Lorry>,
+  yard: Map<AgeClass, Int> = Map(),
+  now: Int = 0,
+}
+
+// The minutes of one stop. The truck `reaches` it now if it's already in the queue.
+pub data Turn { booking: Booking, reaches: Int, starts: Int, ends: Int, holds_up: Int }
+
+// The stops that a truck would make, and when its driver would be home.
+pub data Plan { turns: List<Turn>, returns: Int }
+
+pub fn Lorry.stand(self) -> StandId? {
+  :stand(id) = @bookings.first()?.stop else return none
+  id
+}
+
+pub fn Lorry.wood(self) -> Int { @load?.1 else Int(@weights.full) - @weights.empty }
+
+pub fn Lorry.gross(self, is_loaded: Bool) -> Int {
+  @weights.empty + if is_loaded { @wood() } else { 0 }
+}
+
+pub fn Lorry.withdraw(edit self) {
+  @order = none
+  @bookings = []
+}
+
+pub fn Reference.drive(
+  self,
+  lorry: Lorry,
+  is_loaded: Bool,
+  from: JunctionId,
+  to: JunctionId,
+) -> Int? {
+  var best = Map.of_pairs([(from, 0)]), has_changed = true
+  while has_changed {
+    has_changed = false
+    for _, road in @world.roads {
+      if not (road.condition is :open(limit) and limit >= lorry.gross(is_loaded)) { continue }
+      takes = minutes(if is_loaded { road.loaded_time } else { road.empty_time })
+      for (a, b) in [road.ends, (road.ends.1, road.ends.0)] {
+        time = (best.get(a) else continue) + takes
+        if best.get(b) is some(known) and known <= time { continue }
+        best[b] = time
+        has_changed = true
+      }
+    }
+  }
+
+  best.get(to)
+}
+
+pub fn Reference.promised(self, stand: StandId) -> Size {
+  @lorries.count(lorry => lorry.stand() == stand)
+}
+
+fn Reference.usable_from(self, stop: Stop) -> List<Int> {
+  @machines[stop].filter_map(machine => match machine.status {
+    :working => machine.free_since
+    :down_until(repair) if minute_of(repair) >= @now => minute_of(repair)
+    :down_until(_) | :down => none
+  })
+}
+
+data Arrival { is_asking: Bool, minute: Int }
+
+// Returns the minute when each truck in the line starts to be served.
+fn Reference.watch(self, stop: Stop, takes: Int, line: [Arrival]) -> List<Int> {
+  var busy_until = @usable_from(stop), starts = List<Int>()
+  var minute = line.first()?.minute else 0
+  while starts.size < line.size {
+    for edit until in busy_until {
+      while until <= minute and line.get(starts.size) is some(next) {
+        if next.minute > minute or (next.is_asking and minute < @now) { break }
+        starts.push(minute)
+        until = max(minute + takes, @now)
+      }
+    }
+
+    minute += 1
+  }
+
+  starts
+}
+
+fn Reference.turn(
+  self,
+  lorry: Lorry,
+  stop: Stop,
+  reaches: Int,
+  is_there: Bool,
+  takes: Int,
+) -> Turn {
+  held = lorry.bookings.find_where(held => held.stop == stop and held.is_there and is_there)
+  arrives = if held is some(i) { lorry.bookings[i].arrives } else { reaches }
+
+  var line = List<Arrival>()
+  for other in @lorries {
+    if other.id == lorry.id {
+      if held is not none { line.push(Arrival { is_asking: true, minute: arrives }) }
+    } else if other.bookings.first_where(booking => booking.stop == stop) is some(booking) {
+      minute = if booking.is_there { booking.arrives } else { max(booking.arrives, @now) }
+      line.push(Arrival { is_asking: false, minute })
+    }
+  }
+
+  if held is none { line.push(Arrival { is_asking: true, minute: arrives }) }
+  line.sort_by(arrival => arrival.minute)
+
+  all_starts = @watch(stop, takes, line)
+  starts = all_starts[line.find_where(arrival => arrival.is_asking) else panic("it's in line")]
+  without = @watch(stop, takes, line.filter(arrival => not arrival.is_asking))
+  Turn {
+    booking: Booking { stop, arrives, is_there },
+    reaches,
+    starts,
+    ends: starts + takes,
+    holds_up: all_starts.sum() - starts - without.sum(),
+  }
+}
+
+// Plans a delivery, whether or not the shift has time for it.
+pub fn Reference.delivery(self, lorry: Lorry, from: JunctionId, leaves: Int) -> Plan
+    fails Obstacle {
+  mill = @world.mill
+  to_mill = @drive(lorry, true, from, mill.junction) else fail :no_road
+  to_home = @drive(lorry, false, mill.junction, lorry.home) else fail :no_road
+  is_there = lorry.load is not none and from == mill.junction
+  turn = @turn(lorry, :mill, leaves + to_mill, is_there, minutes(mill.unloading_time))
+  Plan { turns: [turn], returns: turn.ends + to_home }
+}
+
+// Plans a trip, whether or not the shift has time for it.
+pub fn Reference.trip(self, lorry: Lorry, here: JunctionId, id: StandId) -> Plan fails Obstacle {
+  stand = @world.stands[id]
+  to_others = @lorries.count(other => other.id != lorry.id and other.stand() == id)
+  if to_others >= stand.loads_left { fail :no_wood }
+  if @usable_from(:stand(id)).is_empty() { fail :no_loader }
+
+  out = @drive(lorry, false, here, stand.junction) else fail :no_road
+  turn = @turn(lorry, :stand(id), @now + out, here == stand.junction, minutes(stand.loading_time))
+  back = @delivery(lorry, stand.junction, turn.ends)
+  Plan { turns: [turn, back.turns[0]], returns: back.returns }
+}
+
+// The earliest end of a shift that allows the plan.
+pub fn Reference.needs_until(self, lorry: Lorry, plan: Plan) -> Int {
+  is_new_trip = plan.turns[0].booking.stop is :stand(id) and lorry.stand() != id
+  plan.returns + if is_new_trip { minutes(@policy.shift_margin) } else { 0 }
+}
+
+// Every plan that has wood, a loader and roads, and the obstacles that the others met.
+pub fn Reference.options(self, lorry: Lorry, here: JunctionId) -> (List<Plan>, List<Obstacle>) {
+  var plans = List<Plan>(), obstacles = List<Obstacle>()
+  if lorry.load is none {
+    for id, _ in @world.stands {
+      plans.push(@trip(lorry, here, id)) catch obstacle { obstacles.push(obstacle) }
+    }
+  } else {
+    plans.push(@delivery(lorry, here, @now)) catch obstacle { obstacles.push(obstacle) }
+  }
+
+  (plans, obstacles)
+}
+
+fn Reference.mix_handicap(self, lorry: Lorry, class: AgeClass) -> Duration {
+  var wood = @yard.map((age, kilograms) => (age, kilograms))
+  for other in @lorries.filter(other => other.id != lorry.id) {
+    if other.load is some(load) { wood.push(load) }
+    if other.stand() is some(id) { wood.push((@world.stands[id].age_class, other.wood())) }
+  }
+
+  of_class = wood.filter(pile => pile.0 == class).sum(pile => pile.1)
+  hundredths = of_class * 10_000 / max(wood.sum(pile => pile.1), 1) - @world.recipe[class] * 100
+  limit = @policy.mix_time_limit
+  (@policy.mix_time_per_point * hundredths / 100).clamp(-limit, limit)
+}
+
+pub fn Reference.cost(self, lorry: Lorry, plan: Plan) -> Duration {
+  loading = plan.turns[0]
+  :stand(id) = loading.booking.stop else return 0s
+  is_under_way = lorry.stand() == id
+  waits = loading.starts - loading.reaches
+  queueing = waits + if is_under_way { 0 } else { loading.holds_up }
+
+  var cost = (plan.turns[1].ends - @now - waits) * 1m
+  if @yard.values().sum() < Int(@policy.low_yard) * 1000 {
+    cost += queueing * 1m
+  } else {
+    cost += queueing * @policy.queue_weight * 1m
+    cost += @mix_handicap(lorry, @world.stands[id].age_class)
+  }
+
+  if is_under_way { cost - @policy.diversion_gain } else { cost }
+}
