@@ -1,6 +1,10 @@
 // Sends each emptied timber truck to a harvest site. The calling service keeps the radios and the
 // clock. It reports what happens, and asks for an order whenever a truck reaches a junction.
 
+import ./src/facts {
+  adds_wood, frees_one, has_opened_mill, has_opened_stand, keeps_layout, keeps_other_stands,
+  kilograms_of, loaders_at, sets_status,
+}
 import ./src/fleet {
   Cargo, Fleet, Shift, Truck, TruckId, Weights, only_withdraws, promised_loads, withdraw_excess,
 }
@@ -80,14 +84,47 @@ pub type Dispatcher {
   claim every method except [start_shift, end_shift] {
     every id, truck in old @trucks { @trucks.get(id)?.shift == truck.shift }
   }
+  // Orders change only by being given or withdrawn.
+  claim every method except [
+    add_truck,
+    start_shift,
+    end_shift,
+    next_order,
+    report_loaded,
+    report_unloaded,
+    report_loads_left,
+  ] { identical(@trucks, old @trucks) }
   // Nothing but a report makes it forget that a road is closed or weak.
   claim every method except [report_road] {
     identical(@forest.network.roads, old @forest.network.roads)
+  }
+  // The same goes for the loaders, the cranes and the yard. The rest stays as it was set up.
+  claim every method except [add_stand, report_loaded, report_loader] {
+    every stand: StandId { loaders_at(@forest, stand) == loaders_at(old @forest, stand) }
+  }
+  claim every method except [report_unloaded] { identical(@forest.mill, old @forest.mill) }
+  claim every method except [report_unloaded, report_yard] { identical(@yard, old @yard) }
+  claim every method {
+    keeps_layout(old @forest, @forest)
+      and @policy == old @policy
+      and identical(@yard.recipe, old @yard.recipe)
   }
 
 // Starts with every loader working, an empty yard and no trucks.
 export fn Dispatcher.new(setup: Setup, policy: Policy, now: Moment) -> Dispatcher fails Problem {
   claim if succeeds { identical(result.forest.network.roads, setup.roads) }
+  claim if succeeds { has_opened_mill(result.forest.mill, setup.mill, now) }
+  claim if succeeds {
+    every id, stand in setup.stands { has_opened_stand(result.forest, id, stand, now) }
+  }
+
+  claim if succeeds {
+    result.policy == policy
+      and identical(result.yard.recipe, setup.recipe)
+      and result.yard.stock.is_empty()
+      and result.trucks.is_empty()
+  }
+
   claim if succeeds {
     every id: StandId {
       loads_at(result.forest, id) == (setup.stands.get(id)?.loads_left else 0)
@@ -105,7 +142,13 @@ export fn Dispatcher.new(setup: Setup, policy: Policy, now: Moment) -> Dispatche
 
 // Opens another stand. To close one, report that it has no loads left.
 export fn Dispatcher.add_stand(edit self, id: StandId, stand: Stand, now: Moment) fails Problem {
+  claim succeeds
+    == (not (old @forest.stands).has(id)
+      and @forest.network.has_junction(stand.junction)
+      and @yard.recipe.has(stand.age_class))
   claim if succeeds { sets_loads(old @forest, @forest, id, stand.loads_left) }
+  claim if succeeds { has_opened_stand(@forest, id, stand, now) }
+  claim keeps_other_stands(old @forest, @forest, id)
 
   if @forest.stands.has(id) { fail :duplicate_stand(id) }
   check_junction(@forest.network, stand.junction)
@@ -115,7 +158,9 @@ export fn Dispatcher.add_stand(edit self, id: StandId, stand: Stand, now: Moment
 
 // Adds an empty truck, which has no driver until `start_shift`.
 export fn Dispatcher.add_truck(edit self, id: TruckId, weights: Weights) fails Problem {
+  claim succeeds == not (old @trucks).has(id)
   claim if succeeds { @trucks.get(id) == Truck { weights } }
+  claim keeps_others(old @trucks, @trucks, id)
 
   if @trucks.has(id) { fail :duplicate_truck(id) }
   @trucks[id] = Truck { weights }
@@ -124,7 +169,11 @@ export fn Dispatcher.add_truck(edit self, id: TruckId, weights: Weights) fails P
 // Gives a truck a new driver, or changes its driver's shift. Its order is withdrawn, so ask for
 // another.
 export fn Dispatcher.start_shift(edit self, id: TruckId, shift: Shift) fails Problem {
-  claim if succeeds { @trucks.get(id)?.shift == shift }
+  claim succeeds == ((old @trucks).has(id) and @forest.network.has_junction(shift.home))
+  claim if succeeds {
+    @trucks.get(id)?.shift == shift and @trucks.get(id)?.order is none
+  }
+
   claim keeps_others(old @trucks, @trucks, id)
 
   check_junction(@forest.network, shift.home)
@@ -136,6 +185,8 @@ export fn Dispatcher.start_shift(edit self, id: TruckId, shift: Shift) fails Pro
 // Takes a truck out of service, as when it breaks down or has no relief driver, and withdraws its
 // order.
 export fn Dispatcher.end_shift(edit self, id: TruckId) fails Problem {
+  claim succeeds == (old @trucks).has(id)
+  claim @trucks.get(id)?.shift is none and @trucks.get(id)?.order is none
   claim keeps_others(old @trucks, @trucks, id)
 
   edit truck = @trucks.get(id) else fail :unknown_truck(id)
@@ -161,6 +212,8 @@ export fn Dispatcher.next_order(edit self, id: TruckId, at: JunctionId, now: Mom
       }
   }
 
+  claim keeps_others(old @trucks, @trucks, id)
+
   check_junction(@forest.network, at)
   truck = @trucks.get(id) else fail :unknown_truck(id)
   shift = truck.shift else fail :no_driver(id)
@@ -182,7 +235,24 @@ export fn Dispatcher.report_loaded(
   gross: Kilograms,
   now: Moment,
 ) -> List<TruckId> fails Problem {
-  claim if succeeds { @trucks.get(id)?.cargo?.gross == gross }
+  claim succeeds
+    == ((old @forest.stands).has(from)
+      and (old @trucks).get(id) is some(before)
+      and before.cargo is none
+      and gross > before.weights.empty)
+  claim if succeeds {
+    @trucks.get(id)?.cargo?.gross == gross and @trucks.get(id)?.order is none
+  }
+
+  claim if succeeds {
+    @trucks.get(id)?.cargo?.age_class == @forest.stands.get(from)?.age_class
+  }
+
+  claim if succeeds {
+    frees_one(loaders_at(old @forest, from), loaders_at(@forest, from), now)
+  }
+
+  claim keeps_other_stands(old @forest, @forest, from)
   claim every other, before in old @trucks {
     other == id or @trucks.get(other)?.cargo == before.cargo
   }
@@ -212,6 +282,19 @@ export fn Dispatcher.report_loaded(
 
 // Reports that a truck has been emptied at the mill. That ends its order.
 export fn Dispatcher.report_unloaded(edit self, id: TruckId, now: Moment) fails Problem {
+  claim succeeds == ((old @trucks).get(id)?.cargo is not none)
+  claim if succeeds {
+    @trucks.get(id)?.cargo is none and @trucks.get(id)?.order is none
+  }
+
+  claim if succeeds {
+    frees_one(old @forest.mill.station.machines, @forest.mill.station.machines, now)
+  }
+
+  claim if (old @trucks).get(id) is some(before) and before.cargo is some(load) {
+    adds_wood(old @yard, @yard, load.age_class, load.gross - before.weights.empty)
+  }
+
   claim keeps_others(old @trucks, @trucks, id)
 
   edit truck = @trucks.get(id) else fail :unknown_truck(id)
@@ -258,6 +341,12 @@ export fn Dispatcher.report_loader(
   status: LoaderStatus,
   now: Moment,
 ) -> List<TruckId> fails Problem {
+  claim succeeds == (loader < loaders_at(old @forest, id).size)
+  claim if succeeds {
+    sets_status(loaders_at(old @forest, id), loaders_at(@forest, id), loader, status, now)
+  }
+
+  claim keeps_other_stands(old @forest, @forest, id)
   claim if succeeds and status != :working {
     every truck_id, truck in @trucks {
       if truck.order is some(:fetch(trip)) and trip.stand == id { result.has(truck_id) }
@@ -289,12 +378,24 @@ export fn Dispatcher.report_loads_left(edit self, id: StandId, loads_left: u32) 
 // Reports all of the wood in the mill's yard. An age class that's left out has none. Only this
 // tells the dispatcher what the mill has used, so call it regularly.
 export fn Dispatcher.report_yard(edit self, stock: Map<AgeClass, Tonnes>) fails Problem {
+  claim succeeds == every class, _ in stock { @yard.recipe.has(class) }
+  claim if succeeds {
+    every class: AgeClass {
+      kilograms_of(@yard, class) == (stock.get(class) else 0) * 1000
+    }
+  }
+
   for class, _ in stock { check_age_class(@yard, class) }
   @yard.set_stock(stock)
 }
 
 // Returns how many loads a stand has left, and how many of those are promised to trucks.
 export fn Dispatcher.loads(self, id: StandId) -> Loads fails Problem {
+  claim succeeds == @forest.stands.has(id)
+  claim if succeeds {
+    result.left == loads_at(@forest, id) and result.promised == promises(@trucks, id)
+  }
+
   stand = @forest.stands.get(id) else fail :unknown_stand(id)
   Loads { left: stand.loads_left, promised: promised_loads(@trucks, id) }
 }

@@ -14,7 +14,7 @@ pub type Recipe = Map<AgeClass, Percent>
 const kilograms_per_tonne = 1000
 
 // `stock` is in kilograms. It's the last report, and what has been unloaded since.
-pub type Yard { pub readonly recipe: Recipe, stock: Map<AgeClass, Int> = Map() }
+pub type Yard { pub readonly recipe: Recipe, pub readonly stock: Map<AgeClass, Int> = Map() }
 
 pub fn Yard.new(take recipe: Recipe) -> Yard { Yard { recipe } }
 

@@ -76,7 +76,7 @@ fn Planner.find_work(self) -> Order fails Obstacle {
   claim if succeeds and result is :fetch(trip) { @may_assign(trip) }
 
   if @request.truck.cargo is none { return :fetch(@best_trip()) }
-  :deliver(@plan_delivery(@request.at, @request.now))
+  :deliver(@plan_delivery(@request.at, @request.now, @request.truck.place_at_mill()))
 }
 
 // A trip that keeps every rule. `queueing` is this truck's wait at the stand and the waits that it
@@ -140,7 +140,7 @@ fn Planner.consider(self, id: StandId, stand: Harvest) -> Candidate fails Obstac
   loading = forecast.visit
 
   margin = if is_under_way { 0s } else { @policy.shift_margin }
-  delivery = @plan_delivery(stand.site.junction, loading.ends)
+  delivery = @plan_delivery(stand.site.junction, loading.ends, none)
   if delivery.to_home.arrives + margin > @request.shift.ends { fail :no_time }
 
   // The trucks behind one that's under way have allowed for it already. To charge it for them too
@@ -159,13 +159,15 @@ fn place_after(route: Route, held: Place?) -> Place {
   if route.legs.is_empty() and held is some(place) { place } else { Place.newcomer(route.arrives) }
 }
 
-fn Planner.plan_delivery(self, from: JunctionId, leaves: Moment) -> Delivery fails Obstacle {
+fn Planner.plan_delivery(self, from: JunctionId, leaves: Moment, held: Place?) -> Delivery
+    fails Obstacle {
+  proved require held is none or leaves == @request.now
   claim if succeeds {
     is_sound_delivery(@forest, @request.truck, @request.shift, result, from, leaves)
   }
 
   to_mill = @loaded_to_mill.route_from(from, leaves) else fail :no_road
-  place = place_after(to_mill, @request.truck.place_at_mill())
+  place = place_after(to_mill, held)
   unloading = @forest.mill.station.forecast(@traffic.at_mill, place, @request.now).visit
   to_home = @empty_from_mill.route_to(@request.shift.home, unloading.ends) else fail :no_road
   if to_home.arrives > @request.shift.ends { fail :no_time }

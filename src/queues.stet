@@ -1,6 +1,7 @@
 // Predicts the queue at a station, which is a stand's loaders or the mill's cranes. Trucks are
 // served in the order that they arrive, each by the first machine that comes free.
 
+import ./facts { frees_one, sets_status }
 import ./roads { Span }
 
 pub type MachineCount = u8 where it >= 1
@@ -28,9 +29,10 @@ pub data Forecast { visit: Visit, holds_up: Duration }
 
 // The service doesn't report when a machine starts on a truck, so that's worked out from
 // `free_since`.
-data Machine { status: LoaderStatus, free_since: Moment }
+pub data Machine { status: LoaderStatus, free_since: Moment }
 
-pub type Station { pub readonly takes: Span, machines: List<Machine> }
+pub type Station { pub readonly takes: Span, pub readonly machines: List<Machine> }
+  claim @machines.size >= 1
 
 pub fn Station.new(count: MachineCount, takes: Span, now: Moment) -> Station {
   Station { takes, machines: List.filled(count, Machine { status: :working, free_since: now }) }
@@ -40,6 +42,7 @@ pub fn Station.machine_count(self) -> Size { @machines.size }
 
 pub fn Station.set_status(edit self, index: Size, status: LoaderStatus, now: Moment) {
   require index < @machine_count()
+  claim sets_status(old @machines, @machines, index, status, now)
 
   // Hearing again that a machine works mustn't restart the truck that it's serving.
   if @machines[index].status != status { @machines[index] = Machine { status, free_since: now } }
@@ -47,6 +50,8 @@ pub fn Station.set_status(edit self, index: Size, status: LoaderStatus, now: Mom
 
 // Records that a truck has been served, by the working machine that has been at it longest.
 pub fn Station.finish_truck(edit self, now: Moment) {
+  claim frees_one(old @machines, @machines, now)
+
   index = @machines.find_min_by(machine => (machine.status != :working, machine.free_since))
   if index is some(at) { @machines[at].free_since = now }
 }
