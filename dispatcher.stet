@@ -13,6 +13,7 @@ import ./src/mix { Recipe, Tonnes, Yard }
 import ./src/orders { Order }
 import ./src/planner { Request, choose_order }
 import ./src/policy { Policy }
+import ./src/predictions { allows_for_queues }
 import ./src/queues { LoaderStatus }
 import ./src/roads { Condition, JunctionId, Kilograms, Network, Road, RoadId }
 import ./src/rules {
@@ -70,7 +71,7 @@ pub type Dispatcher {
   claim every method {
     if fails { identical(self, old self) }
   }
-  claim every _, truck in @trucks { is_home_in_time(truck) }
+  claim every _, truck in @trucks { is_home_in_time(truck) and truck.ticket <= @last_ticket }
   claim every method except [add_stand, report_loaded, report_loads_left] {
     every stand: StandId { loads_at(@forest, stand) == loads_at(old @forest, stand) }
   }
@@ -213,6 +214,11 @@ export fn Dispatcher.next_order(edit self, id: TruckId, at: JunctionId, now: Mom
   }
 
   claim keeps_others(old @trucks, @trucks, id)
+  claim if succeeds { @last_ticket > old @last_ticket }
+  claim if succeeds and (old @trucks).get(id) is some(before) and before.shift is some(on_duty) {
+    asked = Request { id, truck: before, shift: on_duty, at, now }
+    allows_for_queues(@forest, old @trucks, asked, result)
+  }
 
   check_junction(@forest.network, at)
   truck = @trucks.get(id) else fail :unknown_truck(id)

@@ -5,6 +5,7 @@ import ./forest { Forest, Harvest, StandId }
 import ./mix { Yard }
 import ./orders { Delivery, Obstacle, Order, Trip, Wait }
 import ./policy { Policy }
+import ./predictions { allows_for_queues, held_at_mill, queues_at_mill, queues_at_stand }
 import ./queues { Place }
 import ./roads { JunctionId, Route, Ways }
 import ./rules { is_sound_delivery, is_sound_order, is_sound_trip, loads_at, promises }
@@ -25,6 +26,7 @@ type Planner {
   loaded_to_mill: Ways,
   empty_from_mill: Ways,
 }
+  claim @traffic.is_view_of(@trucks, @request.id, @request.now)
   claim @from_here.is_search_of(@forest.network, @request.at, @request.truck.rig())
   claim @loaded_to_mill.is_search_of(
     @forest.network,
@@ -52,7 +54,7 @@ pub fn choose_order(
   policy: Policy,
   request: Request,
 ) -> Order {
-  claim request.allows(forest, result)
+  claim request.allows(forest, result) and allows_for_queues(forest, trucks, request, result)
   claim if result is :fetch(trip) { request.finds_load(forest, trucks, trip.stand) }
 
   truck = request.truck
@@ -73,6 +75,7 @@ pub fn choose_order(
 
 fn Planner.find_work(self) -> Order fails Obstacle {
   claim if succeeds { @request.allows(@forest, result) }
+  claim if succeeds { allows_for_queues(@forest, @trucks, @request, result) }
   claim if succeeds and result is :fetch(trip) { @may_assign(trip) }
 
   if @request.truck.cargo is none { return :fetch(@best_trip()) }
@@ -86,6 +89,8 @@ data Candidate { trip: Trip, working: Duration, queueing: Duration }
 spec fn Planner.may_assign(self, trip: Trip) -> Bool {
   is_sound_trip(@forest, @request.truck, @request.shift, trip, @request.at, @request.now)
     and @request.finds_load(@forest, @trucks, trip.stand)
+    and queues_at_stand(@forest, @trucks, @request, trip)
+    and queues_at_mill(@forest, @trucks, @request, none, trip.delivery)
 }
 
 fn Planner.best_trip(self) -> Trip fails Obstacle {
@@ -164,6 +169,16 @@ fn Planner.plan_delivery(self, from: JunctionId, leaves: Moment, held: Place?) -
   proved require held is none or leaves == @request.now
   claim if succeeds {
     is_sound_delivery(@forest, @request.truck, @request.shift, result, from, leaves)
+  }
+
+  claim if succeeds {
+    queues_at_mill(
+      @forest,
+      @trucks,
+      @request,
+      if from == @forest.mill.junction { held } else { none },
+      result,
+    )
   }
 
   to_mill = @loaded_to_mill.route_from(from, leaves) else fail :no_road

@@ -2,6 +2,7 @@
 // served in the order that they arrive, each by the first machine that comes free.
 
 import ./facts { frees_one, sets_status }
+import ./predictions { after_all, after_one, next_turn, turn, usable, usable_from }
 import ./roads { Span }
 
 pub type MachineCount = u8 where it >= 1
@@ -57,6 +58,8 @@ pub fn Station.finish_truck(edit self, now: Moment) {
 }
 
 fn Machine.ready_at(self, now: Moment) -> Moment? {
+  claim result == usable_from(self, now)
+
   match @status {
     :working => @free_since
     :down_until(repaired) if repaired >= now => repaired
@@ -65,18 +68,29 @@ fn Machine.ready_at(self, now: Moment) -> Moment? {
 }
 
 pub fn Station.can_serve(self, now: Moment) -> Bool {
+  claim result == (usable(self, now).size > 0)
+
   @machines.any(machine => machine.ready_at(now) is not none)
 }
 
 // Predicts the visit of the truck that has `place`, given the other trucks' places in order.
 pub fn Station.forecast(self, others: [Place], place: Place, now: Moment) -> Forecast {
   require @can_serve(now)
+  proved require others.is_sorted()
+  claim result.visit.arrives == place.arrives
+    and result.visit.starts == turn(self, others, place, now)
   claim result.visit.starts >= place.arrives and result.visit.starts >= now
   claim result.visit.ends == result.visit.starts + @takes
 
   var ready = @machines.filter_map(machine => machine.ready_at(now))
   ahead = others.partition_point(other => other <= place)
-  for other in others[..ahead] { _ = @serve(edit ready, other.arrives, now) }
+  prove ready == usable(self, now)
+  prove ahead == others.count(other => other <= place)
+  for i, other in others[..ahead] {
+    invariant ready == after_all(usable(self, now), others[..i], @takes, now)
+
+    _ = @serve(edit ready, other.arrives, now)
+  }
 
   var ready_without = copy ready
   starts = @serve(edit ready, max(place.arrives, now), now)
@@ -92,6 +106,9 @@ pub fn Station.forecast(self, others: [Place], place: Place, now: Moment) -> For
 
 // Gives a truck the first machine to be ready, and returns when its turn starts.
 fn Station.serve(self, edit ready: [Moment], arrives: Moment, now: Moment) -> Moment {
+  claim result == next_turn(old ready, arrives)
+  claim ready == after_one(old ready, arrives, @takes, now)
+
   first = ready.find_min_by(time => time) else panic("a forecast has at least one machine")
   starts = max(ready[first], arrives)
 

@@ -132,7 +132,9 @@ fn is_sooner(a: Reached, b: Reached) -> Bool { a.after < b.after }
 // Returns the route from `start` to the root, if there is one.
 pub fn Ways.route_from(self, start: JunctionId, leaves: Moment) -> Route? {
   claim if result is some(route) {
-    route.leaves == leaves and is_drivable(@roads, route, @rig, start, @root)
+    route.leaves == leaves
+      and is_drivable(@roads, route, @rig, start, @root)
+      and route.legs.is_empty() == (start == @root)
   }
 
   timed(try @hops_from(start), leaves)
@@ -141,7 +143,9 @@ pub fn Ways.route_from(self, start: JunctionId, leaves: Moment) -> Route? {
 // Returns the route from the root to `end`, if there is one.
 pub fn Ways.route_to(self, end: JunctionId, leaves: Moment) -> Route? {
   claim if result is some(route) {
-    route.leaves == leaves and is_drivable(@roads, route, @rig, @root, end)
+    route.leaves == leaves
+      and is_drivable(@roads, route, @rig, @root, end)
+      and route.legs.is_empty() == (end == @root)
   }
 
   hops = try @hops_from(end)
@@ -152,6 +156,8 @@ fn Ways.hops_from(self, start: JunctionId) -> List<Hop>? {
   claim if result is some(hops) {
     is_chain(hops, start, @root) and every hop in hops { is_sound(hop, @roads, @rig) }
   }
+
+  claim if start == @root { result is some(hops) and hops.is_empty() }
 
   var hops = List<Hop>(), at = start
   while at != @root {

@@ -2,15 +2,35 @@
 
 import ./fleet { Fleet, Truck, TruckId }
 import ./forest { StandId }
+import ./predictions { line_at_mill, line_at_stand, others_at_mill, others_at_stand }
 import ./queues { Place, Visit }
 import ./roads { Route }
 
 // Each list of arrivals is in order.
 pub type Traffic { at_stands: Map<StandId, List<Place>>, pub readonly at_mill: List<Place> }
 
+spec fn listed(lines: Map<StandId, List<Place>>, stand: StandId) -> [Place] {
+  if lines.get(stand) is some(line) { line } else { [] }
+}
+
+pub spec fn Traffic.is_view_of(self, trucks: Fleet, asking: TruckId, now: Moment) -> Bool {
+  @at_mill == line_at_mill(trucks, asking, now) and every stand: StandId {
+    listed(@at_stands, stand) == line_at_stand(trucks, asking, stand, now)
+  }
+}
+
 pub fn Traffic.new(trucks: Fleet, asking: TruckId, now: Moment) -> Traffic {
+  claim result.is_view_of(trucks, asking, now)
+
   var at_stands = Map<StandId, List<Place>>(), at_mill = List<Place>()
+  spec all = trucks.entry_list()
   for id, truck in trucks {
+    invariant at_mill == others_at_mill(all[..all.size - _rest.size()], asking, now)
+    invariant every stand: StandId {
+      listed(at_stands, stand)
+        == others_at_stand(all[..all.size - _rest.size()], asking, stand, now)
+    }
+
     if id == asking { continue }
     match truck.order {
       some(:fetch(trip)) => {
@@ -24,7 +44,9 @@ pub fn Traffic.new(trucks: Fleet, asking: TruckId, now: Moment) -> Traffic {
     }
   }
 
+  spec unsorted = at_stands
   for _, edit arrivals in at_stands { arrivals.sort() }
+  prove every stand: StandId { listed(at_stands, stand) == listed(unsorted, stand).sorted() }
   at_mill.sort()
   Traffic { at_stands, at_mill }
 }

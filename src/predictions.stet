@@ -1,0 +1,165 @@
+// How long a truck should queue, as the claims state it. Nothing here calls the code that it
+// judges.
+
+import ./fleet { Fleet, Truck, TruckId }
+import ./forest { Forest, Site, StandId }
+import ./orders { Delivery, Order, Trip }
+import ./planner { Request }
+import ./queues { Machine, Place, Station, Visit }
+import ./roads { JunctionId, Route, Span }
+
+// When a machine can next be counted on, if it can.
+pub spec fn usable_from(machine: Machine, now: Moment) -> Moment? {
+  if machine.status == :working { return machine.free_since }
+  if machine.status is :down_until(repair) and now <= repair { repair } else { none }
+}
+
+pub spec fn usable(station: Station, now: Moment) -> [Moment] {
+  station.machines.filter_map(machine => usable_from(machine, now))
+}
+
+// The machine that's free first.
+pub spec fn soonest(free: [Moment]) -> Int {
+  claim free.size == 0 or 0 <= result < free.size
+  claim every time in free { free[result] <= time }
+  claim every i in 0..result { free[result] < free[i] }
+
+  if free.size <= 1 { return 0 }
+  earlier = soonest(free[..free.size - 1])
+  if free[free.size - 1] < free[earlier] { free.size - 1 } else { earlier }
+}
+
+// When the next truck's turn starts, if the machines are free at these times.
+pub spec fn next_turn(free: [Moment], arrives: Moment) -> Moment {
+  if free.size == 0 { arrives } else { max(free[soonest(free)], arrives) }
+}
+
+// The truck takes the machine for its full time, and until now if it hasn't yet said that it's
+// done.
+pub spec fn after_one(free: [Moment], arrives: Moment, takes: Span, now: Moment) -> [Moment] {
+  if free.size == 0 { return free }
+  free.with_item_at(soonest(free), max(next_turn(free, arrives) + takes, now))
+}
+
+// When each machine is free, once a line of trucks has been served in order.
+pub spec fn after_all(free: [Moment], line: [Place], takes: Span, now: Moment) -> [Moment] {
+  claim result.size == free.size
+
+  last = line.last() else return free
+  after_one(after_all(free, line[..line.size - 1], takes, now), last.arrives, takes, now)
+}
+
+// The turn of the truck that has `place`. Every truck ahead of it in the line is served first.
+pub spec fn turn(station: Station, line: [Place], place: Place, now: Moment) -> Moment {
+  ahead = line[..line.count(other => other <= place)]
+  next_turn(after_all(usable(station, now), ahead, station.takes, now), max(place.arrives, now))
+}
+
+// A truck that isn't there yet can't have arrived before now.
+spec fn expected(truck: Truck, visit: Visit, is_there: Bool, now: Moment) -> Place {
+  Place {
+    arrives: if is_there or visit.arrives > now { visit.arrives } else { now },
+    ticket: truck.ticket,
+  }
+}
+
+pub spec fn expected_at_stand(truck: Truck, stand: StandId, now: Moment) -> Place? {
+  :fetch(trip) = truck.order else return none
+  if trip.stand != stand { return none }
+  expected(truck, trip.loading, trip.to_stand.legs.size == 0, now)
+}
+
+pub spec fn expected_at_mill(truck: Truck, now: Moment) -> Place? {
+  match truck.order {
+    some(:fetch(trip)) => expected(truck, trip.delivery.unloading, false, now)
+    some(:deliver(delivery)) =>
+      expected(truck, delivery.unloading, delivery.to_mill.legs.size == 0, now)
+    some(:go_home(_) | :wait(_)) | none => none
+  }
+}
+
+pub type Entry = MapEntry<TruckId, Truck>
+
+pub spec fn others_at_stand(
+  trucks: [Entry],
+  asking: TruckId,
+  stand: StandId,
+  now: Moment,
+) -> [Place] {
+  trucks.filter_map(it => if it.key == asking {
+    none
+  } else {
+    expected_at_stand(it.value, stand, now)
+  })
+}
+
+pub spec fn others_at_mill(trucks: [Entry], asking: TruckId, now: Moment) -> [Place] {
+  trucks.filter_map(it => if it.key == asking { none } else { expected_at_mill(it.value, now) })
+}
+
+// All of the other trucks that are bound for a stand, in the order that they'll be served.
+pub spec fn line_at_stand(trucks: Fleet, asking: TruckId, stand: StandId, now: Moment) -> [Place] {
+  others_at_stand(trucks.entry_list(), asking, stand, now).sorted()
+}
+
+pub spec fn line_at_mill(trucks: Fleet, asking: TruckId, now: Moment) -> [Place] {
+  others_at_mill(trucks.entry_list(), asking, now).sorted()
+}
+
+// A truck keeps the place that it holds. Otherwise it's behind all that arrive no later.
+pub spec fn place_for(held: Place?, arrives: Moment) -> Place {
+  held else Place { arrives, ticket: Int.max_value() }
+}
+
+pub spec fn held_at_stand(request: Request, stand: StandId, gate: JunctionId) -> Place? {
+  :fetch(trip) = request.truck.order else return none
+  if request.at != gate or trip.stand != stand or trip.to_stand.legs.size > 0 { return none }
+  Place { arrives: trip.loading.arrives, ticket: request.truck.ticket }
+}
+
+pub spec fn held_at_mill(request: Request, gate: JunctionId) -> Place? {
+  :deliver(delivery) = request.truck.order else return none
+  if request.at != gate or delivery.to_mill.legs.size > 0 { return none }
+  Place { arrives: delivery.unloading.arrives, ticket: request.truck.ticket }
+}
+
+spec fn is_turn(station: Station, line: [Place], place: Place, visit: Visit, now: Moment) -> Bool {
+  usable(station, now).size > 0
+    and visit.arrives == place.arrives
+    and visit.starts == turn(station, line, place, now)
+}
+
+pub spec fn queues_at_mill(
+  forest: Forest,
+  trucks: Fleet,
+  request: Request,
+  held: Place?,
+  delivery: Delivery,
+) -> Bool {
+  line = line_at_mill(trucks, request.id, request.now)
+  place = place_for(held, delivery.to_mill.arrives)
+  is_turn(forest.mill.station, line, place, delivery.unloading, request.now)
+}
+
+pub spec fn queues_at_stand(forest: Forest, trucks: Fleet, request: Request, trip: Trip) -> Bool {
+  stand = forest.stands.get(trip.stand) else return false
+  line = line_at_stand(trucks, request.id, trip.stand, request.now)
+  place = place_for(held_at_stand(request, trip.stand, stand.site.junction), trip.to_stand.arrives)
+  is_turn(stand.site.station, line, place, trip.loading, request.now)
+}
+
+// Each stop of the order starts just when the truck's turn comes.
+pub spec fn allows_for_queues(
+  forest: Forest,
+  trucks: Fleet,
+  request: Request,
+  order: Order,
+) -> Bool {
+  match order {
+    :fetch(trip) => queues_at_stand(forest, trucks, request, trip)
+      and queues_at_mill(forest, trucks, request, none, trip.delivery)
+    :deliver(delivery) =>
+      queues_at_mill(forest, trucks, request, held_at_mill(request, forest.mill.junction), delivery)
+    :go_home(_) | :wait(_) => true
+  }
+}
