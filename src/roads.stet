@@ -1,6 +1,8 @@
 // The road map, and the quickest routes over it that a given truck may drive.
 
-import ./rules { driving_time, is_drivable, is_passable }
+part proofs/roads
+
+import ./rules { driving_time, is_drivable, is_passable, is_quickest }
 
 // The service chooses its own numbers for junctions and roads.
 pub type JunctionId = distinct Int
@@ -30,10 +32,21 @@ pub data Route { leaves: Moment, legs: List<Leg>, arrives: Moment }
 pub data Rig { weight: Kilograms, is_loaded: Bool }
 
 pub type Network { pub readonly roads: Map<RoadId, Road>, exits: Map<JunctionId, List<RoadId>> }
+  claim every id, road in @roads {
+    is_exit(@exits, road.ends.0, id) and is_exit(@exits, road.ends.1, id)
+  }
+
+spec fn is_exit(exits: Map<JunctionId, List<RoadId>>, junction: JunctionId, id: RoadId) -> Bool {
+  exits.get(junction) is some(ids) and ids.has(id)
+}
 
 pub fn Network.new(take roads: Map<RoadId, Road>) -> Network {
   var exits = Map<JunctionId, List<RoadId>>()
   for id, road in roads {
+    invariant every done, it in roads {
+      _rest.has(done) or (is_exit(exits, it.ends.0, done) and is_exit(exits, it.ends.1, done))
+    }
+
     exits.get_or_insert(road.ends.0, []).push(id)
     exits.get_or_insert(road.ends.1, []).push(id)
   }
@@ -81,6 +94,42 @@ spec fn is_chain(hops: [Hop], from: JunctionId, to: JunctionId) -> Bool {
     and every i in 1..hops.size { hops[i].from == hops[i - 1].to }
 }
 
+type Times = Map<JunctionId, Duration>
+
+// Each junction that has a time was reached by a hop, from one whose time is that much less.
+spec fn is_tree(toward_root: Map<JunctionId, Hop>, quickest: Times, root: JunctionId) -> Bool {
+  quickest.get(root) == 0s and every junction, time in quickest {
+    time >= 0s
+      and (junction == root
+        or (toward_root.get(junction) is some(hop)
+          and quickest.get(hop.to) is some(before)
+          and before + hop.takes <= time))
+  }
+}
+
+// Driving this road from the junction, reached after `time`, gets nowhere sooner than is known.
+spec fn is_no_short_cut(
+  road: Road,
+  rig: Rig,
+  quickest: Times,
+  from: JunctionId,
+  time: Duration,
+) -> Bool {
+  to = if road.ends.0 == from { road.ends.1 } else { road.ends.0 }
+  not is_passable(road, rig, from, to)
+    or (quickest.get(to) is some(known) and known <= time + driving_time(road, rig))
+}
+
+spec fn is_explored(
+  roads: Map<RoadId, Road>,
+  rig: Rig,
+  quickest: Times,
+  from: JunctionId,
+  time: Duration,
+) -> Bool {
+  every _, road in roads { is_no_short_cut(road, rig, quickest, from, time) }
+}
+
 // The quickest ways between one junction, the root, and all others that a rig can reach. It borrows
 // the roads, so it can't outlive a change to them.
 pub type Ways {
@@ -88,7 +137,10 @@ pub type Ways {
   pub readonly rig: Rig,
   pub readonly root: JunctionId,
   toward_root: Map<JunctionId, Hop>,
+  quickest: Times,
 }
+  claim is_tree(@toward_root, @quickest, @root)
+  claim every junction, time in @quickest { is_explored(@roads, @rig, @quickest, junction, time) }
   claim every junction, hop in @toward_root { hop.from == junction and is_sound(hop, @roads, @rig) }
 
 pub spec fn Ways.is_search_of(self, network: Network, root: JunctionId, rig: Rig) -> Bool {
@@ -105,9 +157,28 @@ pub fn Network.ways(self, root: JunctionId, rig: Rig) -> Ways {
   frontier.push(Reached { junction: root, after: 0s }, is_sooner)
 
   while frontier.pop(is_sooner) is some(reached) {
+    invariant is_tree(toward_root, quickest, root)
+    invariant every junction, time in quickest {
+      frontier.items().has(Reached { junction, after: time })
+        or is_explored(@roads, rig, quickest, junction, time)
+    }
+
     if quickest.get(reached.junction) != reached.after { continue }
     exits = @exits.get(reached.junction) else continue
-    for id in exits {
+    for i, id in exits {
+      invariant is_tree(toward_root, quickest, root)
+        and quickest.get(reached.junction) == reached.after
+      invariant every junction, time in quickest {
+        junction == reached.junction
+          or frontier.items().has(Reached { junction, after: time })
+          or is_explored(@roads, rig, quickest, junction, time)
+      }
+
+      invariant every done in exits[..i] {
+        @roads.get(done) is some(it)
+          and is_no_short_cut(it, rig, quickest, reached.junction, reached.after)
+      }
+
       road = @roads.get(id) else panic("an exit is one of the roads")
       if not road.bears(rig) { continue }
 
@@ -122,7 +193,7 @@ pub fn Network.ways(self, root: JunctionId, rig: Rig) -> Ways {
     }
   }
 
-  Ways { roads: @roads, rig, root, toward_root }
+  Ways { roads: @roads, rig, root, toward_root, quickest }
 }
 
 data Reached { junction: JunctionId, after: Duration }
@@ -137,6 +208,9 @@ pub fn Ways.route_from(self, start: JunctionId, leaves: Moment) -> Route? {
       and route.legs.is_empty() == (start == @root)
   }
 
+  claim is_quickest(@roads, result, @rig, start, @root, leaves)
+
+  proof takes_at_least(self, start)
   timed(try @hops_from(start), leaves)
 }
 
@@ -148,8 +222,20 @@ pub fn Ways.route_to(self, end: JunctionId, leaves: Moment) -> Route? {
       and route.legs.is_empty() == (end == @root)
   }
 
+  claim is_quickest(@roads, result, @rig, @root, end, leaves)
+
+  proof takes_at_least(self, end)
   hops = try @hops_from(end)
   timed(hops.reversed().map(hop => Hop { ..hop, from: hop.to, to: hop.from }), leaves)
+}
+
+spec fn micros_of(hops: [Hop]) -> Int { hops.sum(hop => hop.takes.micros()) }
+
+// The longest Duration stands for any that's longer, and the last Moment for any that's later.
+spec fn is_within(micros: Int, time: Duration) -> Bool { min(micros, 1 << 60) <= time.micros() }
+
+spec fn is_reached_by(arrives: Moment, leaves: Moment, hops: [Hop]) -> Bool {
+  arrives.micros() == min(leaves.micros() + micros_of(hops), 1 << 59)
 }
 
 fn Ways.hops_from(self, start: JunctionId) -> List<Hop>? {
@@ -158,10 +244,16 @@ fn Ways.hops_from(self, start: JunctionId) -> List<Hop>? {
   }
 
   claim if start == @root { result is some(hops) and hops.is_empty() }
+  claim if @quickest.get(start) is some(time) {
+    result is some(hops) and is_within(micros_of(hops), time)
+  }
 
   var hops = List<Hop>(), at = start
   while at != @root {
     invariant is_chain(hops, start, at)
+    invariant if @quickest.get(start) is some(time) {
+      @quickest.get(at) is some(left) and is_within(micros_of(hops) + left.micros(), time)
+    }
 
     hop = try @toward_root.get(at)
     hops.push(hop)
@@ -183,9 +275,12 @@ spec fn follows(legs: [Leg], hops: [Hop], leaves: Moment) -> Bool {
 fn timed(hops: [Hop], leaves: Moment) -> Route {
   claim result.leaves == leaves and follows(result.legs, hops, leaves)
   claim result.arrives == (result.legs.last()?.arrives else leaves)
+  claim is_reached_by(result.arrives, leaves, hops)
 
   var legs = List<Leg>(), arrives = leaves
-  for hop in hops {
+  for i, hop in hops {
+    invariant is_reached_by(arrives, leaves, hops[..i])
+
     arrives += hop.takes
     legs.push(Leg { road: hop.road, from: hop.from, to: hop.to, arrives })
   }

@@ -52,6 +52,22 @@ pub spec fn is_drivable(
     and legs[legs.size - 1].arrives == route.arrives
 }
 
+// No drivable route that leaves then or later gets there sooner. If none was found, there is none.
+pub spec fn is_quickest(
+  roads: Roads,
+  found: Route?,
+  rig: Rig,
+  from: JunctionId,
+  to: JunctionId,
+  leaves: Moment,
+) -> Bool {
+  every other: Route {
+    if is_drivable(roads, other, rig, from, to) {
+      found is some(route) and (other.leaves < leaves or route.arrives <= other.arrives)
+    }
+  }
+}
+
 spec fn when_empty(truck: Truck) -> Rig { Rig { weight: truck.weights.empty, is_loaded: false } }
 
 spec fn when_loaded(truck: Truck) -> Rig {
