@@ -19,6 +19,7 @@ import ./src/roads { Condition, JunctionId, Kilograms, Network, Road, RoadId }
 import ./src/rules {
   is_home_in_time, is_sound_order, keeps_others, loads_at, may_carry_on, promises, sets_loads,
 }
+import ./src/work { misses_no_work }
 
 // The junctions are those that the roads end at.
 pub data Setup { roads: Map<RoadId, Road>, mill: Mill, recipe: Recipe, stands: Map<StandId, Stand> }
@@ -218,6 +219,7 @@ export fn Dispatcher.next_order(edit self, id: TruckId, at: JunctionId, now: Mom
   claim if succeeds and (old @trucks).get(id) is some(before) and before.shift is some(on_duty) {
     asked = Request { id, truck: before, shift: on_duty, at, now }
     allows_for_queues(@forest, old @trucks, asked, result)
+      and misses_no_work(@forest, old @trucks, @policy, asked, result)
   }
 
   check_junction(@forest.network, at)

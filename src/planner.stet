@@ -1,15 +1,18 @@
 // Chooses one truck's next order. It changes nothing.
 
+part proofs/planner
+
 import ./fleet { Fleet, Shift, Truck, TruckId, promised_loads }
 import ./forest { Forest, Harvest, StandId }
 import ./mix { Yard }
 import ./orders { Delivery, Obstacle, Order, Trip, Wait }
 import ./policy { Policy }
-import ./predictions { allows_for_queues, held_at_mill, queues_at_mill, queues_at_stand }
-import ./queues { Place }
-import ./roads { JunctionId, Route, Ways }
-import ./rules { is_sound_delivery, is_sound_order, is_sound_trip, loads_at, promises }
+import ./predictions { after_all, queues_at_mill, turn, usable }
+import ./queues { Place, Station }
+import ./roads { JunctionId, Route, Span, Ways }
+import ./rules { is_sound_delivery, is_sound_order }
 import ./traffic { Traffic }
+import ./work { has_no_work, is_possible_trip, misses_no_work }
 
 // A truck at a junction, asking where to go.
 pub data Request { id: TruckId, truck: read Truck, shift: Shift, at: JunctionId, now: Moment }
@@ -43,10 +46,6 @@ spec fn Request.allows(self, forest: Forest, order: Order) -> Bool {
   is_sound_order(forest, @truck, @shift, order, @at, @now)
 }
 
-spec fn Request.finds_load(self, forest: Forest, trucks: Fleet, stand: StandId) -> Bool {
-  @truck.is_bound_for(stand) or promises(trucks, stand) < loads_at(forest, stand)
-}
-
 pub fn choose_order(
   forest: Forest,
   trucks: Fleet,
@@ -54,8 +53,8 @@ pub fn choose_order(
   policy: Policy,
   request: Request,
 ) -> Order {
-  claim request.allows(forest, result) and allows_for_queues(forest, trucks, request, result)
-  claim if result is :fetch(trip) { request.finds_load(forest, trucks, trip.stand) }
+  claim request.allows(forest, result)
+  claim misses_no_work(forest, trucks, policy, request, result)
 
   truck = request.truck
   planner = Planner {
@@ -75,8 +74,8 @@ pub fn choose_order(
 
 fn Planner.find_work(self) -> Order fails Obstacle {
   claim if succeeds { @request.allows(@forest, result) }
-  claim if succeeds { allows_for_queues(@forest, @trucks, @request, result) }
-  claim if succeeds and result is :fetch(trip) { @may_assign(trip) }
+  claim if succeeds { misses_no_work(@forest, @trucks, @policy, @request, result) }
+  claim if fails { has_no_work(@forest, @trucks, @policy, @request) }
 
   if @request.truck.cargo is none { return :fetch(@best_trip()) }
   :deliver(@plan_delivery(@request.at, @request.now, @request.truck.place_at_mill()))
@@ -87,19 +86,23 @@ fn Planner.find_work(self) -> Order fails Obstacle {
 data Candidate { trip: Trip, working: Duration, queueing: Duration }
 
 spec fn Planner.may_assign(self, trip: Trip) -> Bool {
-  is_sound_trip(@forest, @request.truck, @request.shift, trip, @request.at, @request.now)
-    and @request.finds_load(@forest, @trucks, trip.stand)
-    and queues_at_stand(@forest, @trucks, @request, trip)
-    and queues_at_mill(@forest, @trucks, @request, none, trip.delivery)
+  is_possible_trip(@forest, @trucks, @policy, @request, trip)
 }
 
 fn Planner.best_trip(self) -> Trip fails Obstacle {
   proved require @request.truck.cargo is none
   claim if succeeds { @may_assign(result) }
+  claim if fails {
+    every trip: Trip { not @may_assign(trip) }
+  }
 
   handicaps = @yard.handicaps(@forest, @trucks, @request.id, @policy)
   var best: (Trip, Duration)? = none, furthest = Obstacle.no_wood
   for id, stand in @forest.stands {
+    invariant if best is none {
+      every trip: Trip { _rest.has(trip.stand) or not @may_assign(trip) }
+    }
+
     candidate = @consider(id, stand) catch obstacle {
       if Int(obstacle) > Int(furthest) { furthest = obstacle }
       continue
@@ -133,6 +136,9 @@ fn Planner.cost(self, candidate: Candidate, mix_handicap: Duration) -> Duration 
 fn Planner.consider(self, id: StandId, stand: Harvest) -> Candidate fails Obstacle {
   proved require @request.truck.cargo is none and identical(@forest.stands.get(id), stand)
   claim if succeeds { @may_assign(result.trip) }
+  claim if fails {
+    every trip: Trip { trip.stand != id or not @may_assign(trip) }
+  }
 
   now = @request.now
   is_under_way = @request.truck.is_bound_for(id)
@@ -143,6 +149,7 @@ fn Planner.consider(self, id: StandId, stand: Harvest) -> Candidate fails Obstac
   place = place_after(to_stand, @request.truck.place_at_stand(id))
   forecast = stand.site.station.forecast(@traffic.at_stand(id), place, now)
   loading = forecast.visit
+  proof later_is_no_sooner(stand.site.station, @traffic.at_stand(id), place, now)
 
   margin = if is_under_way { 0s } else { @policy.shift_margin }
   delivery = @plan_delivery(stand.site.junction, loading.ends, none)
@@ -181,9 +188,26 @@ fn Planner.plan_delivery(self, from: JunctionId, leaves: Moment, held: Place?) -
     )
   }
 
+  claim every other: Delivery {
+    if other.to_mill.leaves >= leaves
+        and is_sound_delivery(
+          @forest, @request.truck, @request.shift, other, from, other.to_mill.leaves,
+        )
+        and queues_at_mill(
+          @forest,
+          @trucks,
+          @request,
+          if from == @forest.mill.junction { held } else { none },
+          other,
+        ) {
+      succeeds and result.to_home.arrives <= other.to_home.arrives
+    }
+  }
+
   to_mill = @loaded_to_mill.route_from(from, leaves) else fail :no_road
   place = place_after(to_mill, held)
   unloading = @forest.mill.station.forecast(@traffic.at_mill, place, @request.now).visit
+  proof later_is_no_sooner(@forest.mill.station, @traffic.at_mill, place, @request.now)
   to_home = @empty_from_mill.route_to(@request.shift.home, unloading.ends) else fail :no_road
   if to_home.arrives > @request.shift.ends { fail :no_time }
   Delivery { to_mill, unloading, to_home }
