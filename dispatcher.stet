@@ -9,6 +9,7 @@ import ./src/fleet {
   Cargo, Fleet, Shift, Truck, TruckId, Weights, only_withdraws, promised_loads, withdraw_excess,
 }
 import ./src/forest { AgeClass, Forest, Mill, Stand, StandId }
+import ./src/idleness { idles_rightly }
 import ./src/mix { Recipe, Tonnes, Yard }
 import ./src/orders { Order }
 import ./src/planner { Request, choose_order }
@@ -220,6 +221,7 @@ export fn Dispatcher.next_order(edit self, id: TruckId, at: JunctionId, now: Mom
     asked = Request { id, truck: before, shift: on_duty, at, now }
     allows_for_queues(@forest, old @trucks, asked, result)
       and misses_no_work(@forest, old @trucks, @policy, asked, result)
+      and idles_rightly(@forest, old @trucks, @policy, asked, result)
   }
 
   check_junction(@forest.network, at)

@@ -4,6 +4,7 @@ part proofs/planner
 
 import ./fleet { Fleet, Shift, Truck, TruckId, promised_loads }
 import ./forest { Forest, Harvest, StandId }
+import ./idleness { idles_rightly, is_reason, obstacle_at, obstacle_from }
 import ./mix { Yard }
 import ./orders { Delivery, Obstacle, Order, Trip, Wait }
 import ./policy { Policy }
@@ -55,6 +56,7 @@ pub fn choose_order(
 ) -> Order {
   claim request.allows(forest, result)
   claim misses_no_work(forest, trucks, policy, request, result)
+  claim idles_rightly(forest, trucks, policy, request, result)
 
   truck = request.truck
   planner = Planner {
@@ -75,7 +77,9 @@ pub fn choose_order(
 fn Planner.find_work(self) -> Order fails Obstacle {
   claim if succeeds { @request.allows(@forest, result) }
   claim if succeeds { misses_no_work(@forest, @trucks, @policy, @request, result) }
+  claim if succeeds { result is :fetch(_) | :deliver(_) }
   claim if fails { has_no_work(@forest, @trucks, @policy, @request) }
+  claim if fails Obstacle(reason) { is_reason(@forest, @trucks, @request, reason) }
 
   if @request.truck.cargo is none { return :fetch(@best_trip()) }
   :deliver(@plan_delivery(@request.at, @request.now, @request.truck.place_at_mill()))
@@ -92,6 +96,7 @@ spec fn Planner.may_assign(self, trip: Trip) -> Bool {
 fn Planner.best_trip(self) -> Trip fails Obstacle {
   proved require @request.truck.cargo is none
   claim if succeeds { @may_assign(result) }
+  claim if fails Obstacle(reason) { is_reason(@forest, @trucks, @request, reason) }
   claim if fails {
     every trip: Trip { not @may_assign(trip) }
   }
@@ -102,6 +107,15 @@ fn Planner.best_trip(self) -> Trip fails Obstacle {
     invariant if best is none {
       every trip: Trip { _rest.has(trip.stand) or not @may_assign(trip) }
     }
+
+    invariant if best is none {
+      every done, _ in @forest.stands {
+        _rest.has(done) or Int(obstacle_at(@forest, @trucks, @request, done)) <= Int(furthest)
+      }
+    }
+
+    invariant furthest == :no_wood
+      or any done, _ in @forest.stands { obstacle_at(@forest, @trucks, @request, done) == furthest }
 
     candidate = @consider(id, stand) catch obstacle {
       if Int(obstacle) > Int(furthest) { furthest = obstacle }
@@ -136,6 +150,7 @@ fn Planner.cost(self, candidate: Candidate, mix_handicap: Duration) -> Duration 
 fn Planner.consider(self, id: StandId, stand: Harvest) -> Candidate fails Obstacle {
   proved require @request.truck.cargo is none and identical(@forest.stands.get(id), stand)
   claim if succeeds { @may_assign(result.trip) }
+  claim if fails Obstacle(reason) { reason == obstacle_at(@forest, @trucks, @request, id) }
   claim if fails {
     every trip: Trip { trip.stand != id or not @may_assign(trip) }
   }
@@ -188,6 +203,8 @@ fn Planner.plan_delivery(self, from: JunctionId, leaves: Moment, held: Place?) -
     )
   }
 
+  claim if fails Obstacle(reason) { reason == obstacle_from(@forest, @request, from) }
+  claim if succeeds { obstacle_from(@forest, @request, from) == :no_time }
   claim every other: Delivery {
     if other.to_mill.leaves >= leaves
         and is_sound_delivery(
@@ -215,7 +232,9 @@ fn Planner.plan_delivery(self, from: JunctionId, leaves: Moment, held: Place?) -
 
 // A truck without a trip stays where it is while work may turn up, until it has to leave for home.
 fn Planner.stand_by(self, reason: Obstacle) -> Order {
+  proved require is_reason(@forest, @trucks, @request, reason)
   claim result is :go_home(_) | :wait(_) and @request.allows(@forest, result)
+  claim idles_rightly(@forest, @trucks, @policy, @request, result)
 
   Request { shift, at, now, .. } = @request
   ask_again_at = now + @policy.ask_again_after

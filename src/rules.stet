@@ -68,14 +68,16 @@ pub spec fn is_quickest(
   }
 }
 
-spec fn when_empty(truck: Truck) -> Rig { Rig { weight: truck.weights.empty, is_loaded: false } }
+pub spec fn when_empty(truck: Truck) -> Rig {
+  Rig { weight: truck.weights.empty, is_loaded: false }
+}
 
-spec fn when_loaded(truck: Truck) -> Rig {
+pub spec fn when_loaded(truck: Truck) -> Rig {
   weight = if truck.cargo is some(cargo) { cargo.gross } else { truck.weights.full }
   Rig { weight, is_loaded: true }
 }
 
-spec fn as_it_is(truck: Truck) -> Rig {
+pub spec fn as_it_is(truck: Truck) -> Rig {
   if truck.cargo is none { when_empty(truck) } else { when_loaded(truck) }
 }
 

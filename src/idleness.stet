@@ -1,0 +1,84 @@
+// What a truck with no work should be told, as the claims state it. Nothing here calls the code
+// that it judges.
+
+import ./fleet { Fleet }
+import ./forest { Forest, StandId }
+import ./orders { Obstacle, Order }
+import ./planner { Request }
+import ./policy { Policy }
+import ./predictions { usable }
+import ./roads { JunctionId, Rig, Route }
+import ./rules { as_it_is, is_drivable, is_quickest, when_empty, when_loaded }
+import ./work { has_wood }
+
+spec fn is_connected(forest: Forest, rig: Rig, from: JunctionId, to: JunctionId) -> Bool {
+  any route: Route { is_drivable(forest.network.roads, route, rig, from, to) }
+}
+
+// What stops a load at this junction from being delivered, given that something does.
+pub spec fn obstacle_from(forest: Forest, request: Request, from: JunctionId) -> Obstacle {
+  has_roads = is_connected(forest, when_loaded(request.truck), from, forest.mill.junction)
+    and is_connected(forest, when_empty(request.truck), forest.mill.junction, request.shift.home)
+  if has_roads { :no_time } else { :no_road }
+}
+
+// What stops a trip to this stand, given that something does.
+pub spec fn obstacle_at(forest: Forest, trucks: Fleet, request: Request, id: StandId) -> Obstacle {
+  stand = forest.stands.get(id) else return :no_wood
+  gate = stand.site.junction
+  if not has_wood(forest, trucks, request, id) { return :no_wood }
+  if usable(stand.site.station, request.now).size == 0 { return :no_loader }
+  if not is_connected(forest, when_empty(request.truck), request.at, gate) { return :no_road }
+  obstacle_from(forest, request, gate)
+}
+
+// An empty truck's reason is that of the stand which came closest to giving it a trip.
+pub spec fn is_reason(forest: Forest, trucks: Fleet, request: Request, reason: Obstacle) -> Bool {
+  if request.truck.cargo is not none { return reason == obstacle_from(forest, request, request.at) }
+
+  (every id, _ in forest.stands { Int(obstacle_at(forest, trucks, request, id)) <= Int(reason) })
+    and (reason == :no_wood
+      or any id, _ in forest.stands { obstacle_at(forest, trucks, request, id) == reason })
+}
+
+// The driver could stay this long, and still be home by the end of the shift.
+spec fn may_stay(forest: Forest, request: Request, pause: Duration) -> Bool {
+  any route: Route {
+    route.leaves == request.now
+      and is_drivable(
+        forest.network.roads,
+        route,
+        as_it_is(request.truck),
+        request.at,
+        request.shift.home,
+      )
+      and route.arrives + pause <= request.shift.ends
+  }
+}
+
+// A truck with no work waits, for the true reason, unless it lacks time or has to leave for home.
+// Then it takes the quickest way.
+pub spec fn idles_rightly(
+  forest: Forest,
+  trucks: Fleet,
+  policy: Policy,
+  request: Request,
+  order: Order,
+) -> Bool {
+  Request { truck, shift, at, now, .. } = request
+  has_way_home = is_connected(forest, as_it_is(truck), at, shift.home)
+  may_wait = may_stay(forest, request, policy.ask_again_after)
+  match order {
+    :wait(wait) => wait.ask_again_at == now + policy.ask_again_after
+      and if has_way_home {
+        is_reason(forest, trucks, request, wait.reason)
+          and (at == shift.home or (may_wait and wait.reason != :no_time))
+      } else {
+        wait.reason == :no_way_home
+      }
+    :go_home(route) => at != shift.home
+      and is_quickest(forest.network.roads, route, as_it_is(truck), at, shift.home, now)
+      and (not may_wait or is_reason(forest, trucks, request, :no_time))
+    :fetch(_) | :deliver(_) => true
+  }
+}
