@@ -14,11 +14,12 @@ import ./src/mix { Recipe, Tonnes, Yard }
 import ./src/orders { Order }
 import ./src/planner { Request, choose_order }
 import ./src/policy { Policy }
-import ./src/predictions { allows_for_queues }
+import ./src/predictions { allows_for_queues, keeps_place }
 import ./src/queues { LoaderStatus }
 import ./src/roads { Condition, JunctionId, Kilograms, Network, Road, RoadId }
 import ./src/rules {
-  is_home_in_time, is_sound_order, keeps_others, loads_at, may_carry_on, promises, sets_loads,
+  are_last_in_line, is_home_in_time, is_sound_order, keeps_others, loads_at, may_carry_on, promises,
+  sets_loads,
 }
 import ./src/work { misses_no_work }
 
@@ -204,25 +205,18 @@ export fn Dispatcher.end_shift(edit self, id: TruckId) fails Problem {
 export fn Dispatcher.next_order(edit self, id: TruckId, at: JunctionId, now: Moment) -> Order
     fails Problem {
   claim succeeds == (@forest.network.has_junction(at) and (old @trucks).get(id)?.shift is not none)
-  claim if succeeds {
-    (old @trucks).get(id) is some(before)
-      and before.shift is some(on_duty)
-      and is_sound_order(@forest, before, on_duty, result, at, now)
-      and @trucks.get(id) == Truck {
-        ..before,
-        order: result,
-        ticket: if before.stays_in_queue(result) { before.ticket } else { @last_ticket },
-      }
-  }
-
-  claim keeps_others(old @trucks, @trucks, id)
-  claim if succeeds { @last_ticket > old @last_ticket }
   claim if succeeds and (old @trucks).get(id) is some(before) and before.shift is some(on_duty) {
     asked = Request { id, truck: before, shift: on_duty, at, now }
-    allows_for_queues(@forest, old @trucks, asked, result)
+    new_ticket = if keeps_place(@forest, asked, result) { before.ticket } else { @last_ticket }
+    is_sound_order(@forest, before, on_duty, result, at, now)
+      and allows_for_queues(@forest, old @trucks, asked, result)
       and misses_no_work(@forest, old @trucks, @policy, asked, result)
       and idles_rightly(@forest, old @trucks, @policy, asked, result)
+      and @trucks.get(id) == Truck { ..before, order: result, ticket: new_ticket }
   }
+
+  claim if succeeds { @last_ticket > old @last_ticket }
+  claim keeps_others(old @trucks, @trucks, id)
 
   check_junction(@forest.network, at)
   truck = @trucks.get(id) else fail :unknown_truck(id)
@@ -263,6 +257,11 @@ export fn Dispatcher.report_loaded(
   }
 
   claim keeps_other_stands(old @forest, @forest, from)
+  claim if succeeds { are_last_in_line(old @trucks, @trucks, from, result) }
+  claim if succeeds {
+    result.is_empty() or promises(@trucks, from) == loads_at(@forest, from)
+  }
+
   claim every other, before in old @trucks {
     other == id or @trucks.get(other)?.cargo == before.cargo
   }
@@ -379,6 +378,11 @@ export fn Dispatcher.report_loads_left(edit self, id: StandId, loads_left: u32) 
   claim succeeds == (old @forest.stands).has(id)
   claim if succeeds { sets_loads(old @forest, @forest, id, loads_left) }
   claim if succeeds { only_withdraws(old @trucks, @trucks, result) }
+  claim if succeeds {
+    promises(@trucks, id) == min(promises(old @trucks, id), loads_left)
+  }
+
+  claim if succeeds { are_last_in_line(old @trucks, @trucks, id, result) }
 
   edit stand = @forest.stands.get(id) else fail :unknown_stand(id)
   stand.loads_left = loads_left

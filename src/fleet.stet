@@ -4,7 +4,7 @@ import ./forest { AgeClass, Forest, StandId }
 import ./orders { Delivery, Order }
 import ./queues { Place }
 import ./roads { JunctionId, Kilograms, Network, Rig }
-import ./rules { promises }
+import ./rules { are_last_in_line, promises, rank_at }
 
 pub type TruckId = distinct Int
 
@@ -113,12 +113,17 @@ pub spec fn only_withdraws(before: Fleet, after: Fleet, listed: [TruckId]) -> Bo
 // loaded last. Returns the trucks that lost theirs.
 pub fn withdraw_excess(edit trucks: Fleet, stand: StandId, loads_left: u32) -> List<TruckId> {
   claim only_withdraws(old trucks, trucks, result)
-  claim promises(trucks, stand) <= loads_left
+  claim promises(trucks, stand) == min(promises(old trucks, stand), loads_left)
+  claim result.is_empty() or promises(trucks, stand) == loads_left
+  claim are_last_in_line(old trucks, trucks, stand, result)
   claim every other: StandId { promises(trucks, other) <= promises(old trucks, other) }
 
   var withdrawn = List<TruckId>()
   while promised_loads(trucks, stand) > loads_left {
     invariant only_withdraws(old trucks, trucks, withdrawn)
+    invariant are_last_in_line(old trucks, trucks, stand, withdrawn)
+    invariant withdrawn.is_empty() or promises(trucks, stand) >= loads_left
+    invariant promises(trucks, stand) >= min(promises(old trucks, stand), loads_left)
     invariant every other: StandId { promises(trucks, other) <= promises(old trucks, other) }
 
     id = last_in_line(trucks, stand) else panic("a promise belongs to a truck")
@@ -131,8 +136,20 @@ pub fn withdraw_excess(edit trucks: Fleet, stand: StandId, loads_left: u32) -> L
 
 // A truck on the road is behind all those in the queue, even if it was due before they came.
 fn last_in_line(trucks: Fleet, stand: StandId) -> TruckId? {
+  claim if result is some(id) { are_last_in_line(trucks, trucks, stand, [id]) }
+
   var last: (TruckId, (Bool, Moment, Int))? = none
   for id, truck in trucks {
+    invariant if last is some((found, latest)) {
+      trucks.get(found) is some(it) and rank_at(it, stand) == latest
+    }
+
+    invariant every done, it in trucks {
+      if not _rest.has(done) and rank_at(it, stand) is some(seen) {
+        last is some((_, latest)) and seen <= latest
+      }
+    }
+
     :fetch(trip) = truck.order else continue
     if trip.stand != stand { continue }
 

@@ -8,7 +8,7 @@ import ./idleness { idles_rightly, is_reason, obstacle_at, obstacle_from }
 import ./mix { Yard }
 import ./orders { Delivery, Obstacle, Order, Trip, Wait }
 import ./policy { Policy }
-import ./predictions { after_all, queues_at_mill, turn, usable }
+import ./predictions { after_all, keeps_place, queues_at_mill, turn, usable }
 import ./queues { Place, Station }
 import ./roads { JunctionId, Route, Span, Ways }
 import ./rules { is_sound_delivery, is_sound_order }
@@ -57,6 +57,7 @@ pub fn choose_order(
   claim request.allows(forest, result)
   claim misses_no_work(forest, trucks, policy, request, result)
   claim idles_rightly(forest, trucks, policy, request, result)
+  claim request.truck.stays_in_queue(result) == keeps_place(forest, request, result)
 
   truck = request.truck
   planner = Planner {
@@ -78,6 +79,10 @@ fn Planner.find_work(self) -> Order fails Obstacle {
   claim if succeeds { @request.allows(@forest, result) }
   claim if succeeds { misses_no_work(@forest, @trucks, @policy, @request, result) }
   claim if succeeds { result is :fetch(_) | :deliver(_) }
+  claim if succeeds {
+    @request.truck.stays_in_queue(result) == keeps_place(@forest, @request, result)
+  }
+
   claim if fails { has_no_work(@forest, @trucks, @policy, @request) }
   claim if fails Obstacle(reason) { is_reason(@forest, @trucks, @request, reason) }
 
@@ -93,9 +98,14 @@ spec fn Planner.may_assign(self, trip: Trip) -> Bool {
   is_possible_trip(@forest, @trucks, @policy, @request, trip)
 }
 
+// The truck isn't sent on a round if it's there already.
+spec fn Planner.is_direct(self, trip: Trip) -> Bool {
+  trip.to_stand.legs.is_empty() == (@forest.stands.get(trip.stand)?.site.junction == @request.at)
+}
+
 fn Planner.best_trip(self) -> Trip fails Obstacle {
   proved require @request.truck.cargo is none
-  claim if succeeds { @may_assign(result) }
+  claim if succeeds { @may_assign(result) and @is_direct(result) }
   claim if fails Obstacle(reason) { is_reason(@forest, @trucks, @request, reason) }
   claim if fails {
     every trip: Trip { not @may_assign(trip) }
@@ -149,7 +159,7 @@ fn Planner.cost(self, candidate: Candidate, mix_handicap: Duration) -> Duration 
 
 fn Planner.consider(self, id: StandId, stand: Harvest) -> Candidate fails Obstacle {
   proved require @request.truck.cargo is none and identical(@forest.stands.get(id), stand)
-  claim if succeeds { @may_assign(result.trip) }
+  claim if succeeds { @may_assign(result.trip) and @is_direct(result.trip) }
   claim if fails Obstacle(reason) { reason == obstacle_at(@forest, @trucks, @request, id) }
   claim if fails {
     every trip: Trip { trip.stand != id or not @may_assign(trip) }
@@ -205,6 +215,10 @@ fn Planner.plan_delivery(self, from: JunctionId, leaves: Moment, held: Place?) -
 
   claim if fails Obstacle(reason) { reason == obstacle_from(@forest, @request, from) }
   claim if succeeds { obstacle_from(@forest, @request, from) == :no_time }
+  claim if succeeds {
+    result.to_mill.legs.is_empty() == (from == @forest.mill.junction)
+  }
+
   claim every other: Delivery {
     if other.to_mill.leaves >= leaves
         and is_sound_delivery(

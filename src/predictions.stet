@@ -163,3 +163,13 @@ pub spec fn allows_for_queues(
     :go_home(_) | :wait(_) => true
   }
 }
+
+// The new order leaves the truck in a queue where it holds a place.
+pub spec fn keeps_place(forest: Forest, request: Request, order: Order) -> Bool {
+  match order {
+    :fetch(trip) => forest.stands.get(trip.stand) is some(stand)
+      and held_at_stand(request, trip.stand, stand.site.junction) is not none
+    :deliver(_) => held_at_mill(request, forest.mill.junction) is not none
+    :go_home(_) | :wait(_) => false
+  }
+}

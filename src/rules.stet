@@ -188,3 +188,30 @@ pub spec fn may_carry_on(roads: Roads, truck: Truck) -> Bool {
 pub spec fn keeps_others(before: Fleet, after: Fleet, id: TruckId) -> Bool {
   every other: TruckId { other == id or after.get(other) == before.get(other) }
 }
+
+// Where a truck stands in line for a stand's loads. Those that are there come before those on the
+// road.
+pub spec fn rank_at(truck: Truck, stand: StandId) -> (Bool, Moment, Int)? {
+  :fetch(trip) = truck.order else return none
+  if trip.stand == stand {
+    (trip.to_stand.legs.size > 0, trip.loading.arrives, truck.ticket)
+  } else {
+    none
+  }
+}
+
+// Each listed truck had a promise at the stand, and none that was behind it has kept one.
+pub spec fn are_last_in_line(
+  before: Fleet,
+  after: Fleet,
+  stand: StandId,
+  listed: [TruckId],
+) -> Bool {
+  every id in listed {
+    before.get(id) is some(loser)
+      and rank_at(loser, stand) is some(lost)
+      and every _, keeper in after {
+        if rank_at(keeper, stand) is some(kept) { kept <= lost }
+      }
+  }
+}
