@@ -2,8 +2,8 @@
 // clock. It reports what happens, and asks for an order whenever a truck reaches a junction.
 
 import ./src/facts {
-  adds_wood, frees_one, has_opened_mill, has_opened_stand, keeps_layout, keeps_other_stands,
-  kilograms_of, loaders_at, sets_status,
+  adds_wood, frees_one, has_its_stand, has_opened_mill, has_opened_stand, is_in_order, keeps_layout,
+  keeps_other_stands, kilograms_of, loaders_at, sets_status,
 }
 import ./src/fleet {
   Cargo, Fleet, Shift, Truck, TruckId, Weights, only_withdraws, promised_loads, withdraw_excess,
@@ -78,6 +78,11 @@ pub type Dispatcher {
   claim every method except [add_stand, report_loaded, report_loads_left] {
     every stand: StandId { loads_at(@forest, stand) == loads_at(old @forest, stand) }
   }
+  claim is_in_order(@forest, @yard)
+  claim every _, truck in @trucks { has_its_stand(@forest, truck) }
+  claim every _, truck in @trucks {
+    if truck.cargo is some(cargo) { cargo.gross > truck.weights.empty }
+  }
   // A truck's weights, load and shift are those last reported.
   claim every method {
     every id, truck in old @trucks { @trucks.get(id)?.weights == truck.weights }
@@ -116,6 +121,7 @@ pub type Dispatcher {
 
 // Starts with every loader working, an empty yard and no trucks.
 export fn Dispatcher.new(setup: Setup, policy: Policy, now: Moment) -> Dispatcher fails Problem {
+  claim never panics
   claim if succeeds { identical(result.forest.network.roads, setup.roads) }
   claim if succeeds { has_opened_mill(result.forest.mill, setup.mill, now) }
   claim if succeeds {
@@ -146,6 +152,7 @@ export fn Dispatcher.new(setup: Setup, policy: Policy, now: Moment) -> Dispatche
 
 // Opens another stand. To close one, report that it has no loads left.
 export fn Dispatcher.add_stand(edit self, id: StandId, stand: Stand, now: Moment) fails Problem {
+  claim never panics
   claim succeeds
     == (not (old @forest.stands).has(id)
       and @forest.network.has_junction(stand.junction)
@@ -162,6 +169,7 @@ export fn Dispatcher.add_stand(edit self, id: StandId, stand: Stand, now: Moment
 
 // Adds an empty truck, which has no driver until `start_shift`.
 export fn Dispatcher.add_truck(edit self, id: TruckId, weights: Weights) fails Problem {
+  claim never panics
   claim succeeds == not (old @trucks).has(id)
   claim if succeeds { @trucks.get(id) == Truck { weights } }
   claim keeps_others(old @trucks, @trucks, id)
@@ -173,6 +181,7 @@ export fn Dispatcher.add_truck(edit self, id: TruckId, weights: Weights) fails P
 // Gives a truck a new driver, or changes its driver's shift. Its order is withdrawn, so ask for
 // another.
 export fn Dispatcher.start_shift(edit self, id: TruckId, shift: Shift) fails Problem {
+  claim never panics
   claim succeeds == ((old @trucks).has(id) and @forest.network.has_junction(shift.home))
   claim if succeeds {
     @trucks.get(id)?.shift == shift and @trucks.get(id)?.order is none
@@ -189,6 +198,7 @@ export fn Dispatcher.start_shift(edit self, id: TruckId, shift: Shift) fails Pro
 // Takes a truck out of service, as when it breaks down or has no relief driver, and withdraws its
 // order.
 export fn Dispatcher.end_shift(edit self, id: TruckId) fails Problem {
+  claim never panics
   claim succeeds == (old @trucks).has(id)
   claim @trucks.get(id)?.shift is none and @trucks.get(id)?.order is none
   claim keeps_others(old @trucks, @trucks, id)
@@ -204,6 +214,8 @@ export fn Dispatcher.end_shift(edit self, id: TruckId) fails Problem {
 // that's under a loader or a crane finish first, since it would be taken to be starting over.
 export fn Dispatcher.next_order(edit self, id: TruckId, at: JunctionId, now: Moment) -> Order
     fails Problem {
+  // What's left is arithmetic: the count of tickets, and sums of kilograms in 64 bits.
+  claim never panics except [Dispatcher.next_order, Yard.handicaps, mix.handicap, prelude.Slice.sum]
   claim succeeds == (@forest.network.has_junction(at) and (old @trucks).get(id)?.shift is not none)
   claim if succeeds and (old @trucks).get(id) is some(before) and before.shift is some(on_duty) {
     asked = Request { id, truck: before, shift: on_duty, at, now }
@@ -239,6 +251,7 @@ export fn Dispatcher.report_loaded(
   gross: Kilograms,
   now: Moment,
 ) -> List<TruckId> fails Problem {
+  claim never panics
   claim succeeds
     == ((old @forest.stands).has(from)
       and (old @trucks).get(id) is some(before)
@@ -291,6 +304,7 @@ export fn Dispatcher.report_loaded(
 
 // Reports that a truck has been emptied at the mill. That ends its order.
 export fn Dispatcher.report_unloaded(edit self, id: TruckId, now: Moment) fails Problem {
+  claim never panics except [Yard.receive]
   claim succeeds == ((old @trucks).get(id)?.cargo is not none)
   claim if succeeds {
     @trucks.get(id)?.cargo is none and @trucks.get(id)?.order is none
@@ -320,6 +334,7 @@ export fn Dispatcher.report_unloaded(edit self, id: TruckId, now: Moment) fails 
 // Each has to ask for a new order before it goes past a junction.
 export fn Dispatcher.report_road(edit self, id: RoadId, condition: Condition) -> List<TruckId>
     fails Problem {
+  claim never panics
   claim succeeds == (old @forest.network.roads).has(id)
   claim if succeeds { @forest.network.roads.get(id)?.condition == condition }
   claim if succeeds {
@@ -350,6 +365,7 @@ export fn Dispatcher.report_loader(
   status: LoaderStatus,
   now: Moment,
 ) -> List<TruckId> fails Problem {
+  claim never panics
   claim succeeds == (loader < loaders_at(old @forest, id).size)
   claim if succeeds {
     sets_status(loaders_at(old @forest, id), loaders_at(@forest, id), loader, status, now)
@@ -375,6 +391,7 @@ export fn Dispatcher.report_loader(
 // again.
 export fn Dispatcher.report_loads_left(edit self, id: StandId, loads_left: u32) -> List<TruckId>
     fails Problem {
+  claim never panics
   claim succeeds == (old @forest.stands).has(id)
   claim if succeeds { sets_loads(old @forest, @forest, id, loads_left) }
   claim if succeeds { only_withdraws(old @trucks, @trucks, result) }
@@ -392,6 +409,7 @@ export fn Dispatcher.report_loads_left(edit self, id: StandId, loads_left: u32) 
 // Reports all of the wood in the mill's yard. An age class that's left out has none. Only this
 // tells the dispatcher what the mill has used, so call it regularly.
 export fn Dispatcher.report_yard(edit self, stock: Map<AgeClass, Tonnes>) fails Problem {
+  claim never panics
   claim succeeds == every class, _ in stock { @yard.recipe.has(class) }
   claim if succeeds {
     every class: AgeClass {
@@ -405,6 +423,7 @@ export fn Dispatcher.report_yard(edit self, stock: Map<AgeClass, Tonnes>) fails 
 
 // Returns how many loads a stand has left, and how many of those are promised to trucks.
 export fn Dispatcher.loads(self, id: StandId) -> Loads fails Problem {
+  claim never panics
   claim succeeds == @forest.stands.has(id)
   claim if succeeds {
     result.left == loads_at(@forest, id) and result.promised == promises(@trucks, id)

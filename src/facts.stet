@@ -1,6 +1,7 @@
 // What each report says about the loaders, the cranes and the yard, as the claims state it. Nothing
 // here calls the code that it judges.
 
+import ./fleet { Truck }
 import ./forest { AgeClass, Forest, Mill, Site, Stand, StandId }
 import ./mix { Yard }
 import ./queues { LoaderStatus, Machine }
@@ -79,4 +80,14 @@ pub spec fn adds_wood(before: Yard, after: Yard, class: AgeClass, kilograms: Int
     kilograms_of(after, other)
       == kilograms_of(before, other) + if other == class { kilograms } else { 0 }
   }
+}
+
+// The mill's cranes all work, and it has a use for every stand's wood.
+pub spec fn is_in_order(forest: Forest, yard: Yard) -> Bool {
+  (every crane in forest.mill.station.machines { crane.status == :working })
+    and every _, stand in forest.stands { yard.recipe.has(stand.age_class) }
+}
+
+pub spec fn has_its_stand(forest: Forest, truck: Truck) -> Bool {
+  if truck.order is some(:fetch(trip)) { forest.stands.has(trip.stand) }
 }

@@ -1,5 +1,6 @@
 // The trucks, and what each was last told.
 
+import ./facts { has_its_stand }
 import ./forest { AgeClass, Forest, StandId }
 import ./orders { Delivery, Order }
 import ./queues { Place }
@@ -70,6 +71,9 @@ pub fn Truck.stays_in_queue(self, order: Order) -> Bool {
 
 // The kilograms of wood that the truck has on board or has been promised.
 pub fn Truck.wood_coming(self, forest: Forest) -> (AgeClass, Int)? {
+  proved require has_its_stand(forest, self)
+  claim never panics
+
   kilograms = Int(@loaded_rig().weight) - @weights.empty
   if @cargo is some(cargo) { return (cargo.age_class, kilograms) }
   :fetch(trip) = @order else return none

@@ -1,5 +1,6 @@
 // Keeps the wood in the yard, and on its way there, close to the mill's mix of ages.
 
+import ./facts { has_its_stand }
 import ./fleet { Fleet, TruckId }
 import ./forest { AgeClass, Forest }
 import ./policy { Policy }
@@ -40,6 +41,9 @@ pub fn Yard.handicaps(
   asking: TruckId,
   policy: Policy,
 ) -> Map<AgeClass, Duration> {
+  proved require every _, truck in trucks { has_its_stand(forest, truck) }
+  claim every class, _ in @recipe { result.has(class) }
+
   var supply = copy @stock
   for id, truck in trucks {
     if id == asking { continue }

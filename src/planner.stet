@@ -2,6 +2,7 @@
 
 part proofs/planner
 
+import ./facts { has_its_stand, is_in_order }
 import ./fleet { Fleet, Shift, Truck, TruckId, promised_loads }
 import ./forest { Forest, Harvest, StandId }
 import ./idleness { idles_rightly, is_reason, obstacle_at, obstacle_from }
@@ -30,6 +31,7 @@ type Planner {
   loaded_to_mill: Ways,
   empty_from_mill: Ways,
 }
+  claim is_in_order(@forest, @yard) and every _, truck in @trucks { has_its_stand(@forest, truck) }
   claim @traffic.is_view_of(@trucks, @request.id, @request.now)
   claim @from_here.is_search_of(@forest.network, @request.at, @request.truck.rig())
   claim @loaded_to_mill.is_search_of(
@@ -54,6 +56,8 @@ pub fn choose_order(
   policy: Policy,
   request: Request,
 ) -> Order {
+  proved require is_in_order(forest, yard)
+  proved require every _, truck in trucks { has_its_stand(forest, truck) }
   claim request.allows(forest, result)
   claim misses_no_work(forest, trucks, policy, request, result)
   claim idles_rightly(forest, trucks, policy, request, result)

@@ -35,6 +35,13 @@ pub type Network { pub readonly roads: Map<RoadId, Road>, exits: Map<JunctionId,
   claim every id, road in @roads {
     is_exit(@exits, road.ends.0, id) and is_exit(@exits, road.ends.1, id)
   }
+  claim every junction, ids in @exits { are_exits(@roads, junction, ids) }
+
+spec fn are_exits(roads: Map<RoadId, Road>, junction: JunctionId, ids: [RoadId]) -> Bool {
+  ids.size > 0 and every id in ids {
+    roads.get(id) is some(road) and (road.ends.0 == junction or road.ends.1 == junction)
+  }
+}
 
 spec fn is_exit(exits: Map<JunctionId, List<RoadId>>, junction: JunctionId, id: RoadId) -> Bool {
   exits.get(junction) is some(ids) and ids.has(id)
@@ -54,7 +61,11 @@ pub fn Network.new(take roads: Map<RoadId, Road>) -> Network {
   Network { roads, exits }
 }
 
-pub fn Network.has_junction(self, junction: JunctionId) -> Bool { @exits.has(junction) }
+pub fn Network.has_junction(self, junction: JunctionId) -> Bool {
+  claim result == any _, road in @roads { road.ends.0 == junction or road.ends.1 == junction }
+
+  @exits.has(junction)
+}
 
 pub fn Network.set_condition(edit self, id: RoadId, condition: Condition) {
   require @roads.has(id)
@@ -149,6 +160,7 @@ pub spec fn Ways.is_search_of(self, network: Network, root: JunctionId, rig: Rig
 
 // This is Dijkstra's search.
 pub fn Network.ways(self, root: JunctionId, rig: Rig) -> Ways {
+  claim never panics
   claim result.is_search_of(self, root, rig)
 
   var toward_root = Map<JunctionId, Hop>()
