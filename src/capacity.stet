@@ -1,6 +1,6 @@
 // The harm that a wrong prediction would do is to count on more machines than there are.
 
-import ./predictions { after_all, after_one, next_turn, turn, usable }
+import ./predictions { after_all, next_turn, turn, usable }
 import ./queues { Place, Station }
 import ./roads { Span }
 
@@ -50,8 +50,6 @@ proof fn fills_machines(
 
   if served > 0 {
     fills_machines(free, line, index, served - 1, takes, now)
-    before = after_all(free, line[..index + served - 1], takes, now)
-    prove later == after_one(before, line[index + served - 1].arrives, takes, now)
     prove line[index + served - 1].arrives >= line[index].arrives
   }
 }

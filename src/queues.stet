@@ -84,7 +84,6 @@ pub fn Station.forecast(self, others: [Place], place: Place, now: Moment) -> For
 
   var ready = @machines.filter_map(machine => machine.ready_at(now))
   ahead = others.partition_point(other => other <= place)
-  prove ready == usable(self, now)
   prove ahead == others.count(other => other <= place)
   for i, other in others[..ahead] {
     invariant ready == after_all(usable(self, now), others[..i], @takes, now)

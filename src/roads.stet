@@ -290,9 +290,7 @@ fn timed(hops: [Hop], leaves: Moment) -> Route {
   claim is_reached_by(result.arrives, leaves, hops)
 
   var legs = List<Leg>(), arrives = leaves
-  for i, hop in hops {
-    invariant is_reached_by(arrives, leaves, hops[..i])
-
+  for hop in hops {
     arrives += hop.takes
     legs.push(Leg { road: hop.road, from: hop.from, to: hop.to, arrives })
   }
