@@ -18,8 +18,8 @@ import ./src/predictions { allows_for_queues, keeps_place }
 import ./src/queues { LoaderStatus }
 import ./src/roads { Condition, JunctionId, Kilograms, Network, Road, RoadId }
 import ./src/rules {
-  are_last_in_line, is_home_in_time, is_sound_order, keeps_others, loads_at, may_carry_on, promises,
-  sets_loads,
+  are_last_in_line, is_home_in_time, is_on_map, is_sound_order, keeps_others, loads_at,
+  may_carry_on, promises, sets_loads, takes_quickest_roads,
 }
 import ./src/work { misses_no_work }
 
@@ -122,6 +122,11 @@ pub type Dispatcher {
 // Starts with every loader working, an empty yard and no trucks.
 export fn Dispatcher.new(setup: Setup, policy: Policy, now: Moment) -> Dispatcher fails Problem {
   claim never panics
+  claim succeeds
+    == (is_on_map(setup.roads, setup.mill.junction) and every _, stand in setup.stands {
+      is_on_map(setup.roads, stand.junction) and setup.recipe.has(stand.age_class)
+    })
+
   claim if succeeds { identical(result.forest.network.roads, setup.roads) }
   claim if succeeds { has_opened_mill(result.forest.mill, setup.mill, now) }
   claim if succeeds {
@@ -146,7 +151,12 @@ export fn Dispatcher.new(setup: Setup, policy: Policy, now: Moment) -> Dispatche
 
   forest = Forest { network, mill: setup.mill.open(now), stands: Map() }
   var dispatcher = Dispatcher { forest, yard: Yard(setup.recipe), policy }
-  for id, stand in setup.stands { dispatcher.add_stand(id, stand, now) }
+  for id, stand in setup.stands {
+    invariant every done, _ in dispatcher.forest.stands { not _rest.has(done) }
+
+    dispatcher.add_stand(id, stand, now)
+  }
+
   dispatcher
 }
 
@@ -214,13 +224,14 @@ export fn Dispatcher.end_shift(edit self, id: TruckId) fails Problem {
 // that's under a loader or a crane finish first, since it would be taken to be starting over.
 export fn Dispatcher.next_order(edit self, id: TruckId, at: JunctionId, now: Moment) -> Order
     fails Problem {
-  // What's left is arithmetic: the count of tickets, and sums of kilograms in 64 bits.
+  // The exceptions are for overflow, in the count of tickets and in sums of kilograms.
   claim never panics except [Dispatcher.next_order, Yard.handicaps, mix.handicap, prelude.Slice.sum]
   claim succeeds == (@forest.network.has_junction(at) and (old @trucks).get(id)?.shift is not none)
   claim if succeeds and (old @trucks).get(id) is some(before) and before.shift is some(on_duty) {
     asked = Request { id, truck: before, shift: on_duty, at, now }
     new_ticket = if keeps_place(@forest, asked, result) { before.ticket } else { @last_ticket }
     is_sound_order(@forest, before, on_duty, result, at, now)
+      and takes_quickest_roads(@forest, before, on_duty, result, at)
       and allows_for_queues(@forest, old @trucks, asked, result)
       and misses_no_work(@forest, old @trucks, @policy, asked, result)
       and idles_rightly(@forest, old @trucks, @policy, asked, result)
@@ -336,7 +347,16 @@ export fn Dispatcher.report_road(edit self, id: RoadId, condition: Condition) ->
     fails Problem {
   claim never panics
   claim succeeds == (old @forest.network.roads).has(id)
-  claim if succeeds { @forest.network.roads.get(id)?.condition == condition }
+  claim if (old @forest.network.roads).get(id) is some(road) {
+    @forest.network.roads.get(id) == Road { ..road, condition }
+  }
+
+  claim if succeeds {
+    every truck_id, truck in @trucks {
+      if truck.order is some(:wait(_)) { result.has(truck_id) }
+    }
+  }
+
   claim if succeeds {
     every truck_id, truck in @trucks {
       result.has(truck_id) or may_carry_on(@forest.network.roads, truck)

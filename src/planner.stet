@@ -12,7 +12,7 @@ import ./policy { Policy }
 import ./predictions { after_all, keeps_place, queues_at_mill, turn, usable }
 import ./queues { Place, Station }
 import ./roads { JunctionId, Route, Span, Ways }
-import ./rules { is_sound_delivery, is_sound_order }
+import ./rules { is_quickest_delivery, is_sound_delivery, is_sound_order, takes_quickest_roads }
 import ./traffic { Traffic }
 import ./work { has_no_work, is_possible_trip, misses_no_work }
 
@@ -47,6 +47,7 @@ type Planner {
 
 spec fn Request.allows(self, forest: Forest, order: Order) -> Bool {
   is_sound_order(forest, @truck, @shift, order, @at, @now)
+    and takes_quickest_roads(forest, @truck, @shift, order, @at)
 }
 
 pub fn choose_order(
@@ -102,9 +103,10 @@ spec fn Planner.may_assign(self, trip: Trip) -> Bool {
   is_possible_trip(@forest, @trucks, @policy, @request, trip)
 }
 
-// The truck isn't sent on a round if it's there already.
+// The trip takes the quickest roads, and none at all to a stand that the truck is at.
 spec fn Planner.is_direct(self, trip: Trip) -> Bool {
   trip.to_stand.legs.is_empty() == (@forest.stands.get(trip.stand)?.site.junction == @request.at)
+    and takes_quickest_roads(@forest, @request.truck, @request.shift, :fetch(trip), @request.at)
 }
 
 fn Planner.best_trip(self) -> Trip fails Obstacle {
@@ -205,6 +207,7 @@ fn Planner.plan_delivery(self, from: JunctionId, leaves: Moment, held: Place?) -
   proved require held is none or leaves == @request.now
   claim if succeeds {
     is_sound_delivery(@forest, @request.truck, @request.shift, result, from, leaves)
+      and is_quickest_delivery(@forest, @request.truck, @request.shift, result, from)
   }
 
   claim if succeeds {

@@ -2,7 +2,7 @@
 
 part proofs/roads
 
-import ./rules { driving_time, is_drivable, is_passable, is_quickest }
+import ./rules { driving_time, is_drivable, is_on_map, is_passable, is_quickest }
 
 // The service chooses its own numbers for junctions and roads.
 pub type JunctionId = distinct Int
@@ -62,7 +62,7 @@ pub fn Network.new(take roads: Map<RoadId, Road>) -> Network {
 }
 
 pub fn Network.has_junction(self, junction: JunctionId) -> Bool {
-  claim result == any _, road in @roads { road.ends.0 == junction or road.ends.1 == junction }
+  claim result == is_on_map(@roads, junction)
 
   @exits.has(junction)
 }

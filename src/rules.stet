@@ -215,3 +215,48 @@ pub spec fn are_last_in_line(
       }
   }
 }
+
+spec fn is_unbeaten(
+  roads: Roads,
+  route: Route,
+  rig: Rig,
+  from: JunctionId,
+  to: JunctionId,
+) -> Bool {
+  is_quickest(roads, route, rig, from, to, route.leaves)
+}
+
+pub spec fn is_quickest_delivery(
+  forest: Forest,
+  truck: Truck,
+  shift: Shift,
+  delivery: Delivery,
+  from: JunctionId,
+) -> Bool {
+  (roads, mill) = (forest.network.roads, forest.mill.junction)
+  is_unbeaten(roads, delivery.to_mill, when_loaded(truck), from, mill)
+    and is_unbeaten(roads, delivery.to_home, when_empty(truck), mill, shift.home)
+}
+
+// Each stretch of the order is as quick as any that the truck may drive.
+pub spec fn takes_quickest_roads(
+  forest: Forest,
+  truck: Truck,
+  shift: Shift,
+  order: Order,
+  at: JunctionId,
+) -> Bool {
+  roads = forest.network.roads
+  match order {
+    :fetch(trip) => forest.stands.get(trip.stand) is some(stand)
+      and is_unbeaten(roads, trip.to_stand, when_empty(truck), at, stand.site.junction)
+      and is_quickest_delivery(forest, truck, shift, trip.delivery, stand.site.junction)
+    :deliver(delivery) => is_quickest_delivery(forest, truck, shift, delivery, at)
+    :go_home(route) => is_unbeaten(roads, route, as_it_is(truck), at, shift.home)
+    :wait(_) => true
+  }
+}
+
+pub spec fn is_on_map(roads: Roads, junction: JunctionId) -> Bool {
+  any _, road in roads { road.ends.0 == junction or road.ends.1 == junction }
+}
