@@ -1,7 +1,7 @@
 //! Whole runs of the service, which also checks each order against its own roads, stands and shifts.
-use dispatch_service::region::{self, minutes, Incident};
+use dispatch_service::region::{self, clock, minutes, Incident};
 use dispatch_service::service::{Service, Tally};
-use stet_dispatcher::Policy;
+use stet_dispatcher::{LoaderStatus, Policy, StandId};
 
 fn run(policy: Policy, incidents: &[(u64, Incident)]) -> Tally {
     Service::new(region::setup(), &policy, 28).unwrap().run(48, incidents).unwrap()
@@ -28,6 +28,15 @@ fn in_dry_weather_drivers_are_home_on_time_and_trucks_keep_their_stands() {
     assert!(tally.shift_changes.len() >= 28 * 3);
     assert!(tally.shift_changes.iter().all(|late| *late == 0));
     assert!(tally.diversions < delivered(&tally) / 50);
+}
+
+#[test]
+fn a_driver_is_not_left_in_the_queue_when_a_repair_overruns() {
+    let incidents = [
+        (300, Incident::Loader(StandId(13), LoaderStatus::DownUntil(clock(340)))),
+        (1200, Incident::Loader(StandId(13), LoaderStatus::Working)),
+    ];
+    assert_eq!(run(Policy::default(), &incidents).shift_changes.iter().max(), Some(&0));
 }
 
 #[test]
