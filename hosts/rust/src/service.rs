@@ -40,6 +40,8 @@ pub struct Tally {
     pub loads_by_stand: BTreeMap<StandId, u64>,
     pub loads_by_age: BTreeMap<AgeClass, u64>,
     pub queue_minutes: u64,
+    /// The minutes that drivers spent queueing after their shifts had ended.
+    pub overtime_in_queues: u64,
     pub diversions: u64,
     pub starved_minutes: u64,
     /// How late each driver came home, in minutes.
@@ -174,6 +176,7 @@ impl Service {
             }
             Activity::Queueing(..) => {
                 self.tally.queue_minutes += 1;
+                self.tally.overtime_in_queues += u64::from(self.minute >= truck.shift_ends);
                 return Ok(());
             }
             _ => return Ok(()),

@@ -39,6 +39,32 @@ fn a_driver_is_not_left_in_the_queue_when_a_repair_overruns() {
     assert_eq!(run(Policy::default(), &incidents).shift_changes.iter().max(), Some(&0));
 }
 
+/// Each stand's loader breaks down once. Its repair is early or late, and may outlast the run.
+fn breakdowns(mut seed: u64) -> Vec<(u64, Incident)> {
+    let mut below = |limit: u64| {
+        seed = seed.wrapping_mul(6364136223846793005).wrapping_add(1442695040888963407);
+        (seed >> 33) % limit
+    };
+    let mut incidents = Vec::new();
+    for stand in region::setup().stands.into_keys() {
+        let breaks = below(48 * 60);
+        let status = match below(4) {
+            0 => LoaderStatus::Down,
+            _ => LoaderStatus::DownUntil(clock(breaks + below(120))),
+        };
+        let longest = [120, 24 * 60][below(2) as usize];
+        incidents.push((breaks, Incident::Loader(stand, status)));
+        incidents.push((breaks + below(longest), Incident::Loader(stand, LoaderStatus::Working)));
+    }
+    incidents
+}
+
+#[test]
+fn whatever_the_loaders_do_no_driver_is_still_queueing_when_the_shift_ends() {
+    let kept = |seed: &u64| run(Policy::default(), &breakdowns(*seed)).overtime_in_queues > 0;
+    assert_eq!((0..40).filter(kept).collect::<Vec<_>>(), []);
+}
+
 #[test]
 fn ignoring_the_queues_or_the_mix_does_worse() {
     let blind_to_queues = run(Policy { queue_weight: 0, ..Policy::default() }, &[]);
