@@ -220,8 +220,10 @@ export fn Dispatcher.end_shift(edit self, id: TruckId) fails Problem {
 
 // Reports that a truck is at a junction, and returns an order that replaces its last one. Ask at
 // every junction, including the one where the route ends, and whenever the truck has been loaded or
-// unloaded. A route with no legs means that it has arrived, and should join the queue. Let a truck
-// that's under a loader or a crane finish first, since it would be taken to be starting over.
+// unloaded. A route with no legs means that it has arrived, and should join the queue. If it's
+// still queueing after its turn should have started, ask again, or it may wait past the end of the
+// shift. Let a truck that's under a loader or a crane finish first, since it would be taken to be
+// starting over.
 export fn Dispatcher.next_order(edit self, id: TruckId, at: JunctionId, now: Moment) -> Order
     fails Problem {
   // The exceptions are for overflow, in the count of tickets and in sums of kilograms.

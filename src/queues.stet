@@ -22,7 +22,8 @@ Place is Ordered
 // The place of a truck that has no ticket yet, and so loses any tie.
 pub fn Place.newcomer(arrives: Moment) -> Place { Place { arrives, ticket: Int.max_value() } }
 
-// A truck's predicted stop. It queues from `arrives` until `starts`.
+// A truck's predicted stop. It queues from `arrives` until `starts`, and has to ask for a new order
+// if it's still queueing after that.
 pub data Visit { arrives: Moment, starts: Moment, ends: Moment }
 
 // `holds_up` is the total time that the visit would cost the trucks that arrive later.

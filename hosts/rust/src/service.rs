@@ -22,7 +22,12 @@ enum Site {
 enum Activity {
     /// Driving or waiting, until it's time to ask again.
     Until(SystemTime),
-    Queueing(Site, u64),
+    /// `turn` is when its order says that a machine will start on it.
+    Queueing {
+        site: Site,
+        since: u64,
+        turn: SystemTime,
+    },
     Served(Site, u64),
 }
 
@@ -147,8 +152,8 @@ impl Service {
     /// A truck that's driving or being served will ask anyway before it passes a junction.
     fn call(&mut self, ids: Vec<TruckId>) -> Outcome {
         for n in ids.into_iter().map(|id| id.0 as usize) {
-            if self.trucks[n].is_parked || matches!(self.trucks[n].activity, Activity::Queueing(..))
-            {
+            let truck = &self.trucks[n];
+            if truck.is_parked || matches!(truck.activity, Activity::Queueing { .. }) {
                 self.ask(n)?;
             }
         }
@@ -174,10 +179,12 @@ impl Service {
                 *self.tally.loads_by_age.entry(age).or_default() += 1;
                 self.dispatcher.report_unloaded(id, now)?;
             }
-            Activity::Queueing(..) => {
+            Activity::Queueing { turn, .. } => {
                 self.tally.queue_minutes += 1;
                 self.tally.overtime_in_queues += u64::from(self.minute >= truck.shift_ends);
-                return Ok(());
+
+                // The dispatcher has no clock, so it can't tell that a turn has failed to come.
+                return if turn < now { self.ask(n) } else { Ok(()) };
             }
             _ => return Ok(()),
         }
@@ -203,11 +210,14 @@ impl Service {
         truck.bound_for = bound_for;
         truck.is_parked = matches!(order, Order::Wait(_));
 
-        let (route, site, delivery) = match &order {
+        let (route, stop, delivery) = match &order {
             Order::Fetch(trip) => {
-                (&trip.to_stand, Some(Site::Stand(trip.stand)), Some(&trip.delivery))
+                let stop = (Site::Stand(trip.stand), trip.loading.starts);
+                (&trip.to_stand, Some(stop), Some(&trip.delivery))
             }
-            Order::Deliver(delivery) => (&delivery.to_mill, Some(Site::Mill), Some(delivery)),
+            Order::Deliver(delivery) => {
+                (&delivery.to_mill, Some((Site::Mill, delivery.unloading.starts)), Some(delivery))
+            }
             Order::GoHome(route) => (route, None, None),
             Order::Wait(wait) => {
                 truck.activity = Activity::Until(wait.ask_again_at);
@@ -229,10 +239,12 @@ impl Service {
             truck.at = leg.to;
             truck.activity = Activity::Until(clock(self.minute + whole_minutes(time) + delay));
         } else {
-            let site = site.ok_or("a truck that's home was sent home")?;
-            if !matches!(truck.activity, Activity::Queueing(queue, _) if queue == site) {
-                truck.activity = Activity::Queueing(site, self.minute);
-            }
+            let (site, turn) = stop.ok_or("a truck that's home was sent home")?;
+            let since = match truck.activity {
+                Activity::Queueing { site: queue, since, .. } if queue == site => since,
+                _ => self.minute,
+            };
+            truck.activity = Activity::Queueing { site, since, turn };
         }
         Ok(())
     }
@@ -248,7 +260,9 @@ impl Service {
             let free = usize::from(machines) - self.trucks.iter().filter(is_served).count();
             let mut queue: Vec<(u64, &mut Truck)> = (self.trucks.iter_mut())
                 .filter_map(|truck| match truck.activity {
-                    Activity::Queueing(at, since) if at == site => Some((since, truck)),
+                    Activity::Queueing { site: at, since, .. } if at == site => {
+                        Some((since, truck))
+                    }
                     _ => None,
                 })
                 .collect();
