@@ -48,6 +48,16 @@ test "a short repair is waited for, and a long one diverts the truck" {
   expect dispatcher.loads(near).promised == 0
 }
 
+test "a repair that's late names the trucks that were sent to meet it" {
+  (repaired, is_called, expected) =
+    each((500, false, "near by []"), (501, true, "near by []"), (550, true, "home by [2, 1, 0]"))
+  var dispatcher = start(setup(10, 0))
+  _ = dispatcher.report_loader(near, 0, :down_until(at(500)), at(480))
+  expect ask(edit dispatcher, ana, near_gate, 490) == "near by []"
+  expect dispatcher.report_loader(near, 0, :working, at(repaired)).has(ana) == is_called
+  expect ask(edit dispatcher, ana, near_gate, repaired) == expected
+}
+
 test "no truck is sent to a loader that's down for who knows how long" {
   var dispatcher = start(setup(10, 0))
   _ = dispatcher.report_loader(near, 0, :down, at(0))
