@@ -2,8 +2,8 @@
 // clock. It reports what happens, and asks for an order whenever a truck reaches a junction.
 
 import ./src/facts {
-  adds_wood, frees_one, has_its_stand, has_opened_mill, has_opened_stand, is_in_order, keeps_layout,
-  keeps_other_stands, kilograms_of, loaders_at, sets_status,
+  adds_wood, frees_one, has_its_stand, has_opened_mill, has_opened_stand, is_in_order, is_set_back,
+  keeps_layout, keeps_other_stands, kilograms_of, loaders_at, sets_status,
 }
 import ./src/fleet {
   Cargo, Fleet, Shift, Truck, TruckId, Weights, only_withdraws, promised_loads, withdraw_excess,
@@ -394,7 +394,9 @@ export fn Dispatcher.report_loader(
   }
 
   claim keeps_other_stands(old @forest, @forest, id)
-  claim if succeeds and status != :working {
+  claim if succeeds
+      and (status != :working
+        or is_set_back(loaders_at(old @forest, id)[loader], loaders_at(@forest, id)[loader])) {
     every truck_id, truck in @trucks {
       if truck.order is some(:fetch(trip)) and trip.stand == id { result.has(truck_id) }
     }

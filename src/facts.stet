@@ -61,6 +61,20 @@ pub spec fn sets_status(
   }
 }
 
+// A machine that orders may have counted on from some time can't be counted on until later, if
+// ever.
+pub spec fn is_set_back(before: Machine, after: Machine) -> Bool {
+  due(before) is some(was_due) and not (due(after) is some(is_due) and is_due <= was_due)
+}
+
+spec fn due(machine: Machine) -> Moment? {
+  match machine.status {
+    :working => machine.free_since
+    :down_until(repair) => repair
+    :down => none
+  }
+}
+
 // One machine is free from now. If any works, it's the working one that has been busy longest.
 pub spec fn frees_one(before: [Machine], after: [Machine], now: Moment) -> Bool {
   any i, freed in before {
