@@ -10,7 +10,7 @@
 1. A truck is never sent along a road known to be closed, or too weak for its load.
 2. The loads promised from a stand never exceed those left there.
 3. No trip is assigned whose expected return falls after the driver's shift.
-4. When a closure, a breakdown or a recount spoils an order that's already given, the service is told which truck to call. If a queue or a repair just runs late, there's no report, so a truck asks again once its predicted turn has passed.
+4. When a closure, a breakdown, a late repair or a recount spoils an order that's already given, the service is told which truck to call. If a queue or a repair just runs late, there's no report, so a truck asks again once its predicted turn has passed.
 5. No truck is left idle while there's a trip that it could make with the margin to spare, and no driver is told to wait past the time to leave for home.
 6. A call that's refused changes nothing.
 

@@ -378,8 +378,9 @@ export fn Dispatcher.report_road(edit self, id: RoadId, condition: Condition) ->
   })
 }
 
-// Reports a loader's breakdown or repair. After a breakdown, returns the trucks that are bound for
-// its stand or queueing there, which should ask again. Their loads stay promised until they do.
+// Reports a loader's breakdown or repair. After a breakdown, or a repair that's late, returns the
+// trucks that are bound for its stand or queueing there, which should ask again. Their loads stay
+// promised until they do.
 export fn Dispatcher.report_loader(
   edit self,
   id: StandId,
@@ -404,9 +405,10 @@ export fn Dispatcher.report_loader(
 
   edit stand = @forest.stands.get(id) else fail :unknown_stand(id)
   if loader >= stand.site.station.machine_count() { fail :unknown_loader(id) }
+  is_good_news = status == :working and not stand.site.station.machines[loader].is_overdue(now)
   stand.site.station.set_status(loader, status, now)
 
-  if status == :working { return [] }
+  if is_good_news { return [] }
   @trucks.filter_map((truck_id, truck) => if truck.is_bound_for(id) { truck_id } else { none })
 }
 

@@ -58,6 +58,10 @@ pub fn Station.finish_truck(edit self, now: Moment) {
   if index is some(at) { @machines[at].free_since = now }
 }
 
+pub fn Machine.is_overdue(self, now: Moment) -> Bool {
+  @status is :down_until(repaired) and repaired < now
+}
+
 fn Machine.ready_at(self, now: Moment) -> Moment? {
   claim result == usable_from(self, now)
 

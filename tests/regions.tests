@@ -280,9 +280,10 @@ fn Day.change_a_loader(edit self, stand: StandId) {
   repair = at(now + @rng.below(10))
   status = pick(edit @rng, [LoaderStatus.working, :working, :down, :down_until(repair)])
   edit machine = @model.machines[:stand(stand)][loader]
+  is_late = machine.status is :down_until(due) and minute_of(due) < now
   if machine.status != status { machine = Machine { status, free_since: now } }
 
-  to_call = @trucks_where(lorry => status != :working and lorry.stand() == stand)
+  to_call = @trucks_where(lorry => (status != :working or is_late) and lorry.stand() == stand)
   expect @dispatcher.report_loader(stand, loader, status, at(now)) == to_call
 }
 
