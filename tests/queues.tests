@@ -118,6 +118,18 @@ test "the next loading is timed from the end of the last one" {
   expect turn(edit dispatcher, caio, near_gate, 36) == 55
 }
 
+test "a truck that has to start over after a breakdown holds the other loader for its full time" {
+  var dispatcher = with_loaders(2)
+  expect turn(edit dispatcher, ana, near_gate, 0) == 0
+  expect dispatcher.report_loader(near, 0, :down, at(19)) == [ana]
+  expect turn(edit dispatcher, ana, near_gate, 19) == 19
+
+  // Behind that, Bia would be home at 109. She's given the trip if the loader looks free at 20.
+  dispatcher.start_shift(bia, shift_until(105))
+  expect turn(edit dispatcher, bia, near_gate, 19) is none
+  expect turn(edit dispatcher, caio, near_gate, 19) == 39
+}
+
 test "a trip that fits only if there's no queue isn't given" {
   // Alone, a truck would be home at 585, which leaves just its margin.
   var dispatcher = with_loaders(1)
