@@ -18,6 +18,7 @@
 - Roads run both ways, and a truck can turn around at any junction.
 - A trip is planned for the truck's full weight. Once it's loaded, its reported weight is used.
 - Trucks are served in the order that they arrive, and a truck that asks again from a queue keeps its place. Of those that join a queue at the same moment, the one that asked first is ahead.
+- A truck that asks from a queue hasn't been started on, so every later order allows it a machine's full time from then.
 - Only trucks with orders count in a queue, so one that has just been loaded isn't expected at the mill until it asks.
 - A truck may be sent in ahead of one that's already on its way. The later one's trip is judged again when it next asks.
 - A truck that's overdue is expected at any moment. It keeps its promised load until it asks again, is loaded, or its shift is changed or ended.

@@ -10,7 +10,7 @@ import ./mix { Yard }
 import ./orders { Delivery, Obstacle, Order, Trip, Wait }
 import ./policy { Policy }
 import ./predictions { after_all, keeps_place, queues_at_mill, turn, usable }
-import ./queues { Place, Station }
+import ./queues { Arrival, Place, Station }
 import ./roads { JunctionId, Route, Span, Ways }
 import ./rules { is_quickest_delivery, is_sound_delivery, is_sound_order, takes_quickest_roads }
 import ./traffic { Traffic }

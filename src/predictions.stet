@@ -5,7 +5,7 @@ import ./fleet { Fleet, Truck, TruckId }
 import ./forest { Forest, Site, StandId }
 import ./orders { Delivery, Order, Trip }
 import ./planner { Request }
-import ./queues { Machine, Place, Station, Visit }
+import ./queues { Arrival, Machine, Place, Station, Visit }
 import ./roads { JunctionId, Route, Span }
 
 // When a machine can next be counted on, if it can.
@@ -30,50 +30,57 @@ pub spec fn soonest(free: [Moment]) -> Int {
 }
 
 // When the next truck's turn starts, if the machines are free at these times.
-pub spec fn next_turn(free: [Moment], arrives: Moment) -> Moment {
-  if free.size == 0 { arrives } else { max(free[soonest(free)], arrives) }
+pub spec fn next_turn(free: [Moment], not_before: Moment) -> Moment {
+  if free.size == 0 { not_before } else { max(free[soonest(free)], not_before) }
 }
 
 // The truck takes the machine for its full time, and until now if it hasn't yet said that it's
-// done.
-pub spec fn after_one(free: [Moment], arrives: Moment, takes: Span, now: Moment) -> [Moment] {
+// done. No other machine takes a truck from behind it before its turn.
+pub spec fn after_one(free: [Moment], not_before: Moment, takes: Span, now: Moment) -> [Moment] {
   if free.size == 0 { return free }
-  free.with_item_at(soonest(free), max(next_turn(free, arrives) + takes, now))
+  starts = next_turn(free, not_before)
+  free.map(time => max(time, starts)).with_item_at(soonest(free), max(starts + takes, now))
 }
 
 // When each machine is free, once a line of trucks has been served in order.
-pub spec fn after_all(free: [Moment], line: [Place], takes: Span, now: Moment) -> [Moment] {
+pub spec fn after_all(free: [Moment], line: [Arrival], takes: Span, now: Moment) -> [Moment] {
   claim result.size == free.size
 
   last = line.last() else return free
-  after_one(after_all(free, line[..line.size - 1], takes, now), last.arrives, takes, now)
+  after_one(after_all(free, line[..line.size - 1], takes, now), last.not_before, takes, now)
 }
 
 // The turn of the truck that has `place`. Every truck ahead of it in the line is served first.
-pub spec fn turn(station: Station, line: [Place], place: Place, now: Moment) -> Moment {
-  ahead = line[..line.count(other => other <= place)]
+pub spec fn turn(station: Station, line: [Arrival], place: Place, now: Moment) -> Moment {
+  ahead = line[..line.count(other => other.place <= place)]
   next_turn(after_all(usable(station, now), ahead, station.takes, now), max(place.arrives, now))
 }
 
 // A truck that isn't there yet can't have arrived before now.
-spec fn expected(truck: Truck, visit: Visit, is_there: Bool, now: Moment) -> Place {
-  Place {
-    arrives: if is_there or visit.arrives > now { visit.arrives } else { now },
-    ticket: truck.ticket,
+spec fn on_its_way(truck: Truck, visit: Visit, now: Moment) -> Arrival {
+  arrives = if visit.arrives > now { visit.arrives } else { now }
+  Arrival { place: Place { arrives, ticket: truck.ticket }, not_before: arrives }
+}
+
+// A route with no legs ends when the truck asked for it, and no machine had started on it then.
+spec fn expected(truck: Truck, visit: Visit, route: Route, now: Moment) -> Arrival {
+  if route.legs.size > 0 { return on_its_way(truck, visit, now) }
+  Arrival {
+    place: Place { arrives: visit.arrives, ticket: truck.ticket },
+    not_before: route.arrives,
   }
 }
 
-pub spec fn expected_at_stand(truck: Truck, stand: StandId, now: Moment) -> Place? {
+pub spec fn expected_at_stand(truck: Truck, stand: StandId, now: Moment) -> Arrival? {
   :fetch(trip) = truck.order else return none
   if trip.stand != stand { return none }
-  expected(truck, trip.loading, trip.to_stand.legs.size == 0, now)
+  expected(truck, trip.loading, trip.to_stand, now)
 }
 
-pub spec fn expected_at_mill(truck: Truck, now: Moment) -> Place? {
+pub spec fn expected_at_mill(truck: Truck, now: Moment) -> Arrival? {
   match truck.order {
-    some(:fetch(trip)) => expected(truck, trip.delivery.unloading, false, now)
-    some(:deliver(delivery)) =>
-      expected(truck, delivery.unloading, delivery.to_mill.legs.size == 0, now)
+    some(:fetch(trip)) => on_its_way(truck, trip.delivery.unloading, now)
+    some(:deliver(delivery)) => expected(truck, delivery.unloading, delivery.to_mill, now)
     some(:go_home(_) | :wait(_)) | none => none
   }
 }
@@ -85,7 +92,7 @@ pub spec fn others_at_stand(
   asking: TruckId,
   stand: StandId,
   now: Moment,
-) -> [Place] {
+) -> [Arrival] {
   trucks.filter_map(it => if it.key == asking {
     none
   } else {
@@ -93,16 +100,21 @@ pub spec fn others_at_stand(
   })
 }
 
-pub spec fn others_at_mill(trucks: [Entry], asking: TruckId, now: Moment) -> [Place] {
+pub spec fn others_at_mill(trucks: [Entry], asking: TruckId, now: Moment) -> [Arrival] {
   trucks.filter_map(it => if it.key == asking { none } else { expected_at_mill(it.value, now) })
 }
 
 // All of the other trucks that are bound for a stand, in the order that they'll be served.
-pub spec fn line_at_stand(trucks: Fleet, asking: TruckId, stand: StandId, now: Moment) -> [Place] {
+pub spec fn line_at_stand(
+  trucks: Fleet,
+  asking: TruckId,
+  stand: StandId,
+  now: Moment,
+) -> [Arrival] {
   others_at_stand(trucks.entry_list(), asking, stand, now).sorted()
 }
 
-pub spec fn line_at_mill(trucks: Fleet, asking: TruckId, now: Moment) -> [Place] {
+pub spec fn line_at_mill(trucks: Fleet, asking: TruckId, now: Moment) -> [Arrival] {
   others_at_mill(trucks.entry_list(), asking, now).sorted()
 }
 
@@ -123,7 +135,13 @@ pub spec fn held_at_mill(request: Request, gate: JunctionId) -> Place? {
   Place { arrives: delivery.unloading.arrives, ticket: request.truck.ticket }
 }
 
-spec fn is_turn(station: Station, line: [Place], place: Place, visit: Visit, now: Moment) -> Bool {
+spec fn is_turn(
+  station: Station,
+  line: [Arrival],
+  place: Place,
+  visit: Visit,
+  now: Moment,
+) -> Bool {
   usable(station, now).size > 0
     and visit.arrives == place.arrives
     and visit.starts == turn(station, line, place, now)

@@ -22,6 +22,12 @@ Place is Ordered
 // The place of a truck that has no ticket yet, and so loses any tie.
 pub fn Place.newcomer(arrives: Moment) -> Place { Place { arrives, ticket: Int.max_value() } }
 
+// A truck in a station's line. Its turn doesn't start until `not_before`, which is when it's
+// expected or, once it's there, when it last asked from the queue.
+pub data Arrival { place: Place, not_before: Moment }
+
+Arrival is Ordered
+
 // A truck's predicted stop. It queues from `arrives` until `starts`, and has to ask for a new order
 // if it's still queueing after that.
 pub data Visit { arrives: Moment, starts: Moment, ends: Moment }
@@ -78,8 +84,8 @@ pub fn Station.can_serve(self, now: Moment) -> Bool {
   @machines.any(machine => machine.ready_at(now) is not none)
 }
 
-// Predicts the visit of the truck that has `place`, given the other trucks' places in order.
-pub fn Station.forecast(self, others: [Place], place: Place, now: Moment) -> Forecast {
+// Predicts the visit of the truck that has `place`, given the other trucks in order.
+pub fn Station.forecast(self, others: [Arrival], place: Place, now: Moment) -> Forecast {
   require @can_serve(now)
   proved require others.is_sorted()
   claim result.visit.arrives == place.arrives
@@ -88,12 +94,12 @@ pub fn Station.forecast(self, others: [Place], place: Place, now: Moment) -> For
   claim result.visit.ends == result.visit.starts + @takes
 
   var ready = @machines.filter_map(machine => machine.ready_at(now))
-  ahead = others.partition_point(other => other <= place)
-  prove ahead == others.count(other => other <= place)
+  ahead = others.partition_point(other => other.place <= place)
+  prove ahead == others.count(other => other.place <= place)
   for i, other in others[..ahead] {
     invariant ready == after_all(usable(self, now), others[..i], @takes, now)
 
-    _ = @serve(edit ready, other.arrives, now)
+    _ = @serve(edit ready, other.not_before, now)
   }
 
   var ready_without = copy ready
@@ -101,20 +107,23 @@ pub fn Station.forecast(self, others: [Place], place: Place, now: Moment) -> For
 
   var holds_up = 0s
   for other in others[ahead..] {
-    holds_up += @serve(edit ready, other.arrives, now)
-      - @serve(edit ready_without, other.arrives, now)
+    holds_up += @serve(edit ready, other.not_before, now)
+      - @serve(edit ready_without, other.not_before, now)
   }
 
   Forecast { visit: Visit { arrives: place.arrives, starts, ends: starts + @takes }, holds_up }
 }
 
 // Gives a truck the first machine to be ready, and returns when its turn starts.
-fn Station.serve(self, edit ready: [Moment], arrives: Moment, now: Moment) -> Moment {
-  claim result == next_turn(old ready, arrives)
-  claim ready == after_one(old ready, arrives, @takes, now)
+fn Station.serve(self, edit ready: [Moment], not_before: Moment, now: Moment) -> Moment {
+  claim result == next_turn(old ready, not_before)
+  claim ready == after_one(old ready, not_before, @takes, now)
 
   first = ready.find_min_by(time => time) else panic("a forecast has at least one machine")
-  starts = max(ready[first], arrives)
+  starts = max(ready[first], not_before)
+
+  // No truck behind it starts sooner.
+  for edit time in ready { time = max(time, starts) }
 
   // A truck that should have finished by now but hasn't said so still holds its machine.
   ready[first] = max(starts + @takes, now)

@@ -2,10 +2,12 @@ fn at(minute: Int) -> Moment { Moment.epoch() + minute * 1m }
 
 fn place(minute: Int) -> Place { Place { arrives: at(minute), ticket: 0 } }
 
+fn arrival(minute: Int) -> Arrival { Arrival { place: place(minute), not_before: at(minute) } }
+
 // Returns the minute when a truck's turn would start.
 fn Station.turn(self, others: [Int], arrives: Int, now: Int = 0) -> Int? {
   if not @can_serve(at(now)) { return none }
-  forecast = @forecast(others.map(place), Place.newcomer(at(arrives)), at(now))
+  forecast = @forecast(others.map(arrival), Place.newcomer(at(arrives)), at(now))
   (forecast.visit.starts - at(0)) / 1m
 }
 
@@ -19,7 +21,7 @@ test "a truck waits for those that arrive before it or with it" {
 }
 
 test "cutting in is charged with the delay to everyone behind" {
-  forecast = Station(1, 20m, at(0)).forecast([place(15), place(40), place(200)], place(10), at(0))
+  forecast = Station(1, 20m, at(0)).forecast([15, 40, 200].map(arrival), place(10), at(0))
   expect forecast.holds_up == 15m + 10m
 }
 

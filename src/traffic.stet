@@ -3,13 +3,13 @@
 import ./fleet { Fleet, Truck, TruckId }
 import ./forest { StandId }
 import ./predictions { line_at_mill, line_at_stand, others_at_mill, others_at_stand }
-import ./queues { Place, Visit }
+import ./queues { Arrival, Place, Visit }
 import ./roads { Route }
 
 // Each list of arrivals is in order.
-pub type Traffic { at_stands: Map<StandId, List<Place>>, pub readonly at_mill: List<Place> }
+pub type Traffic { at_stands: Map<StandId, List<Arrival>>, pub readonly at_mill: List<Arrival> }
 
-spec fn listed(lines: Map<StandId, List<Place>>, stand: StandId) -> [Place] {
+spec fn listed(lines: Map<StandId, List<Arrival>>, stand: StandId) -> [Arrival] {
   if lines.get(stand) is some(line) { line } else { [] }
 }
 
@@ -22,7 +22,7 @@ pub spec fn Traffic.is_view_of(self, trucks: Fleet, asking: TruckId, now: Moment
 pub fn Traffic.new(trucks: Fleet, asking: TruckId, now: Moment) -> Traffic {
   claim result.is_view_of(trucks, asking, now)
 
-  var at_stands = Map<StandId, List<Place>>(), at_mill = List<Place>()
+  var at_stands = Map<StandId, List<Arrival>>(), at_mill = List<Arrival>()
   spec all = trucks.entry_list()
   for id, truck in trucks {
     invariant at_mill == others_at_mill(all[..all.size - _rest.size()], asking, now)
@@ -51,14 +51,18 @@ pub fn Traffic.new(trucks: Fleet, asking: TruckId, now: Moment) -> Traffic {
   Traffic { at_stands, at_mill }
 }
 
-pub fn Traffic.at_stand(self, stand: StandId) -> [Place] { @at_stands.get(stand) else [] }
+pub fn Traffic.at_stand(self, stand: StandId) -> [Arrival] { @at_stands.get(stand) else [] }
 
-fn arrival(truck: Truck, route: Route, visit: Visit, now: Moment) -> Place {
+fn arrival(truck: Truck, route: Route, visit: Visit, now: Moment) -> Arrival {
   if not route.legs.is_empty() { return on_the_way(truck, visit, now) }
-  Place { arrives: visit.arrives, ticket: truck.ticket }
+  Arrival {
+    place: Place { arrives: visit.arrives, ticket: truck.ticket },
+    not_before: route.arrives,
+  }
 }
 
 // A truck that's overdue isn't in the queue until it says so, but it may turn up at any moment.
-fn on_the_way(truck: Truck, visit: Visit, now: Moment) -> Place {
-  Place { arrives: max(visit.arrives, now), ticket: truck.ticket }
+fn on_the_way(truck: Truck, visit: Visit, now: Moment) -> Arrival {
+  arrives = max(visit.arrives, now)
+  Arrival { place: Place { arrives, ticket: truck.ticket }, not_before: arrives }
 }

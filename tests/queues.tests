@@ -82,12 +82,12 @@ test "trucks that join a queue at the same moment keep the order that they repor
   var at_stand = with_loaders(1), at_mill = with_loaded_trucks()
   for minute in [0, 0, 5] {
     expect turn(edit at_stand, first, near_gate, minute) == minute
-    expect turn(edit at_stand, second, near_gate, minute) == 20
-    expect turn(edit at_stand, third, near_gate, minute) == 40
+    expect turn(edit at_stand, second, near_gate, minute) == minute + 20
+    expect turn(edit at_stand, third, near_gate, minute) == minute + 40
 
     expect turn(edit at_mill, first, mill, minute) == minute
-    expect turn(edit at_mill, second, mill, minute) == 10
-    expect turn(edit at_mill, third, mill, minute) == 20
+    expect turn(edit at_mill, second, mill, minute) == minute + 10
+    expect turn(edit at_mill, third, mill, minute) == minute + 20
   }
 
   expect at_stand.report_loads_left(near, 1) == [third, second]

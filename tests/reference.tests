@@ -27,6 +27,7 @@ pub data Lorry {
   load: (AgeClass, Int)? = none,
   order: Order? = none,
   bookings: List<Booking> = [],
+  last_asked: Int = 0,
 }
 
 pub data Reference {
@@ -98,16 +99,17 @@ fn Reference.usable_from(self, stop: Stop) -> List<Int> {
   })
 }
 
-data Arrival { is_asking: Bool, minute: Int }
+// A truck is in line from `minute`, and is known not to have started before `waiting_at`.
+data Arrival { is_asking: Bool, minute: Int, waiting_at: Int }
 
 // Returns the minute when each truck in the line starts to be served.
 fn Reference.watch(self, stop: Stop, takes: Int, line: [Arrival]) -> List<Int> {
   var busy_until = @usable_from(stop), starts = List<Int>()
-  var minute = line.first()?.minute else 0
+  var minute = line.first()?.waiting_at else 0
   while starts.size < line.size {
     for edit until in busy_until {
       while until <= minute and line.get(starts.size) is some(next) {
-        if next.minute > minute or (next.is_asking and minute < @now) { break }
+        if next.waiting_at > minute { break }
         starts.push(minute)
         until = max(minute + takes, @now)
       }
@@ -130,17 +132,19 @@ fn Reference.turn(
   held = lorry.bookings.find_where(held => held.stop == stop and held.is_there and is_there)
   arrives = if held is some(i) { lorry.bookings[i].arrives } else { reaches }
 
+  asking = Arrival { is_asking: true, minute: arrives, waiting_at: max(arrives, @now) }
   var line = List<Arrival>()
   for other in @lorries {
     if other.id == lorry.id {
-      if held is not none { line.push(Arrival { is_asking: true, minute: arrives }) }
+      if held is not none { line.push(asking) }
     } else if other.bookings.first_where(booking => booking.stop == stop) is some(booking) {
       minute = if booking.is_there { booking.arrives } else { max(booking.arrives, @now) }
-      line.push(Arrival { is_asking: false, minute })
+      waiting_at = if booking.is_there { other.last_asked } else { minute }
+      line.push(Arrival { is_asking: false, minute, waiting_at })
     }
   }
 
-  if held is none { line.push(Arrival { is_asking: true, minute: arrives }) }
+  if held is none { line.push(asking) }
   line.sort_by(arrival => arrival.minute)
 
   all_starts = @watch(stop, takes, line)

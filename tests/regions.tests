@@ -155,7 +155,7 @@ fn Day.ask(edit self, i: Int, here: JunctionId) {
   order = @dispatcher.next_order(lorry.id, here, at(@model.now))
   (plans, obstacles) = @model.options(lorry, here)
   fitting = plans.filter(plan => @model.needs_until(lorry, plan) <= ends)
-  var next = Lorry { ..lorry, order, bookings: [] }
+  var next = Lorry { ..lorry, order, bookings: [], last_asked: @model.now }
   if fitting.is_empty() {
     @expect_idle(order, lorry, here, obstacles + plans.map(_ => Obstacle.no_time))
     if plans.any(plan => @model.needs_until(lorry, plan) == ends + 1) { @seen.add("just too long") }

@@ -2,15 +2,15 @@
 
 part of planner
 
-proof fn later_is_no_sooner(station: Station, line: [Place], place: Place, now: Moment) {
+proof fn later_is_no_sooner(station: Station, line: [Arrival], place: Place, now: Moment) {
   claim every later: Place {
     if place <= later {
       turn(station, line, place, now) <= turn(station, line, later, now)
     }
   } by {
     if place <= later {
-      spec fewer = line.count(other => other <= place)
-      spec more = line.count(other => other <= later)
+      spec fewer = line.count(other => other.place <= place)
+      spec more = line.count(other => other.place <= later)
       longer_line_is_no_sooner(usable(station, now), line, fewer, more, station.takes, now)
     }
   }
@@ -18,7 +18,7 @@ proof fn later_is_no_sooner(station: Station, line: [Place], place: Place, now: 
 
 proof fn longer_line_is_no_sooner(
   free: [Moment],
-  line: [Place],
+  line: [Arrival],
   fewer: Int,
   more: Int,
   takes: Span,
