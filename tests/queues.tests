@@ -130,6 +130,17 @@ test "a truck that has to start over after a breakdown holds the other loader fo
   expect turn(edit dispatcher, caio, near_gate, 19) == 39
 }
 
+test "a truck at an idle machine isn't sent home for one that hasn't turned up" {
+  // Ana is a minute overdue each time.
+  var at_mill = with_loaded_trucks()
+  expect turn(edit at_mill, ana, near_gate, 540) == 570
+  expect turn(edit at_mill, bia, mill, 571) == 571
+
+  var at_stand = with_loaders(1)
+  expect turn(edit at_stand, ana, mill, 480) == 510
+  expect turn(edit at_stand, bia, near_gate, 511) == 511
+}
+
 test "a trip that fits only if there's no queue isn't given" {
   // Alone, a truck would be home at 585, which leaves just its margin.
   var dispatcher = with_loaders(1)
