@@ -107,3 +107,17 @@ test "a turn never starts while every machine is needed by trucks that were just
     expect unfinished < machine_count - gate.broken.size
   })
 }
+
+test "a truck at the gate has the same turn whether or not others are on the road" (
+  seed: Int,
+  is_mill: Bool,
+) {
+  run_day(seed, is_mill, (gate, id, visit, _) => {
+    var quiet = copy gate
+    for n in 1..=truck_count {
+      if gate.queue.all(it => it.id != TruckId(n)) { quiet.dispatcher.end_shift(TruckId(n)) }
+    }
+
+    expect quiet.ask(id, gate.junction()) == visit
+  })
+}
