@@ -21,7 +21,7 @@
 - A truck that asks from a queue hasn't been started on, so every later order allows it a machine's full time from then.
 - Only trucks with orders count in a queue, so one that has just been loaded isn't expected at the mill until it asks.
 - A truck may be sent in ahead of one that's already on its way. The later one's trip is judged again when it next asks.
-- A truck that's overdue is expected at any moment. It keeps its promised load until it asks again, is loaded, or its shift is changed or ended.
+- A truck that's overdue is expected at any moment, but after every truck that's at the gate. It keeps its promised load until it asks again, is loaded, or its shift is changed or ended.
 - A loader whose repair is overdue isn't counted on until it's reported working. The mill's cranes never break down.
 - When a stand has too few loads for its promises, the trucks that would arrive last lose theirs. One that's overdue loses its promise before any that's already there.
 - A loading is accepted even if the truck wasn't sent there, or the stand was thought empty. Its count then stays at 0.

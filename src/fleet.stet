@@ -50,14 +50,14 @@ pub fn Truck.is_bound_for(self, stand: StandId) -> Bool {
 pub fn Truck.place_at_stand(self, stand: StandId) -> Place? {
   :fetch(trip) = @order else return none
   if trip.stand != stand or not trip.to_stand.legs.is_empty() { return none }
-  Place { arrives: trip.loading.arrives, ticket: @ticket }
+  Place { is_on_road: false, arrives: trip.loading.arrives, ticket: @ticket }
 }
 
 // The truck's place, if it has joined the queue at the mill.
 pub fn Truck.place_at_mill(self) -> Place? {
   :deliver(delivery) = @order else return none
   if not delivery.to_mill.legs.is_empty() { return none }
-  Place { arrives: delivery.unloading.arrives, ticket: @ticket }
+  Place { is_on_road: false, arrives: delivery.unloading.arrives, ticket: @ticket }
 }
 
 // Whether a new order leaves the truck in the queue that it has already joined.

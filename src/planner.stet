@@ -92,7 +92,8 @@ fn Planner.find_work(self) -> Order fails Obstacle {
   claim if fails Obstacle(reason) { is_reason(@forest, @trucks, @request, reason) }
 
   if @request.truck.cargo is none { return :fetch(@best_trip()) }
-  :deliver(@plan_delivery(@request.at, @request.now, @request.truck.place_at_mill()))
+  at_gate = @request.truck.place_at_mill() else Place.joining(@request.now)
+  :deliver(@plan_delivery(@request.at, @request.now, at_gate))
 }
 
 // A trip that keeps every rule. `queueing` is this truck's wait at the stand and the waits that it
@@ -177,7 +178,7 @@ fn Planner.consider(self, id: StandId, stand: Harvest) -> Candidate fails Obstac
   if not stand.site.station.can_serve(now) { fail :no_loader }
 
   to_stand = @from_here.route_to(stand.site.junction, now) else fail :no_road
-  place = place_after(to_stand, @request.truck.place_at_stand(id))
+  place = place_after(to_stand, @request.truck.place_at_stand(id) else Place.joining(now))
   forecast = stand.site.station.forecast(@traffic.at_stand(id), place, now)
   loading = forecast.visit
   proof later_is_no_sooner(stand.site.station, @traffic.at_stand(id), place, now)
@@ -197,14 +198,18 @@ fn Planner.consider(self, id: StandId, stand: Harvest) -> Candidate fails Obstac
   }
 }
 
-// A truck that asks again from within a queue keeps the place that it holds.
-fn place_after(route: Route, held: Place?) -> Place {
-  if route.legs.is_empty() and held is some(place) { place } else { Place.newcomer(route.arrives) }
+// `at_gate` is the place that the truck has if it's there already.
+fn place_after(route: Route, at_gate: Place?) -> Place {
+  if route.legs.is_empty() and at_gate is some(place) {
+    place
+  } else {
+    Place.newcomer(route.arrives)
+  }
 }
 
-fn Planner.plan_delivery(self, from: JunctionId, leaves: Moment, held: Place?) -> Delivery
+fn Planner.plan_delivery(self, from: JunctionId, leaves: Moment, at_gate: Place?) -> Delivery
     fails Obstacle {
-  proved require held is none or leaves == @request.now
+  proved require at_gate is none or leaves == @request.now
   claim if succeeds {
     is_sound_delivery(@forest, @request.truck, @request.shift, result, from, leaves)
       and is_quickest_delivery(@forest, @request.truck, @request.shift, result, from)
@@ -215,7 +220,7 @@ fn Planner.plan_delivery(self, from: JunctionId, leaves: Moment, held: Place?) -
       @forest,
       @trucks,
       @request,
-      if from == @forest.mill.junction { held } else { none },
+      if from == @forest.mill.junction { at_gate } else { none },
       result,
     )
   }
@@ -235,7 +240,7 @@ fn Planner.plan_delivery(self, from: JunctionId, leaves: Moment, held: Place?) -
           @forest,
           @trucks,
           @request,
-          if from == @forest.mill.junction { held } else { none },
+          if from == @forest.mill.junction { at_gate } else { none },
           other,
         ) {
       succeeds and result.to_home.arrives <= other.to_home.arrives
@@ -243,7 +248,7 @@ fn Planner.plan_delivery(self, from: JunctionId, leaves: Moment, held: Place?) -
   }
 
   to_mill = @loaded_to_mill.route_from(from, leaves) else fail :no_road
-  place = place_after(to_mill, held)
+  place = place_after(to_mill, at_gate)
   unloading = @forest.mill.station.forecast(@traffic.at_mill, place, @request.now).visit
   proof later_is_no_sooner(@forest.mill.station, @traffic.at_mill, place, @request.now)
   to_home = @empty_from_mill.route_to(@request.shift.home, unloading.ends) else fail :no_road

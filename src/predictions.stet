@@ -59,14 +59,14 @@ pub spec fn turn(station: Station, line: [Arrival], place: Place, now: Moment) -
 // A truck that isn't there yet can't have arrived before now.
 spec fn on_its_way(truck: Truck, visit: Visit, now: Moment) -> Arrival {
   arrives = if visit.arrives > now { visit.arrives } else { now }
-  Arrival { place: Place { arrives, ticket: truck.ticket }, not_before: arrives }
+  Arrival { place: Place { is_on_road: true, arrives, ticket: truck.ticket }, not_before: arrives }
 }
 
 // A route with no legs ends when the truck asked for it, and no machine had started on it then.
 spec fn expected(truck: Truck, visit: Visit, route: Route, now: Moment) -> Arrival {
   if route.legs.size > 0 { return on_its_way(truck, visit, now) }
   Arrival {
-    place: Place { arrives: visit.arrives, ticket: truck.ticket },
+    place: Place { is_on_road: false, arrives: visit.arrives, ticket: truck.ticket },
     not_before: route.arrives,
   }
 }
@@ -118,21 +118,31 @@ pub spec fn line_at_mill(trucks: Fleet, asking: TruckId, now: Moment) -> [Arriva
   others_at_mill(trucks.entry_list(), asking, now).sorted()
 }
 
-// A truck keeps the place that it holds. Otherwise it's behind all that arrive no later.
-pub spec fn place_for(held: Place?, arrives: Moment) -> Place {
-  held else Place { arrives, ticket: Int.max_value() }
+// A truck that isn't at the gate is behind all that are, and all that arrive no later.
+pub spec fn place_for(at_gate: Place?, arrives: Moment) -> Place {
+  at_gate else Place { is_on_road: true, arrives, ticket: Int.max_value() }
 }
 
-pub spec fn held_at_stand(request: Request, stand: StandId, gate: JunctionId) -> Place? {
+// A truck at the gate keeps the place that it holds, or else joins the back of the queue.
+spec fn place_at(request: Request, gate: JunctionId, held: Place?) -> Place? {
+  if request.at != gate { return none }
+  held else Place { is_on_road: false, arrives: request.now, ticket: Int.max_value() }
+}
+
+spec fn held_at_stand(request: Request, stand: StandId, gate: JunctionId) -> Place? {
   :fetch(trip) = request.truck.order else return none
   if request.at != gate or trip.stand != stand or trip.to_stand.legs.size > 0 { return none }
-  Place { arrives: trip.loading.arrives, ticket: request.truck.ticket }
+  Place { is_on_road: false, arrives: trip.loading.arrives, ticket: request.truck.ticket }
 }
 
-pub spec fn held_at_mill(request: Request, gate: JunctionId) -> Place? {
+spec fn held_at_mill(request: Request, gate: JunctionId) -> Place? {
   :deliver(delivery) = request.truck.order else return none
   if request.at != gate or delivery.to_mill.legs.size > 0 { return none }
-  Place { arrives: delivery.unloading.arrives, ticket: request.truck.ticket }
+  Place { is_on_road: false, arrives: delivery.unloading.arrives, ticket: request.truck.ticket }
+}
+
+pub spec fn at_mill_gate(forest: Forest, request: Request) -> Place? {
+  place_at(request, forest.mill.junction, held_at_mill(request, forest.mill.junction))
 }
 
 spec fn is_turn(
@@ -151,18 +161,19 @@ pub spec fn queues_at_mill(
   forest: Forest,
   trucks: Fleet,
   request: Request,
-  held: Place?,
+  at_gate: Place?,
   delivery: Delivery,
 ) -> Bool {
   line = line_at_mill(trucks, request.id, request.now)
-  place = place_for(held, delivery.to_mill.arrives)
+  place = place_for(at_gate, delivery.to_mill.arrives)
   is_turn(forest.mill.station, line, place, delivery.unloading, request.now)
 }
 
 pub spec fn queues_at_stand(forest: Forest, trucks: Fleet, request: Request, trip: Trip) -> Bool {
   stand = forest.stands.get(trip.stand) else return false
   line = line_at_stand(trucks, request.id, trip.stand, request.now)
-  place = place_for(held_at_stand(request, trip.stand, stand.site.junction), trip.to_stand.arrives)
+  held = held_at_stand(request, trip.stand, stand.site.junction)
+  place = place_for(place_at(request, stand.site.junction, held), trip.to_stand.arrives)
   is_turn(stand.site.station, line, place, trip.loading, request.now)
 }
 
@@ -177,7 +188,7 @@ pub spec fn allows_for_queues(
     :fetch(trip) => queues_at_stand(forest, trucks, request, trip)
       and queues_at_mill(forest, trucks, request, none, trip.delivery)
     :deliver(delivery) =>
-      queues_at_mill(forest, trucks, request, held_at_mill(request, forest.mill.junction), delivery)
+      queues_at_mill(forest, trucks, request, at_mill_gate(forest, request), delivery)
     :go_home(_) | :wait(_) => true
   }
 }

@@ -14,13 +14,19 @@ pub type LoaderStatus =
   // Nobody knows how long the repair will take.
   | down
 
-// A truck's place in a queue. Of the trucks that arrive together, the lowest ticket goes first.
-pub data Place { arrives: Moment, ticket: Int }
+// A truck's place in a line. Those at the gate come before those on the road, however overdue. Of
+// the trucks that arrive together, the lowest ticket goes first.
+pub data Place { is_on_road: Bool, arrives: Moment, ticket: Int }
 
 Place is Ordered
 
-// The place of a truck that has no ticket yet, and so loses any tie.
-pub fn Place.newcomer(arrives: Moment) -> Place { Place { arrives, ticket: Int.max_value() } }
+// The place of a truck that's setting out. It has no ticket yet, and so loses any tie.
+pub fn Place.newcomer(arrives: Moment) -> Place {
+  Place { is_on_road: true, arrives, ticket: Int.max_value() }
+}
+
+// The place of a truck that has just reached the gate.
+pub fn Place.joining(now: Moment) -> Place { Place { ..Place.newcomer(now), is_on_road: false } }
 
 // A truck in a station's line. Its turn doesn't start until `not_before`, which is when it's
 // expected or, once it's there, when it last asked from the queue.

@@ -1,6 +1,6 @@
 fn at(minute: Int) -> Moment { Moment.epoch() + minute * 1m }
 
-fn place(minute: Int) -> Place { Place { arrives: at(minute), ticket: 0 } }
+fn place(minute: Int) -> Place { Place { is_on_road: true, arrives: at(minute), ticket: 0 } }
 
 fn arrival(minute: Int) -> Arrival { Arrival { place: place(minute), not_before: at(minute) } }
 

@@ -56,7 +56,7 @@ pub fn Traffic.at_stand(self, stand: StandId) -> [Arrival] { @at_stands.get(stan
 fn arrival(truck: Truck, route: Route, visit: Visit, now: Moment) -> Arrival {
   if not route.legs.is_empty() { return on_the_way(truck, visit, now) }
   Arrival {
-    place: Place { arrives: visit.arrives, ticket: truck.ticket },
+    place: Place { is_on_road: false, arrives: visit.arrives, ticket: truck.ticket },
     not_before: route.arrives,
   }
 }
@@ -64,5 +64,5 @@ fn arrival(truck: Truck, route: Route, visit: Visit, now: Moment) -> Arrival {
 // A truck that's overdue isn't in the queue until it says so, but it may turn up at any moment.
 fn on_the_way(truck: Truck, visit: Visit, now: Moment) -> Arrival {
   arrives = max(visit.arrives, now)
-  Arrival { place: Place { arrives, ticket: truck.ticket }, not_before: arrives }
+  Arrival { place: Place { is_on_road: true, arrives, ticket: truck.ticket }, not_before: arrives }
 }

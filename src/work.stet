@@ -6,7 +6,7 @@ import ./forest { Forest, StandId }
 import ./orders { Delivery, Order, Trip }
 import ./planner { Request }
 import ./policy { Policy }
-import ./predictions { held_at_mill, queues_at_mill, queues_at_stand }
+import ./predictions { at_mill_gate, queues_at_mill, queues_at_stand }
 import ./rules { is_sound_delivery, is_sound_trip, loads_at, promises }
 
 spec fn is_under_way(request: Request, stand: StandId) -> Bool {
@@ -43,13 +43,7 @@ pub spec fn is_possible_delivery(
 ) -> Bool {
   request.truck.cargo is not none
     and is_sound_delivery(forest, request.truck, request.shift, delivery, request.at, request.now)
-    and queues_at_mill(
-      forest,
-      trucks,
-      request,
-      held_at_mill(request, forest.mill.junction),
-      delivery,
-    )
+    and queues_at_mill(forest, trucks, request, at_mill_gate(forest, request), delivery)
 }
 
 pub spec fn has_no_work(forest: Forest, trucks: Fleet, policy: Policy, request: Request) -> Bool {

@@ -100,7 +100,7 @@ fn Reference.usable_from(self, stop: Stop) -> List<Int> {
 }
 
 // A truck is in line from `minute`, and is known not to have started before `waiting_at`.
-data Arrival { is_asking: Bool, minute: Int, waiting_at: Int }
+data Arrival { is_asking: Bool, is_there: Bool, minute: Int, waiting_at: Int }
 
 // Returns the minute when each truck in the line starts to be served.
 fn Reference.watch(self, stop: Stop, takes: Int, line: [Arrival]) -> List<Int> {
@@ -132,7 +132,7 @@ fn Reference.turn(
   held = lorry.bookings.find_where(held => held.stop == stop and held.is_there and is_there)
   arrives = if held is some(i) { lorry.bookings[i].arrives } else { reaches }
 
-  asking = Arrival { is_asking: true, minute: arrives, waiting_at: max(arrives, @now) }
+  asking = Arrival { is_asking: true, is_there, minute: arrives, waiting_at: max(arrives, @now) }
   var line = List<Arrival>()
   for other in @lorries {
     if other.id == lorry.id {
@@ -140,12 +140,12 @@ fn Reference.turn(
     } else if other.bookings.first_where(booking => booking.stop == stop) is some(booking) {
       minute = if booking.is_there { booking.arrives } else { max(booking.arrives, @now) }
       waiting_at = if booking.is_there { other.last_asked } else { minute }
-      line.push(Arrival { is_asking: false, minute, waiting_at })
+      line.push(Arrival { is_asking: false, is_there: booking.is_there, minute, waiting_at })
     }
   }
 
   if held is none { line.push(asking) }
-  line.sort_by(arrival => arrival.minute)
+  line.sort_by(arrival => (not arrival.is_there, arrival.minute))
 
   all_starts = @watch(stop, takes, line)
   starts = all_starts[line.find_where(arrival => arrival.is_asking) else panic("it's in line")]

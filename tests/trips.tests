@@ -53,8 +53,7 @@ test "a truck that asks again from the queue keeps its place" {
 test "a truck that's overdue isn't taken to have been loaded" {
   var dispatcher = start(setup(10, 0))
   _ = dispatcher.next_order(ana, mill, at(0))
-  expect dispatcher.next_order(bia, near_gate, at(90)) is :fetch(trip)
-    and trip.loading.starts == at(110)
+  expect dispatcher.next_order(bia, fork, at(90)) is :fetch(trip) and trip.loading.starts == at(110)
 }
 
 test "the last load goes to one truck, until that truck's order is withdrawn" {

@@ -4,7 +4,7 @@ part of planner
 
 proof fn later_is_no_sooner(station: Station, line: [Arrival], place: Place, now: Moment) {
   claim every later: Place {
-    if place <= later {
+    if place <= later and place.arrives <= later.arrives {
       turn(station, line, place, now) <= turn(station, line, later, now)
     }
   } by {
