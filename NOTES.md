@@ -2,9 +2,14 @@
 
 ## Open questions
 - **Where does a trip "return" to?** Taken as the driver's home junction, after unloading at the mill.
-- **What if a loaded truck is delayed, and can't deliver within the shift?** It goes home loaded, and the next driver delivers. Going home isn't counted as a trip, so it's ordered even when it will be late. If no road home bears the load, the truck waits (`no_way_home`) for someone to send a relief driver.
-- **May a truck work while its driver's home is cut off?** No, not even to deliver a load, since such a trip has no expected return. The service can give the shift another home.
+- **What if a loaded truck is delayed, and can't deliver within the shift?** It goes home loaded, and the next driver delivers. Going home isn't counted as a trip, so it's ordered even when it will be late. If no road home bears the load, the truck waits (`no_way_home`) for someone to send a relief driver. That holds even at an idle crane, where missing the shift by one minute can strand the driver, or mean a long detour with the load. The alternative is to unload when that's the quickest way home, which is an exception to rule 3.
+- **May a truck work while its driver's home is cut off?** No, not even to deliver a load, since such a trip has no expected return. So closing the one road to a shared depot stops the whole fleet, unless the service gives the shifts another home.
 - **Are closures known in advance?** Taken as not. A road is closed from its report until the next one, and is otherwise expected to stay open.
+- **How far may a truck drive for the mix?** By default, at most 3 hours more for a trip (twice `mix_time_limit`). An age class that's further off than that is rarely fetched, even once the mill has none of it, and nothing warns of this. The alternative is no limit for a class that has run out.
+- **Can the service report when a machine starts on a truck?** Taken as not. So a turn can be predicted up to one loading too early, when the truck under a loader is taken out of service, or moves from a broken loader to one that's busy.
+- **Should a truck's time at the mill slip when it's late for its stand?** Taken as not until it asks, since it may only be out of radio reach. So trucks that are still empty can lengthen the mill's predicted queue, and cost another truck its trip or delivery.
+- **May a new trip push an earlier one past its shift?** Taken as yes. The earlier truck finds out when it next asks, and may have driven to the stand for nothing.
+- **What if a report has a wrong time?** It's believed. A loading or an unloading that's dated tomorrow takes that machine out of use until then, and with one crane that stops the fleet. The alternative is to refuse a call whose time is far from the last one's.
 
 ## Rules that must always hold
 1. A truck is never sent along a road known to be closed, or too weak for its load.
@@ -20,7 +25,6 @@
 - Trucks are served in the order that they arrive, and a truck that asks again from a queue keeps its place. Of those that join a queue at the same moment, the one that asked first is ahead.
 - A truck that asks from a queue hasn't been started on, so every later order allows it a machine's full time from then.
 - Only trucks with orders count in a queue, so one that has just been loaded isn't expected at the mill until it asks.
-- A truck may be sent in ahead of one that's already on its way. The later one's trip is judged again when it next asks.
 - A truck that's overdue is expected at any moment, but after every truck that's at the gate. It keeps its promised load until it asks again, is loaded, or its shift is changed or ended.
 - A loader whose repair is overdue isn't counted on until it's reported working. The mill's cranes never break down.
 - When a stand has too few loads for its promises, the trucks that would arrive last lose theirs. One that's overdue loses its promise before any that's already there.
