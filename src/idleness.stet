@@ -3,12 +3,12 @@
 
 import ./fleet { Fleet }
 import ./forest { Forest, StandId }
-import ./orders { Obstacle, Order }
+import ./orders { Delivery, Obstacle, Order }
 import ./planner { Request }
 import ./policy { Policy }
-import ./predictions { usable }
+import ./predictions { at_mill_gate, queues_at_mill, usable }
 import ./roads { JunctionId, Rig, Route }
-import ./rules { as_it_is, is_drivable, is_quickest, when_empty, when_loaded }
+import ./rules { as_it_is, is_drivable, is_quickest, is_way_by_mill, when_empty, when_loaded }
 import ./work { has_wood }
 
 spec fn is_connected(forest: Forest, rig: Rig, from: JunctionId, to: JunctionId) -> Bool {
@@ -80,5 +80,37 @@ pub spec fn idles_rightly(
       and is_quickest(forest.network.roads, route, as_it_is(truck), at, shift.home, now)
       and (not may_wait or is_reason(forest, trucks, request, :no_time))
     :fetch(_) | :deliver(_) => true
+  }
+}
+
+// When the driver gets home, if the order is to go there.
+spec fn home_at(order: Order) -> Moment? {
+  match order {
+    :go_home(route) => route.arrives
+    :fetch(_) | :deliver(_) | :wait(_) => none
+  }
+}
+
+// If a loaded truck could get home by the mill, but isn't told to deliver, it leaves for home now.
+// No way that it could drive, with its load or by the mill, would have the driver there sooner.
+pub spec fn goes_home_soonest(
+  forest: Forest,
+  trucks: Fleet,
+  request: Request,
+  order: Order,
+) -> Bool {
+  Request { truck, shift, at, now, .. } = request
+  if truck.cargo is none or at == shift.home or order is :deliver(_) { return true }
+
+  every by_mill: Delivery {
+    if is_way_by_mill(forest, truck, shift, by_mill, at, now)
+        and queues_at_mill(forest, trucks, request, at_mill_gate(forest, request), by_mill) {
+      home_at(order) is some(home) and home <= by_mill.to_home.arrives and every straight: Route {
+        if straight.leaves == now
+            and is_drivable(forest.network.roads, straight, as_it_is(truck), at, shift.home) {
+          home <= straight.arrives
+        }
+      }
+    }
   }
 }

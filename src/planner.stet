@@ -5,7 +5,7 @@ part proofs/planner
 import ./facts { has_its_stand, is_in_order }
 import ./fleet { Fleet, Shift, Truck, TruckId, promised_loads }
 import ./forest { Forest, Harvest, StandId }
-import ./idleness { idles_rightly, is_reason, obstacle_at, obstacle_from }
+import ./idleness { goes_home_soonest, idles_rightly, is_reason, obstacle_at, obstacle_from }
 import ./mix { Yard }
 import ./orders { Delivery, Obstacle, Order, Trip, Wait }
 import ./policy { Policy }
@@ -62,6 +62,7 @@ pub fn choose_order(
   claim request.allows(forest, result)
   claim misses_no_work(forest, trucks, policy, request, result)
   claim idles_rightly(forest, trucks, policy, request, result)
+  claim goes_home_soonest(forest, trucks, request, result)
   claim request.truck.stays_in_queue(result) == keeps_place(forest, request, result)
 
   truck = request.truck

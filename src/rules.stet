@@ -86,7 +86,8 @@ spec fn is_served(site: Site, route: Route, visit: Visit) -> Bool {
   visit.starts >= route.arrives and visit.ends == visit.starts + site.station.takes
 }
 
-pub spec fn is_sound_delivery(
+// The truck takes its load to the mill, is unloaded, and goes home empty, however late that is.
+pub spec fn is_way_by_mill(
   forest: Forest,
   truck: Truck,
   shift: Shift,
@@ -100,6 +101,17 @@ pub spec fn is_sound_delivery(
     and is_served(forest.mill, delivery.to_mill, delivery.unloading)
     and delivery.to_home.leaves == delivery.unloading.ends
     and is_drivable(roads, delivery.to_home, when_empty(truck), forest.mill.junction, shift.home)
+}
+
+pub spec fn is_sound_delivery(
+  forest: Forest,
+  truck: Truck,
+  shift: Shift,
+  delivery: Delivery,
+  from: JunctionId,
+  leaves: Moment,
+) -> Bool {
+  is_way_by_mill(forest, truck, shift, delivery, from, leaves)
     and delivery.to_home.arrives <= shift.ends
 }
 
