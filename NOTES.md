@@ -2,7 +2,7 @@
 
 ## Open questions
 - **Where does a trip "return" to?** Taken as the driver's home junction, after unloading at the mill.
-- **What if a loaded truck is delayed, and can't deliver within the shift?** It goes home loaded, and the next driver delivers. Going home isn't counted as a trip, so it's ordered even when it will be late. If no road home bears the load, the truck waits (`no_way_home`) for someone to send a relief driver. That holds even at an idle crane, where missing the shift by one minute can strand the driver, or mean a long detour with the load. The alternative is to unload when that's the quickest way home, which is an exception to rule 3.
+- **Is a loaded truck that's cut off from the mill one that "can't deliver within the shift"?** Taken as not yet, since the road may open. It waits (`no_road`), and goes straight home at the last moment. The alternative is to send it home at once.
 - **May a truck work while its driver's home is cut off?** No, not even to deliver a load, since such a trip has no expected return. So closing the one road to a shared depot stops the whole fleet, unless the service gives the shifts another home.
 - **Are closures known in advance?** Taken as not. A road is closed from its report until the next one, and is otherwise expected to stay open.
 - **How far may a truck drive for the mix?** By default, at most 3 hours more for a trip (twice `mix_time_limit`). An age class that's further off than that is rarely fetched, even once the mill has none of it, and nothing warns of this. The alternative is no limit for a class that has run out.
@@ -14,15 +14,16 @@
 ## Rules that must always hold
 1. A truck is never sent along a road known to be closed, or too weak for its load.
 2. The loads promised from a stand never exceed those left there.
-3. No trip is assigned whose expected return falls after the driver's shift.
+3. No trip is assigned whose expected return falls after the driver's shift. A trip is an order to fetch or deliver. A way home isn't one, even by the mill, and may be late.
 4. When a closure, a breakdown, a late repair or a recount spoils an order that's already given, the service is told which truck to call. If a queue or a repair just runs late, there's no report, so a truck asks again once its predicted turn has passed.
 5. No truck is left idle while there's a trip that it could make with the margin to spare, and no driver is told to wait past the time to leave for home.
 6. A call that's refused changes nothing.
+7. A loaded truck that can't deliver in time is sent home by the soonest way that it can drive, straight or by the mill.
 
 ## Other rules
 - Roads run both ways, and a truck can turn around at any junction.
 - A trip is planned for the truck's full weight. Once it's loaded, its reported weight is used.
-- Trucks are served in the order that they arrive, and a truck that asks again from a queue keeps its place. Of those that join a queue at the same moment, the one that asked first is ahead.
+- Trucks are served in the order that they arrive, and a truck that asks again from a queue keeps its place, also when a delivery becomes a way home by the mill, or the reverse. Of those that join a queue at the same moment, the one that asked first is ahead.
 - A truck that asks from a queue hasn't been started on, so every later order allows it a machine's full time from then.
 - Only trucks with orders count in a queue, so one that has just been loaded isn't expected at the mill until it asks.
 - A truck that's overdue is expected at any moment, but after every truck that's at the gate. It keeps its promised load until it asks again, is loaded, or its shift is changed or ended.

@@ -55,7 +55,7 @@ pub fn Truck.place_at_stand(self, stand: StandId) -> Place? {
 
 // The truck's place, if it has joined the queue at the mill.
 pub fn Truck.place_at_mill(self) -> Place? {
-  :deliver(delivery) = @order else return none
+  :deliver(delivery) | :go_home_by_mill(delivery) = @order else return none
   if not delivery.to_mill.legs.is_empty() { return none }
   Place { is_on_road: false, arrives: delivery.unloading.arrives, ticket: @ticket }
 }
@@ -64,7 +64,8 @@ pub fn Truck.place_at_mill(self) -> Place? {
 pub fn Truck.stays_in_queue(self, order: Order) -> Bool {
   match order {
     :fetch(trip) => trip.to_stand.legs.is_empty() and @place_at_stand(trip.stand) is not none
-    :deliver(delivery) => delivery.to_mill.legs.is_empty() and @place_at_mill() is not none
+    :deliver(delivery) | :go_home_by_mill(delivery) =>
+      delivery.to_mill.legs.is_empty() and @place_at_mill() is not none
     :go_home(_) | :wait(_) => false
   }
 }
@@ -86,7 +87,7 @@ pub fn Truck.is_blocked(self, network: Network) -> Bool {
   match @order {
     some(:fetch(trip)) =>
       network.blocks(trip.to_stand, @empty_rig()) or @is_delivery_blocked(trip.delivery, network)
-    some(:deliver(delivery)) => @is_delivery_blocked(delivery, network)
+    some(:deliver(delivery) | :go_home_by_mill(delivery)) => @is_delivery_blocked(delivery, network)
     some(:go_home(route)) => network.blocks(route, @rig())
     some(:wait(_)) | none => false
   }

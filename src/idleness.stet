@@ -41,8 +41,8 @@ pub spec fn is_reason(forest: Forest, trucks: Fleet, request: Request, reason: O
       or any id, _ in forest.stands { obstacle_at(forest, trucks, request, id) == reason })
 }
 
-// The driver could stay this long, and still be home by the end of the shift.
-spec fn may_stay(forest: Forest, request: Request, pause: Duration) -> Bool {
+// The driver could stay this long, and then drive straight home by the deadline.
+spec fn is_home_by(forest: Forest, request: Request, pause: Duration, deadline: Moment) -> Bool {
   any route: Route {
     route.leaves == request.now
       and is_drivable(
@@ -52,12 +52,12 @@ spec fn may_stay(forest: Forest, request: Request, pause: Duration) -> Bool {
         request.at,
         request.shift.home,
       )
-      and route.arrives + pause <= request.shift.ends
+      and route.arrives + pause <= deadline
   }
 }
 
 // A truck with no work waits, for the true reason, unless it lacks time or has to leave for home.
-// Then it takes the quickest way.
+// Then it takes the quickest way, and only goes by the mill if going straight would be later.
 pub spec fn idles_rightly(
   forest: Forest,
   trucks: Fleet,
@@ -67,7 +67,7 @@ pub spec fn idles_rightly(
 ) -> Bool {
   Request { truck, shift, at, now, .. } = request
   has_way_home = is_connected(forest, as_it_is(truck), at, shift.home)
-  may_wait = may_stay(forest, request, policy.ask_again_after)
+  may_wait = is_home_by(forest, request, policy.ask_again_after, shift.ends)
   match order {
     :wait(wait) => wait.ask_again_at == now + policy.ask_again_after
       and if has_way_home {
@@ -79,6 +79,8 @@ pub spec fn idles_rightly(
     :go_home(route) => at != shift.home
       and is_quickest(forest.network.roads, route, as_it_is(truck), at, shift.home, now)
       and (not may_wait or is_reason(forest, trucks, request, :no_time))
+    :go_home_by_mill(delivery) =>
+      at != shift.home and not is_home_by(forest, request, 0s, delivery.to_home.arrives)
     :fetch(_) | :deliver(_) => true
   }
 }
@@ -87,6 +89,7 @@ pub spec fn idles_rightly(
 spec fn home_at(order: Order) -> Moment? {
   match order {
     :go_home(route) => route.arrives
+    :go_home_by_mill(delivery) => delivery.to_home.arrives
     :fetch(_) | :deliver(_) | :wait(_) => none
   }
 }

@@ -9,9 +9,12 @@ pub type Order =
   | fetch(Trip)
   // Take the load to the mill.
   | deliver(Delivery)
-  // Drive to the shift change. If the truck is loaded, the next driver delivers. This is the
-  // quickest way, and is given even if it ends after the shift.
+  // Drive straight to the shift change. If the truck is loaded, the next driver delivers. This is
+  // the quickest way, and is given even if it ends after the shift.
   | go_home(Route)
+  // Queue and unload at the mill, as for a delivery, and then drive to the shift change. This ends
+  // after the shift, but going straight home would end later still, or can't be done.
+  | go_home_by_mill(Delivery)
   // Stay at this junction.
   | wait(Wait)
 

@@ -9,10 +9,10 @@ import ./idleness { goes_home_soonest, idles_rightly, is_reason, obstacle_at, ob
 import ./mix { Yard }
 import ./orders { Delivery, Obstacle, Order, Trip, Wait }
 import ./policy { Policy }
-import ./predictions { after_all, keeps_place, queues_at_mill, turn, usable }
+import ./predictions { after_all, allows_for_queues, keeps_place, queues_at_mill, turn, usable }
 import ./queues { Arrival, Place, Station }
 import ./roads { JunctionId, Route, Span, Ways }
-import ./rules { is_quickest_delivery, is_sound_delivery, is_sound_order, takes_quickest_roads }
+import ./rules { is_quickest_delivery, is_sound_order, is_way_by_mill, takes_quickest_roads }
 import ./traffic { Traffic }
 import ./work { has_no_work, is_possible_trip, misses_no_work }
 
@@ -60,6 +60,7 @@ pub fn choose_order(
   proved require is_in_order(forest, yard)
   proved require every _, truck in trucks { has_its_stand(forest, truck) }
   claim request.allows(forest, result)
+  claim allows_for_queues(forest, trucks, request, result)
   claim misses_no_work(forest, trucks, policy, request, result)
   claim idles_rightly(forest, trucks, policy, request, result)
   claim goes_home_soonest(forest, trucks, request, result)
@@ -93,8 +94,15 @@ fn Planner.find_work(self) -> Order fails Obstacle {
   claim if fails Obstacle(reason) { is_reason(@forest, @trucks, @request, reason) }
 
   if @request.truck.cargo is none { return :fetch(@best_trip()) }
+  delivery = @plan_from_here()
+  if delivery.to_home.arrives > @request.shift.ends { fail :no_time }
+  :deliver(delivery)
+}
+
+// How the load that's on board would be delivered.
+fn Planner.plan_from_here(self) -> Delivery fails Obstacle {
   at_gate = @request.truck.place_at_mill() else Place.joining(@request.now)
-  :deliver(@plan_delivery(@request.at, @request.now, at_gate))
+  @plan_delivery(@request.at, @request.now, at_gate)
 }
 
 // A trip that keeps every rule. `queueing` is this truck's wait at the stand and the waits that it
@@ -208,11 +216,12 @@ fn place_after(route: Route, at_gate: Place?) -> Place {
   }
 }
 
+// Plans the way home by the mill, whether or not the shift has time for it.
 fn Planner.plan_delivery(self, from: JunctionId, leaves: Moment, at_gate: Place?) -> Delivery
     fails Obstacle {
   proved require at_gate is none or leaves == @request.now
   claim if succeeds {
-    is_sound_delivery(@forest, @request.truck, @request.shift, result, from, leaves)
+    is_way_by_mill(@forest, @request.truck, @request.shift, result, from, leaves)
       and is_quickest_delivery(@forest, @request.truck, @request.shift, result, from)
   }
 
@@ -234,7 +243,7 @@ fn Planner.plan_delivery(self, from: JunctionId, leaves: Moment, at_gate: Place?
 
   claim every other: Delivery {
     if other.to_mill.leaves >= leaves
-        and is_sound_delivery(
+        and is_way_by_mill(
           @forest, @request.truck, @request.shift, other, from, other.to_mill.leaves,
         )
         and queues_at_mill(
@@ -253,20 +262,34 @@ fn Planner.plan_delivery(self, from: JunctionId, leaves: Moment, at_gate: Place?
   unloading = @forest.mill.station.forecast(@traffic.at_mill, place, @request.now).visit
   proof later_is_no_sooner(@forest.mill.station, @traffic.at_mill, place, @request.now)
   to_home = @empty_from_mill.route_to(@request.shift.home, unloading.ends) else fail :no_road
-  if to_home.arrives > @request.shift.ends { fail :no_time }
   Delivery { to_mill, unloading, to_home }
 }
 
 // A truck without a trip stays where it is while work may turn up, until it has to leave for home.
+// A loaded one goes by the mill if that gets its driver home sooner.
 fn Planner.stand_by(self, reason: Obstacle) -> Order {
   proved require is_reason(@forest, @trucks, @request, reason)
-  claim result is :go_home(_) | :wait(_) and @request.allows(@forest, result)
+  claim result is not :fetch(_) | :deliver(_) and @request.allows(@forest, result)
+  claim allows_for_queues(@forest, @trucks, @request, result)
   claim idles_rightly(@forest, @trucks, @policy, @request, result)
+  claim goes_home_soonest(@forest, @trucks, @request, result)
+  claim @request.truck.stays_in_queue(result) == keeps_place(@forest, @request, result)
 
-  Request { shift, at, now, .. } = @request
+  Request { truck, shift, at, now, .. } = @request
+  straight = @from_here.route_to(shift.home, now)
+  by_mill: Delivery? = if truck.cargo is none {
+    none
+  } else {
+    @plan_from_here() catch _ { none }
+  }
+
+  if by_mill is some(delivery)
+      and not (straight is some(direct) and direct.arrives <= delivery.to_home.arrives) {
+    return :go_home_by_mill(delivery)
+  }
+
   ask_again_at = now + @policy.ask_again_after
-  route = @from_here.route_to(shift.home, now)
-    else return :wait(Wait { reason: :no_way_home, ask_again_at })
+  route = straight else return :wait(Wait { reason: :no_way_home, ask_again_at })
 
   must_leave = reason == :no_time or route.arrives + @policy.ask_again_after > shift.ends
   if must_leave and at != shift.home { return :go_home(route) }

@@ -80,7 +80,8 @@ pub spec fn expected_at_stand(truck: Truck, stand: StandId, now: Moment) -> Arri
 pub spec fn expected_at_mill(truck: Truck, now: Moment) -> Arrival? {
   match truck.order {
     some(:fetch(trip)) => on_its_way(truck, trip.delivery.unloading, now)
-    some(:deliver(delivery)) => expected(truck, delivery.unloading, delivery.to_mill, now)
+    some(:deliver(delivery) | :go_home_by_mill(delivery)) =>
+      expected(truck, delivery.unloading, delivery.to_mill, now)
     some(:go_home(_) | :wait(_)) | none => none
   }
 }
@@ -136,7 +137,7 @@ spec fn held_at_stand(request: Request, stand: StandId, gate: JunctionId) -> Pla
 }
 
 spec fn held_at_mill(request: Request, gate: JunctionId) -> Place? {
-  :deliver(delivery) = request.truck.order else return none
+  :deliver(delivery) | :go_home_by_mill(delivery) = request.truck.order else return none
   if request.at != gate or delivery.to_mill.legs.size > 0 { return none }
   Place { is_on_road: false, arrives: delivery.unloading.arrives, ticket: request.truck.ticket }
 }
@@ -187,7 +188,7 @@ pub spec fn allows_for_queues(
   match order {
     :fetch(trip) => queues_at_stand(forest, trucks, request, trip)
       and queues_at_mill(forest, trucks, request, none, trip.delivery)
-    :deliver(delivery) =>
+    :deliver(delivery) | :go_home_by_mill(delivery) =>
       queues_at_mill(forest, trucks, request, at_mill_gate(forest, request), delivery)
     :go_home(_) | :wait(_) => true
   }
@@ -198,7 +199,7 @@ pub spec fn keeps_place(forest: Forest, request: Request, order: Order) -> Bool 
   match order {
     :fetch(trip) => forest.stands.get(trip.stand) is some(stand)
       and held_at_stand(request, trip.stand, stand.site.junction) is not none
-    :deliver(_) => held_at_mill(request, forest.mill.junction) is not none
+    :deliver(_) | :go_home_by_mill(_) => held_at_mill(request, forest.mill.junction) is not none
     :go_home(_) | :wait(_) => false
   }
 }

@@ -148,6 +148,8 @@ pub spec fn is_sound_order(
       truck.cargo is not none and is_sound_delivery(forest, truck, shift, delivery, at, now)
     :go_home(route) => route.leaves == now
       and is_drivable(forest.network.roads, route, as_it_is(truck), at, shift.home)
+    :go_home_by_mill(delivery) =>
+      truck.cargo is not none and is_way_by_mill(forest, truck, shift, delivery, at, now)
     :wait(_) => true
   }
 }
@@ -158,7 +160,7 @@ pub spec fn is_home_in_time(truck: Truck) -> Bool {
     some(:fetch(trip)) => truck.shift is some(shift) and trip.delivery.to_home.arrives <= shift.ends
     some(:deliver(delivery)) =>
       truck.shift is some(shift) and delivery.to_home.arrives <= shift.ends
-    some(:go_home(_) | :wait(_)) | none => true
+    some(:go_home(_) | :go_home_by_mill(_) | :wait(_)) | none => true
   }
 }
 
@@ -190,8 +192,11 @@ pub spec fn may_carry_on(roads: Roads, truck: Truck) -> Bool {
     some(:fetch(trip)) => is_clear(roads, trip.to_stand, when_empty(truck))
       and is_clear(roads, trip.delivery.to_mill, when_loaded(truck))
       and is_clear(roads, trip.delivery.to_home, when_empty(truck))
-    some(:deliver(delivery)) => is_clear(roads, delivery.to_mill, when_loaded(truck))
-      and is_clear(roads, delivery.to_home, when_empty(truck))
+    some(:deliver(delivery) | :go_home_by_mill(delivery)) => is_clear(
+      roads,
+      delivery.to_mill,
+      when_loaded(truck),
+    ) and is_clear(roads, delivery.to_home, when_empty(truck))
     some(:go_home(route)) => is_clear(roads, route, as_it_is(truck))
     some(:wait(_)) | none => true
   }
@@ -263,7 +268,8 @@ pub spec fn takes_quickest_roads(
     :fetch(trip) => forest.stands.get(trip.stand) is some(stand)
       and is_unbeaten(roads, trip.to_stand, when_empty(truck), at, stand.site.junction)
       and is_quickest_delivery(forest, truck, shift, trip.delivery, stand.site.junction)
-    :deliver(delivery) => is_quickest_delivery(forest, truck, shift, delivery, at)
+    :deliver(delivery) | :go_home_by_mill(delivery) =>
+      is_quickest_delivery(forest, truck, shift, delivery, at)
     :go_home(route) => is_unbeaten(roads, route, as_it_is(truck), at, shift.home)
     :wait(_) => true
   }

@@ -38,7 +38,7 @@ pub fn Traffic.new(trucks: Fleet, asking: TruckId, now: Moment) -> Traffic {
           .push(arrival(truck, trip.to_stand, trip.loading, now))
         at_mill.push(on_the_way(truck, trip.delivery.unloading, now))
       }
-      some(:deliver(delivery)) =>
+      some(:deliver(delivery) | :go_home_by_mill(delivery)) =>
         at_mill.push(arrival(truck, delivery.to_mill, delivery.unloading, now))
       some(:go_home(_) | :wait(_)) | none => {}
     }

@@ -62,6 +62,6 @@ pub spec fn misses_no_work(
   match order {
     :fetch(trip) => is_possible_trip(forest, trucks, policy, request, trip)
     :deliver(delivery) => is_possible_delivery(forest, trucks, request, delivery)
-    :go_home(_) | :wait(_) => has_no_work(forest, trucks, policy, request)
+    :go_home(_) | :go_home_by_mill(_) | :wait(_) => has_no_work(forest, trucks, policy, request)
   }
 }

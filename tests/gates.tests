@@ -48,7 +48,7 @@ fn Gate.ask(edit self, id: TruckId, junction: JunctionId) -> Visit {
   match @dispatcher.next_order(id, junction, at(@minute)) {
     :fetch(trip) => trip.loading
     :deliver(delivery) => delivery.unloading
-    :go_home(_) | :wait(_) => panic("there's always work")
+    :go_home(_) | :go_home_by_mill(_) | :wait(_) => panic("there's always work")
   }
 }
 

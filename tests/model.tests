@@ -104,6 +104,11 @@ fn Model.judge(self, order: Order, driver: Driver, here: JunctionId) {
       expect not @surely_has_work(driver, here)
       expect here != depot and to_home == route.arrives - now
     }
+    :go_home_by_mill(delivery) => {
+      expect not @surely_has_work(driver, here)
+      expect driver.is_loaded and @drive_time(here, mill, true) == delivery.to_mill.arrives - now
+      if to_home is some(time) { expect delivery.to_home.arrives < now + time }
+    }
     :wait(wait) => {
       expect not @surely_has_work(driver, here)
       expect (wait.reason == :no_way_home) == (to_home is none)

@@ -12,7 +12,7 @@ fn turn(edit dispatcher: Dispatcher, truck: TruckId, junction: JunctionId, minut
   starts = match dispatcher.next_order(truck, junction, at(minute)) {
     :fetch(trip) => trip.loading.starts
     :deliver(delivery) => delivery.unloading.starts
-    :go_home(_) | :wait(_) => return none
+    :go_home(_) | :go_home_by_mill(_) | :wait(_) => return none
   }
 
   (starts - at(0)) / 1m

@@ -203,6 +203,14 @@ pub fn Reference.options(self, lorry: Lorry, here: JunctionId) -> (List<Plan>, L
   (plans, obstacles)
 }
 
+// The plan of a loaded truck that has no time to deliver, if the mill is its soonest way home.
+pub fn Reference.way_by_mill(self, lorry: Lorry, here: JunctionId) -> Plan? {
+  if lorry.load is none or here == lorry.home { return none }
+  plan = @delivery(lorry, here, @now) catch _ { return none }
+  straight = @drive(lorry, true, here, lorry.home) else return plan
+  if plan.returns < @now + straight { plan } else { none }
+}
+
 fn Reference.mix_handicap(self, lorry: Lorry, class: AgeClass) -> Duration {
   var wood = @yard.map((age, kilograms) => (age, kilograms))
   for other in @lorries.filter(other => other.id != lorry.id) {

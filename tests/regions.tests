@@ -122,7 +122,7 @@ fn is_order_for(order: Order, plan: Plan) -> Bool {
       and is_timed_as(trip.to_stand, trip.loading, first)
       and is_delivered_as(trip.delivery, plan)
     :deliver(delivery) => first.booking.stop == :mill and is_delivered_as(delivery, plan)
-    :go_home(_) | :wait(_) => false
+    :go_home(_) | :go_home_by_mill(_) | :wait(_) => false
   }
 }
 
@@ -156,7 +156,11 @@ fn Day.ask(edit self, i: Int, here: JunctionId) {
   (plans, obstacles) = @model.options(lorry, here)
   fitting = plans.filter(plan => @model.needs_until(lorry, plan) <= ends)
   var next = Lorry { ..lorry, order, bookings: [], last_asked: @model.now }
-  if fitting.is_empty() {
+  if fitting.is_empty() and @model.way_by_mill(lorry, here) is some(plan) {
+    expect order is :go_home_by_mill(delivery) and is_delivered_as(delivery, plan)
+    next.bookings = plan.turns.map(turn => turn.booking)
+    @seen.add("home by the mill")
+  } else if fitting.is_empty() {
     @expect_idle(order, lorry, here, obstacles + plans.map(_ => Obstacle.no_time))
     if plans.any(plan => @model.needs_until(lorry, plan) == ends + 1) { @seen.add("just too long") }
   } else {
@@ -174,7 +178,9 @@ fn Day.ask(edit self, i: Int, here: JunctionId) {
 
   if next.bookings.first() is some(first) and first.is_there and lorry.bookings.first() == first {
     @model.lorries[i] = next
-    @seen.add("keeps its place")
+    @seen.add(
+      if fitting.is_empty() { "keeps its place on the way home" } else { "keeps its place" }
+    )
   } else {
     @model.lorries.remove(i)
     @model.lorries.push(next)
@@ -195,7 +201,8 @@ fn Day.drive_on(edit self, i: Int) {
   lorry = @model.lorries[i]
   (route, end) = match lorry.order {
     some(:fetch(trip)) => (trip.to_stand, @model.world.stands[trip.stand].junction)
-    some(:deliver(delivery)) => (delivery.to_mill, @model.world.mill.junction)
+    some(:deliver(delivery) | :go_home_by_mill(delivery)) =>
+      (delivery.to_mill, @model.world.mill.junction)
     some(:go_home(route)) => (route, lorry.home)
     some(:wait(_)) | none => return @ask(i, any_junction(edit @rng))
   }
@@ -259,7 +266,10 @@ fn Day.change_a_road(edit self) {
         (trip.delivery.to_mill, true),
         (trip.delivery.to_home, false),
       ]
-      some(:deliver(delivery)) => [(delivery.to_mill, true), (delivery.to_home, false)]
+      some(:deliver(delivery) | :go_home_by_mill(delivery)) => [
+        (delivery.to_mill, true),
+        (delivery.to_home, false),
+      ]
       some(:go_home(route)) => [(route, lorry.load is not none)]
       some(:wait(_)) => return true
       none => []
@@ -359,12 +369,14 @@ test "a hundred fixed days agree with the reference, and reach every kind of ans
     "no_time",
     "no_way_home",
     "home at once",
+    "home by the mill",
     "home at the last moment",
     "just fits",
     "just too long",
     "queues",
     "diverted",
     "keeps its place",
+    "keeps its place on the way home",
     "loses its promise",
   ])
 }

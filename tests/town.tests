@@ -79,6 +79,7 @@ fn timetable(order: Order) -> Text {
       + through_mill(trip.delivery)
     :deliver(delivery) => "deliver: {through_mill(delivery)}"
     :go_home(route) => "go home: {road_numbers(route)}, home at {minute_of(route.arrives)}"
+    :go_home_by_mill(delivery) => "go home by the mill: {through_mill(delivery)}"
     :wait(wait) => "wait: {wait.reason.name}"
   }
 }

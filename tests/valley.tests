@@ -91,6 +91,7 @@ pub fn summary(order: Order) -> Text {
       "{if trip.stand == near { "near" } else { "far" }} by {road_numbers(trip.to_stand)}"
     :deliver(delivery) => "mill by {road_numbers(delivery.to_mill)}"
     :go_home(route) => "home by {road_numbers(route)}"
+    :go_home_by_mill(delivery) => "home by the mill, by {road_numbers(delivery.to_mill)}"
     :wait(wait) => "wait: {wait.reason.name}"
   }
 }

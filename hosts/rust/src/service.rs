@@ -219,6 +219,10 @@ impl Service {
                 (&delivery.to_mill, Some((Site::Mill, delivery.unloading.starts)), Some(delivery))
             }
             Order::GoHome(route) => (route, None, None),
+            // This is driven like a delivery, but it's a way home, so it may end after the shift.
+            Order::GoHomeByMill(way) => {
+                (&way.to_mill, Some((Site::Mill, way.unloading.starts)), None)
+            }
             Order::Wait(wait) => {
                 truck.activity = Activity::Until(wait.ask_again_at);
                 return Ok(());
