@@ -48,6 +48,7 @@ pub struct Tally {
     /// The minutes that drivers spent queueing after their shifts had ended.
     pub overtime_in_queues: u64,
     pub diversions: u64,
+    pub orders_home_by_mill: u64,
     pub starved_minutes: u64,
     /// How late each driver came home, in minutes.
     pub shift_changes: Vec<u64>,
@@ -207,6 +208,7 @@ impl Service {
         let bound_for = if let Order::Fetch(trip) = &order { Some(trip.stand) } else { None };
         self.tally.diversions +=
             u64::from(truck.bound_for.is_some() && truck.bound_for != bound_for);
+        self.tally.orders_home_by_mill += u64::from(matches!(order, Order::GoHomeByMill(_)));
         truck.bound_for = bound_for;
         truck.is_parked = matches!(order, Order::Wait(_));
 

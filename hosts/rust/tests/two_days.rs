@@ -1,7 +1,7 @@
 //! Whole runs of the service, which also checks each order against its own roads, stands and shifts.
 use dispatch_service::region::{self, clock, minutes, Incident};
 use dispatch_service::service::{Service, Tally};
-use stet_dispatcher::{LoaderStatus, Policy, StandId};
+use stet_dispatcher::{Condition, LoaderStatus, Policy, RoadId, StandId};
 
 fn run(policy: Policy, incidents: &[(u64, Incident)]) -> Tally {
     Service::new(region::setup(), &policy, 28).unwrap().run(48, incidents).unwrap()
@@ -28,6 +28,16 @@ fn in_dry_weather_drivers_are_home_on_time_and_trucks_keep_their_stands() {
     assert!(tally.shift_changes.len() >= 28 * 3);
     assert!(tally.shift_changes.iter().all(|late| *late == 0));
     assert!(tally.diversions < delivered(&tally) / 50);
+}
+
+#[test]
+fn every_driver_gets_home_when_the_road_to_the_depot_only_bears_empty_trucks() {
+    // With no margin, the trucks' small delays often make one too late to deliver.
+    let policy = Policy { shift_margin: minutes(0), ..Policy::default() };
+    let tally = run(policy.clone(), &[(0, Incident::Road(RoadId(0), Condition::Open(30_000)))]);
+    assert!(tally.orders_home_by_mill > 0);
+    assert_eq!(tally.shift_changes.len(), run(policy, &[]).shift_changes.len());
+    assert!(tally.shift_changes.iter().all(|late| *late <= 5));
 }
 
 #[test]
