@@ -1,4 +1,4 @@
-// The harm that a wrong prediction would do is to count on more machines than there are.
+// The harm that a wrong prediction would do is to count on more machines than there are, or on fewer.
 
 import ./predictions { after_all, next_turn, turn, usable }
 import ./queues { Arrival, Place, Station }
@@ -49,4 +49,30 @@ proof fn fills_machines(
   decreases served
 
   if served > 0 { fills_machines(free, line, index, served - 1, takes, now) }
+}
+
+// If more machines work than there are trucks ahead, and those are all due by the time that this
+// one is, it doesn't queue. That holds whatever times the machines' reports had.
+pub proof fn wastes_no_machine(station: Station, line: [Arrival], place: Place, now: Moment) {
+  spec due = max(place.arrives, now)
+  spec ahead = line[..line.count(other => other.place <= place)]
+
+  require ahead.size < station.machines.count(machine => machine.status == :working)
+  require every other in ahead { other.not_before <= due }
+
+  claim turn(station, line, place, now) == due
+
+  takes_one_each(usable(station, now), ahead, due, station.takes, now)
+}
+
+// Each truck that's due by some time takes at most one of the machines that are free by then.
+proof fn takes_one_each(free: [Moment], line: [Arrival], due: Moment, takes: Span, now: Moment) {
+  require every truck in line { truck.not_before <= due }
+
+  claim after_all(free, line, takes, now).count(time => time <= due)
+    >= free.count(time => time <= due) - line.size
+
+  decreases line.size
+
+  if line.size > 0 { takes_one_each(free, line[..line.size - 1], due, takes, now) }
 }

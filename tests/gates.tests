@@ -20,6 +20,8 @@ data Gate {
   queue: List<Queued> = [],
   broken: Set<Int> = Set(),
   minute: Int = 0,
+  // The minutes by which the reports of loadings, unloadings and repairs are misdated.
+  date_error: Int = 0,
 }
 
 fn Gate.new(is_mill: Bool) -> Gate {
@@ -63,7 +65,7 @@ fn Gate.ask_at_gate(edit self, id: TruckId) -> (Visit, List<Queued>) {
 // The first truck is served, and is then made ready to come again.
 fn Gate.serve_one(edit self) {
   if @queue.is_empty() { return }
-  (id, now) = (@queue.remove(0).id, at(@minute))
+  (id, now) = (@queue.remove(0).id, at(@minute + @date_error))
   if @is_mill { @dispatcher.report_unloaded(id, now) }
   _ = @dispatcher.report_loaded(id, near, 70_000, now)
   if not @is_mill { @dispatcher.report_unloaded(id, now) }
@@ -74,14 +76,17 @@ fn Gate.break_or_repair(edit self, loader: Size) {
   if @is_mill or loader == 0 { return }
   works = @broken.has(loader)
   if works { _ = @broken.swap_remove(loader) } else { @broken.add(loader) }
-  _ = @dispatcher.report_loader(near, loader, if works { :working } else { :down }, at(@minute))
+  now = at(@minute + @date_error)
+  _ = @dispatcher.report_loader(near, loader, if works { :working } else { :down }, now)
 }
 
-// Runs a day on which trucks and machines are often late, and checks each turn given at the gate.
+// Runs a day on which trucks and machines are often late, and some reports are misdated. Checks
+// each turn that's given at the gate.
 fn run_day(seed: Int, is_mill: Bool, check: fn(Gate, TruckId, Visit, [Queued])) {
   var rng = random.new(seed), gate = Gate(is_mill)
   for _ in 0..60 {
     id = TruckId(1 + rng.below(truck_count))
+    gate.date_error = [0, 0, rng.below(60) - 30, rng.below(6000) - 3000][rng.below(4)]
     match rng.below(10) {
       0..=2 => {
         (visit, ahead) = gate.ask_at_gate(id)
@@ -119,5 +124,14 @@ test "a truck at the gate has the same turn whether or not others are on the roa
     }
 
     expect quiet.ask(id, gate.junction()) == visit
+  })
+}
+
+test "a truck never queues beside a spare machine that works, whatever the dates on the reports" (
+  seed: Int,
+  is_mill: Bool,
+) {
+  run_day(seed, is_mill, (gate, _, visit, ahead) => {
+    if ahead.size < machine_count - gate.broken.size { expect visit.starts == at(gate.minute) }
   })
 }
