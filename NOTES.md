@@ -9,7 +9,6 @@
 - **Can the service report when a machine starts on a truck?** Taken as not. So a turn can be predicted up to one loading too early, when the truck under a loader is taken out of service, or moves from a broken loader to one that's busy.
 - **Should a truck's time at the mill slip when it's late for its stand?** Taken as not until it asks, since it may only be out of radio reach. So trucks that are still empty can lengthen the mill's predicted queue, and cost another truck its trip or delivery.
 - **May a new trip push an earlier one past its shift?** Taken as yes. The earlier truck finds out when it next asks, and may have driven to the stand for nothing.
-- **What if a report has a wrong time?** It's believed. A loading or an unloading that's dated tomorrow takes that machine out of use until then, and with one crane that stops the fleet. The alternative is to refuse a call whose time is far from the last one's.
 
 ## Rules that must always hold
 1. A truck is never sent along a road known to be closed, or too weak for its load.
@@ -19,6 +18,7 @@
 5. No truck is left idle while there's a trip that it could make with the margin to spare, and no driver is told to wait past the time to leave for home.
 6. A call that's refused changes nothing.
 7. A loaded truck that can't deliver in time is sent home by the soonest way that it can drive, straight or by the mill.
+8. The date on a loading, an unloading or a finished repair never keeps a working machine out of use.
 
 ## Other rules
 - Roads run both ways, and a truck can turn around at any junction.
@@ -32,4 +32,5 @@
 - A loading is accepted even if the truck wasn't sent there, or the stand was thought empty. Its count then stays at 0.
 - An unloading adds to the yard's stock until the next yard report replaces it. Trucks are sent however full the yard is.
 - A truck with no trip waits where it is. It goes home at once if time is what it lacks, and otherwise at the last moment.
-- The service's clock is believed, even if it steps back.
+- A loading or an unloading frees the working machine with the earliest last report. So of several machines, one whose report is dated tomorrow counts until then as having only just come free.
+- The service's clock may step back.

@@ -1,7 +1,8 @@
-// The harm that a wrong prediction would do is to count on more machines than there are, or on fewer.
+// The harm that a wrong prediction would do is to count on more machines than there are, or on
+// fewer.
 
-import ./predictions { after_all, next_turn, turn, usable }
-import ./queues { Arrival, Place, Station }
+import ./predictions { after_all, next_turn, turn, usable, usable_from }
+import ./queues { Arrival, Machine, Place, Station }
 import ./roads { Span }
 
 // When the truck at `index` in the line is predicted to start.
@@ -62,7 +63,20 @@ pub proof fn wastes_no_machine(station: Station, line: [Arrival], place: Place, 
 
   claim turn(station, line, place, now) == due
 
+  are_free_by(station.machines, due, now)
   takes_one_each(usable(station, now), ahead, due, station.takes, now)
+}
+
+// Every machine that works is free by now.
+proof fn are_free_by(machines: [Machine], due: Moment, now: Moment) {
+  require now <= due
+
+  claim machines.filter_map(machine => usable_from(machine, now)).count(time => time <= due)
+    >= machines.count(machine => machine.status == :working)
+
+  decreases machines.size
+
+  if machines.size > 0 { are_free_by(machines[..machines.size - 1], due, now) }
 }
 
 // Each truck that's due by some time takes at most one of the machines that are free by then.

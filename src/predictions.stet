@@ -10,7 +10,10 @@ import ./roads { JunctionId, Route, Span }
 
 // When a machine can next be counted on, if it can.
 pub spec fn usable_from(machine: Machine, now: Moment) -> Moment? {
-  if machine.status == :working { return machine.free_since }
+  if machine.status == :working {
+    return if now < machine.free_since { now } else { machine.free_since }
+  }
+
   if machine.status is :down_until(repair) and now <= repair { repair } else { none }
 }
 

@@ -78,7 +78,8 @@ fn Machine.ready_at(self, now: Moment) -> Moment? {
   claim result == usable_from(self, now)
 
   match @status {
-    :working => @free_since
+    // A report that's dated later than now mustn't keep the machine out of use.
+    :working => min(@free_since, now)
     :down_until(repaired) if repaired >= now => repaired
     :down_until(_) | :down => none
   }

@@ -93,7 +93,7 @@ pub fn Reference.promised(self, stand: StandId) -> Size {
 
 fn Reference.usable_from(self, stop: Stop) -> List<Int> {
   @machines[stop].filter_map(machine => match machine.status {
-    :working => machine.free_since
+    :working => min(machine.free_since, @now)
     :down_until(repair) if minute_of(repair) >= @now => minute_of(repair)
     :down_until(_) | :down => none
   })

@@ -210,11 +210,14 @@ fn Day.drive_on(edit self, i: Int) {
   @ask(i, route.legs.first()?.to else end)
 }
 
-fn Day.free_a_machine(edit self, stop: Stop) {
+// The minute that a report is dated, which is sometimes wrong.
+fn Day.report_date(edit self) -> Int { @model.now + pick(edit @rng, [0, 0, 0, 0, 0, -5, 5, 1440]) }
+
+fn Day.free_a_machine(edit self, stop: Stop, dated: Int) {
   edit machines = @model.machines[stop]
   longest = machines.filter(machine => machine.status == :working).min_by(it => it.free_since)
   if longest is some(machine) and machines.find(machine) is some(i) {
-    machines[i].free_since = @model.now
+    machines[i].free_since = dated
   }
 }
 
@@ -234,12 +237,13 @@ fn Day.recount(edit self, stand: StandId, loads: u32) -> List<TruckId> {
 
 fn Day.load_or_unload(edit self, i: Int, any_stand_id: StandId) {
   lorry = @model.lorries[i]
+  dated = @report_date()
   @model.lorries[i].withdraw()
   if lorry.load is some((class, kilograms)) {
-    @dispatcher.report_unloaded(lorry.id, at(@model.now))
+    @dispatcher.report_unloaded(lorry.id, at(dated))
     @model.lorries[i].load = none
     @model.yard.get_or_insert(class, 0) += kilograms
-    @free_a_machine(:mill)
+    @free_a_machine(:mill, dated)
     return
   }
 
@@ -247,9 +251,9 @@ fn Day.load_or_unload(edit self, i: Int, any_stand_id: StandId) {
   stand = @model.world.stands[id]
   gross = u32(Int(lorry.weights.full) + pick(edit @rng, [0, 0, 1, -20_000]))
   @model.lorries[i].load = (stand.age_class, Int(gross) - lorry.weights.empty)
-  @free_a_machine(:stand(id))
+  @free_a_machine(:stand(id), dated)
   losers = @recount(id, u32(max(Int(stand.loads_left) - 1, 0)))
-  expect @dispatcher.report_loaded(lorry.id, id, gross, at(@model.now)) == losers
+  expect @dispatcher.report_loaded(lorry.id, id, gross, at(dated)) == losers
 }
 
 fn Day.trucks_where(self, test: fn(Lorry) -> Bool) -> List<TruckId> {
@@ -285,16 +289,16 @@ fn Day.change_a_road(edit self) {
 }
 
 fn Day.change_a_loader(edit self, stand: StandId) {
-  now = @model.now
+  dated = @report_date()
   loader = @rng.below(@model.machines[:stand(stand)].size)
-  repair = at(now + @rng.below(10))
+  repair = at(@model.now + @rng.below(10))
   status = pick(edit @rng, [LoaderStatus.working, :working, :down, :down_until(repair)])
   edit machine = @model.machines[:stand(stand)][loader]
-  is_late = machine.status is :down_until(due) and minute_of(due) < now
-  if machine.status != status { machine = Machine { status, free_since: now } }
+  is_late = machine.status is :down_until(due) and minute_of(due) < dated
+  if machine.status != status { machine = Machine { status, free_since: dated } }
 
   to_call = @trucks_where(lorry => (status != :working or is_late) and lorry.stand() == stand)
-  expect @dispatcher.report_loader(stand, loader, status, at(now)) == to_call
+  expect @dispatcher.report_loader(stand, loader, status, at(dated)) == to_call
 }
 
 fn Day.count_the_yard(edit self) {
