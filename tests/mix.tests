@@ -1,6 +1,8 @@
-import ../src/forest { AgeClass, StandId }
+import ../src/forest { AgeClass, Stand, StandId }
 import ../src/policy { Policy }
-import ./valley { ana, ask, at, bia, caio, far, mature, mill, near, setup, start, stock }
+import ../src/roads { JunctionId, RoadId }
+import ./town
+import ./valley { ana, ask, at, bia, caio, far, mature, mill, near, setup, start, stock, young }
 
 // The near stand is young and the far one mature, and the far trip takes 30 minutes longer.
 
@@ -9,6 +11,28 @@ test "a truck drives further for an age class that's short" {
   var dispatcher = start(policy: Policy {})
   dispatcher.report_yard(stock(young_tonnes, 10_000 - young_tonnes))
   expect ask(edit dispatcher, ana, mill, 0) == expected
+}
+
+test "an age class that has run out is fetched from four hours further off, unless the caller says" {
+  (policy, expected) = each(
+    (Policy {}, "fetch: [3], load 140-160, [3], unload 330-340, [1], home at 350"),
+    (
+      Policy { mix_time_limit: 90m },
+      "fetch: [2], load 30-50, [2], unload 90-100, [1], home at 110",
+    ),
+  )
+  var layout = town.setup()
+  layout.roads[RoadId(3)] = town.road(town.mill, JunctionId(3), 140, 170)
+  layout.stands[far] = Stand {
+    ..layout.stands[town.stand],
+    junction: JunctionId(3),
+    age_class: mature,
+  }
+
+  layout.recipe = Map.of_pairs([(young, 50), (mature, 50)])
+  var dispatcher = town.start(layout, policy)
+  dispatcher.report_yard(stock(1000, 0))
+  expect town.ask(edit dispatcher, ana, town.mill, 0) == expected
 }
 
 test "wood counts toward the mix when it's promised, on the road, and unloaded" {
