@@ -1,7 +1,9 @@
 //! Whole runs of the service, which also checks each order against its own roads, stands and shifts.
 use dispatch_service::region::{self, clock, minutes, Incident};
 use dispatch_service::service::{Service, Tally};
-use stet_dispatcher::{Condition, LoaderStatus, Policy, RoadId, StandId};
+use stet_dispatcher::{
+    AgeClass, Condition, JunctionId, LoaderStatus, Policy, RoadId, Setup, StandId,
+};
 
 fn run(policy: Policy, incidents: &[(u64, Incident)]) -> Tally {
     Service::new(region::setup(), &policy, 28).unwrap().run(48, incidents).unwrap()
@@ -73,6 +75,37 @@ fn breakdowns(mut seed: u64) -> Vec<(u64, Incident)> {
 fn whatever_the_loaders_do_no_driver_is_still_queueing_when_the_shift_ends() {
     let kept = |seed: &u64| run(Policy::default(), &breakdowns(*seed)).overtime_in_queues > 0;
     assert_eq!((0..40).filter(kept).collect::<Vec<_>>(), []);
+}
+
+/// The region, with each stand of one age class at the end of a further road.
+fn with_distant(age: AgeClass, further: i64) -> Setup {
+    let mut setup = region::setup();
+    for (id, stand) in setup.stands.iter_mut().filter(|(_, stand)| stand.age_class == age) {
+        let gate = 100 + id.0;
+        let road = region::road(stand.junction.0, gate, further, region::FIRM);
+        setup.roads.insert(RoadId(gate), road);
+        stand.junction = JunctionId(gate);
+    }
+    setup
+}
+
+#[test]
+fn the_default_limit_on_the_mix_starves_no_age_class_that_is_up_to_90_minutes_further_out() {
+    // The first shifts are too short for the longest trips, which no policy can help.
+    let unlimited = Policy { mix_time_limit: minutes(100_000), ..Policy::default() };
+    let mut harmed = Vec::new();
+    for age in region::setup().recipe.into_keys() {
+        for further in (15..=90).step_by(15) {
+            let starved = |policy: &Policy| {
+                let service = Service::new(with_distant(age, further), policy, 40).unwrap();
+                service.run(48, &[]).unwrap().starved_minutes
+            };
+            if starved(&Policy::default()) > starved(&unlimited) {
+                harmed.push((age.0, further));
+            }
+        }
+    }
+    assert_eq!(harmed, []);
 }
 
 #[test]
