@@ -11,7 +11,7 @@ pub data Policy {
   mix_time_per_point: Span = 20m,
   // The most that the mix counts for or against a stand, so that a shortage can't draw the whole
   // fleet into one queue.
-  mix_time_limit: Span = 90m,
+  mix_time_limit: Span = 180m,
   // With less than this in the yard, the mill is at risk of stopping. Each truck then fetches
   // whichever wood it can deliver soonest, allowing for the trucks that it would hold up.
   low_yard: Tonnes = 500,

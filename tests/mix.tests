@@ -1,8 +1,11 @@
+import ../src/fleet { TruckId }
 import ../src/forest { AgeClass, Stand, StandId }
 import ../src/policy { Policy }
 import ../src/roads { JunctionId, RoadId }
 import ./town
-import ./valley { ana, ask, at, bia, caio, far, mature, mill, near, setup, start, stock, young }
+import ./valley {
+  ana, ask, at, bia, far, mature, mill, near, setup, shift_until, start, stock, weights, young,
+}
 
 // The near stand is young and the far one mature, and the far trip takes 30 minutes longer.
 
@@ -53,13 +56,23 @@ test "a truck's own promise doesn't turn it away from its stand" {
 }
 
 test "a shortage doesn't put every truck in one queue" {
+  // The far stand costs 50 minutes more, and 80 for each truck ahead. The mix is worth twice its
+  // limit.
+  (policy, sent_far) = each((Policy { mix_time_limit: 90m }, 2), (Policy {}, 4))
   var layout = setup()
   layout.stands[far].loading_time = 40m
-  var dispatcher = start(layout, Policy {})
+  var dispatcher = start(layout, policy)
   dispatcher.report_yard(stock(10_000, 0))
-  expect ask(edit dispatcher, ana, mill, 0) == "far by [1, 3]"
-  expect ask(edit dispatcher, bia, mill, 0) == "far by [1, 3]"
-  expect ask(edit dispatcher, caio, mill, 0) == "near by [1, 2]"
+  for truck in [TruckId(4), TruckId(5)] {
+    dispatcher.add_truck(truck, weights)
+    dispatcher.start_shift(truck, shift_until(600))
+  }
+
+  for n in 1..=sent_far {
+    expect ask(edit dispatcher, TruckId(n), mill, 0) == "far by [1, 3]"
+  }
+
+  expect ask(edit dispatcher, TruckId(sent_far + 1), mill, 0) == "near by [1, 2]"
 }
 
 test "a mill that's running out gets the quickest wood of any age" {
