@@ -1,13 +1,7 @@
 # Notes
 
 ## Open questions
-- **Where does a trip "return" to?** Taken as the driver's home junction, after unloading at the mill.
 - **Is a loaded truck that's cut off from the mill one that "can't deliver within the shift"?** Taken as not yet, since the road may open. It waits (`no_road`), and goes straight home at the last moment. The alternative is to send it home at once.
-- **May a truck work while its driver's home is cut off?** No, not even to deliver a load, since such a trip has no expected return. So closing the one road to a shared depot stops the whole fleet, unless the service gives the shifts another home.
-- **Are closures known in advance?** Taken as not. A road is closed from its report until the next one, and is otherwise expected to stay open.
-- **Can the service report when a machine starts on a truck?** Taken as not. So a turn can be predicted up to one loading too early, when the truck under a loader is taken out of service, or moves from a broken loader to one that's busy.
-- **Should a truck's time at the mill slip when it's late for its stand?** Taken as not until it asks, since it may only be out of radio reach. So trucks that are still empty can lengthen the mill's predicted queue, and cost another truck its trip or delivery.
-- **May a new trip push an earlier one past its shift?** Taken as yes. The earlier truck finds out when it next asks, and may have driven to the stand for nothing.
 
 ## Rules that must always hold
 1. A truck is never sent along a road known to be closed, or too weak for its load.
