@@ -36,5 +36,5 @@ pub type Obstacle =
   | no_road
   // The driver wouldn't be home by the end of the shift.
   | no_time
-  // No road that the truck may use leads to the driver's home.
+  // No road that the truck may use leads to the driver's home, even by way of the mill.
   | no_way_home
