@@ -8,11 +8,13 @@
 1. A truck is never sent along a road known to be closed, or too weak for its load.
 2. The loads promised from a stand never exceed those left there.
 3. No trip is assigned whose expected return falls after the driver's shift. A trip is an order to fetch or deliver. A way home isn't one, even by the mill, and may be late.
-4. When a closure, a breakdown, a late repair or a recount spoils an order that's already given, the service is told which truck to call. If a queue or a repair just runs late, there's no report, so a truck asks again once its predicted turn has passed.
-5. No truck is left idle while there's a trip that it could make with the margin to spare, and no driver is told to wait past the time to leave for home.
+4. When a closure, a warning, a breakdown, a late repair or a recount spoils an order that's already given, the service is told which truck to call. If a queue or a repair just runs late, there's no report, so a truck asks again once its predicted turn has passed.
+5. No truck is left idle while there's a trip that it could make with the margin to spare, both in its shift and before each warning, and no driver is told to wait past the time to leave for home.
 6. A call that's refused changes nothing.
 7. A loaded truck that can't deliver in time is sent home by the soonest way that it can drive, straight or by the mill.
 8. The date on a loading, an unloading or a finished repair never keeps a working machine out of use.
+9. No order has a truck on a road after the time of a warning that bars it. A warning bars a truck if it closes the road, or if the truck will be over its weight there.
+10. A driver who has a way home is never told to wait until a warning takes it away.
 
 ## Other rules
 - Roads run both ways, and a truck can turn around at any junction.
@@ -25,6 +27,10 @@
 - When a stand has too few loads for its promises, the trucks that would arrive last lose theirs. One that's overdue loses its promise before any that's already there.
 - A loading is accepted even if the truck wasn't sent there, or the stand was thought empty. Its count then stays at 0.
 - An unloading adds to the yard's stock until the next yard report replaces it. Trucks are sent however full the yard is.
-- A truck with no trip waits where it is. It goes home at once if time is what it lacks, and otherwise at the last moment.
+- A truck with no trip waits where it is. It goes home at once if time is what it lacks, and otherwise at the last moment. That's when one more wait would leave it no way home within the shift that clears each warning with the margin to spare.
 - A loading or an unloading frees the working machine with the earliest last report. So of several machines, one whose report is dated tomorrow counts until then as having only just come free.
 - The service's clock may step back.
+- A road has one warning at most, which stands until it's replaced or lifted, also after its time. Warnings and road reports never change each other, and a truck obeys both.
+- A barred truck has to be at the road's far end by the warning's time. A new trip also needs the shift margin to spare there, on every stretch. A trip under way, a delivery and a way home don't.
+- Each stretch takes the quickest roads that keep the warnings. If none do, the reason is `no_road` or `no_way_home`, even if only the margin is lacking. If those that do are too slow for the shift, it's `no_time`.
+- A warning, a lifting and a road report name the same trucks: those that are waiting, and those whose orders can't be driven at their expected times, with no margin. Their orders and promises stand until they ask.
