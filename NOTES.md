@@ -1,8 +1,7 @@
 # Notes
 
 ## Open questions
-- **Is a loaded truck that's cut off from the mill one that "can't deliver within the shift"?** Taken as not yet, since the road may open. It waits (`no_road`), and goes straight home at the last moment. The alternative is to send it home at once.
-- **Should a misdated request for an order be believed at the mill's gate?** Taken as yes, like other wrong times. A loaded truck that asks there with tomorrow's time, and is told to unload, holds a place for tomorrow ahead of every truck on the road, so those are sent home. That used to take a shift that lasted until then, but a way home by the mill needs none. The alternative is to count a queueing truck as there by the time of each later request.
+None.
 
 ## Rules that must always hold
 1. A truck is never sent along a road known to be closed, or too weak for its load.
