@@ -6,7 +6,8 @@ import ./src/facts {
   keeps_layout, keeps_other_stands, kilograms_of, loaders_at, sets_status,
 }
 import ./src/fleet {
-  Cargo, Fleet, Shift, Truck, TruckId, Weights, only_withdraws, promised_loads, withdraw_excess,
+  Cargo, Fleet, Shift, Truck, TruckId, Weights, only_withdraws, promised_loads, trucks_to_call,
+  withdraw_excess,
 }
 import ./src/forest { AgeClass, Forest, Mill, Stand, StandId }
 import ./src/idleness { goes_home_soonest, idles_rightly }
@@ -16,10 +17,10 @@ import ./src/planner { Request, choose_order }
 import ./src/policy { Policy }
 import ./src/predictions { allows_for_queues, keeps_place }
 import ./src/queues { LoaderStatus }
-import ./src/roads { Condition, JunctionId, Kilograms, Network, Road, RoadId }
+import ./src/roads { Condition, JunctionId, Kilograms, Network, Road, RoadId, Warning }
 import ./src/rules {
-  are_last_in_line, is_home_in_time, is_on_map, is_sound_order, keeps_others, loads_at,
-  may_carry_on, promises, sets_loads, takes_quickest_roads,
+  are_last_in_line, calls_enough, is_home_in_time, is_on_map, is_sound_order, keeps_others,
+  loads_at, promises, sets_loads, sets_warning, takes_quickest_roads,
 }
 import ./src/work { misses_no_work }
 
@@ -107,6 +108,9 @@ pub type Dispatcher {
   claim every method except [report_road] {
     identical(@forest.network.roads, old @forest.network.roads)
   }
+  claim every method except [report_warning, lift_warning] {
+    identical(@forest.network.warnings, old @forest.network.warnings)
+  }
   // The same goes for the loaders, the cranes and the yard. The rest stays as it was set up.
   claim every method except [add_stand, report_loaded, report_loader] {
     every stand: StandId { loaders_at(@forest, stand) == loaders_at(old @forest, stand) }
@@ -138,6 +142,7 @@ export fn Dispatcher.new(setup: Setup, policy: Policy, now: Moment) -> Dispatche
       and identical(result.yard.recipe, setup.recipe)
       and result.yard.stock.is_empty()
       and result.trucks.is_empty()
+      and result.forest.network.warnings.is_empty()
   }
 
   claim if succeeds {
@@ -354,29 +359,45 @@ export fn Dispatcher.report_road(edit self, id: RoadId, condition: Condition) ->
     @forest.network.roads.get(id) == Road { ..road, condition }
   }
 
-  claim if succeeds {
-    every truck_id, truck in @trucks {
-      if truck.order is some(:wait(_)) { result.has(truck_id) }
-    }
-  }
-
-  claim if succeeds {
-    every truck_id, truck in @trucks {
-      result.has(truck_id) or may_carry_on(@forest.network.roads, truck)
-    }
-  }
-
+  claim if succeeds { calls_enough(@forest.network, @trucks, result) }
   claim every other: RoadId {
     other == id or @forest.network.roads.get(other) == (old @forest.network.roads).get(other)
   }
 
-  if not @forest.network.roads.has(id) { fail :unknown_road(id) }
+  check_road(@forest.network, id)
   @forest.network.set_condition(id, condition)
+  trucks_to_call(@trucks, @forest.network)
+}
 
-  // A waiting truck may now have work, or a longer way home.
-  @trucks.filter_map((truck_id, truck) => {
-    if truck.is_blocked(@forest.network) or truck.order is some(:wait(_)) { truck_id } else { none }
-  })
+// Warns that a road is going to close or weaken, in place of any warning that it had. The warning
+// stands until it's replaced or lifted, even after its time, and whatever `report_road` says.
+// Returns the trucks to call, as that does.
+export fn Dispatcher.report_warning(edit self, id: RoadId, warning: Warning) -> List<TruckId>
+    fails Problem {
+  claim never panics
+  claim succeeds == @forest.network.roads.has(id)
+  claim if succeeds {
+    sets_warning(old @forest.network, @forest.network, id, warning)
+  }
+
+  claim if succeeds { calls_enough(@forest.network, @trucks, result) }
+
+  check_road(@forest.network, id)
+  @forest.network.set_warning(id, warning)
+  trucks_to_call(@trucks, @forest.network)
+}
+
+// Lifts a road's warning, if it has one. That doesn't open a road that was reported closed. Returns
+// the trucks to call, as `report_road` does.
+export fn Dispatcher.lift_warning(edit self, id: RoadId) -> List<TruckId> fails Problem {
+  claim never panics
+  claim succeeds == @forest.network.roads.has(id)
+  claim if succeeds { sets_warning(old @forest.network, @forest.network, id, none) }
+  claim if succeeds { calls_enough(@forest.network, @trucks, result) }
+
+  check_road(@forest.network, id)
+  @forest.network.lift_warning(id)
+  trucks_to_call(@trucks, @forest.network)
 }
 
 // Reports a loader's breakdown or repair. After a breakdown, or a repair that's late, returns the
@@ -462,6 +483,10 @@ export fn Dispatcher.loads(self, id: StandId) -> Loads fails Problem {
 
 fn check_junction(network: Network, id: JunctionId) fails Problem {
   if not network.has_junction(id) { fail :unknown_junction(id) }
+}
+
+fn check_road(network: Network, id: RoadId) fails Problem {
+  if not network.roads.has(id) { fail :unknown_road(id) }
 }
 
 fn check_age_class(yard: Yard, id: AgeClass) fails Problem {

@@ -5,7 +5,7 @@ import ./forest { AgeClass, Forest, StandId }
 import ./orders { Delivery, Order }
 import ./queues { Place }
 import ./roads { JunctionId, Kilograms, Network, Rig }
-import ./rules { are_last_in_line, promises, rank_at }
+import ./rules { are_last_in_line, calls_enough, promises, rank_at }
 
 pub type TruckId = distinct Int
 
@@ -83,7 +83,7 @@ pub fn Truck.wood_coming(self, forest: Forest) -> (AgeClass, Int)? {
 }
 
 // Whether any part of the truck's order, as far as the driver's home, can no longer be driven.
-pub fn Truck.is_blocked(self, network: Network) -> Bool {
+fn Truck.is_blocked(self, network: Network) -> Bool {
   match @order {
     some(:fetch(trip)) =>
       network.blocks(trip.to_stand, @empty_rig()) or @is_delivery_blocked(trip.delivery, network)
@@ -95,6 +95,16 @@ pub fn Truck.is_blocked(self, network: Network) -> Bool {
 
 fn Truck.is_delivery_blocked(self, delivery: Delivery, network: Network) -> Bool {
   network.blocks(delivery.to_mill, @loaded_rig()) or network.blocks(delivery.to_home, @empty_rig())
+}
+
+// Returns the trucks to call after news of a road. One that's waiting may now have work, or a
+// longer way home.
+pub fn trucks_to_call(trucks: Fleet, network: Network) -> List<TruckId> {
+  claim calls_enough(network, trucks, result)
+
+  trucks.filter_map((id, truck) => {
+    if truck.is_blocked(network) or truck.order is some(:wait(_)) { id } else { none }
+  })
 }
 
 pub fn promised_loads(trucks: Fleet, stand: StandId) -> Size {

@@ -22,6 +22,10 @@ pub data Road {
   condition: Condition,
 }
 
+// Notice that a road will be closed, or will bear only some weight. It bars the trucks that
+// `condition` doesn't bear, which have to be off the road by the time that it `starts`.
+pub data Warning { starts: Moment, condition: Condition }
+
 // One road of a route, with the time when the truck should reach its far end.
 pub data Leg { road: RoadId, from: JunctionId, to: JunctionId, arrives: Moment }
 
@@ -31,7 +35,11 @@ pub data Route { leaves: Moment, legs: List<Leg>, arrives: Moment }
 // What the roads need to know about a truck.
 pub data Rig { weight: Kilograms, is_loaded: Bool }
 
-pub type Network { pub readonly roads: Map<RoadId, Road>, exits: Map<JunctionId, List<RoadId>> }
+pub type Network {
+  pub readonly roads: Map<RoadId, Road>,
+  pub readonly warnings: Map<RoadId, Warning> = Map(),
+  exits: Map<JunctionId, List<RoadId>>,
+}
   claim every id, road in @roads {
     is_exit(@exits, road.ends.0, id) and is_exit(@exits, road.ends.1, id)
   }
@@ -73,12 +81,24 @@ pub fn Network.set_condition(edit self, id: RoadId, condition: Condition) {
   @roads[id].condition = condition
 }
 
-// Whether the route takes the rig along a road that's now closed or too weak.
+pub fn Network.set_warning(edit self, id: RoadId, warning: Warning) { @warnings[id] = warning }
+
+pub fn Network.lift_warning(edit self, id: RoadId) { _ = @warnings.swap_remove(id) }
+
+// Whether the route takes the rig along a road that's now closed or too weak, or will be by then.
 pub fn Network.blocks(self, route: Route, rig: Rig) -> Bool {
-  route.legs.any(leg => not (@roads.get(leg.road) is some(road) and road.bears(rig)))
+  route.legs.any(leg => {
+    not (@roads.get(leg.road) is some(road) and road.condition.bears(rig))
+      or @bars(leg.road, rig, leg.arrives)
+  })
 }
 
-fn Road.bears(self, rig: Rig) -> Bool { @condition is :open(limit) and rig.weight <= limit }
+// Whether a warning forbids the rig to be on the road until this time.
+fn Network.bars(self, id: RoadId, rig: Rig, until: Moment) -> Bool {
+  @warnings.get(id) is some(warning) and until > warning.starts and not warning.condition.bears(rig)
+}
+
+fn Condition.bears(self, rig: Rig) -> Bool { self is :open(limit) and rig.weight <= limit }
 
 fn Road.time_for(self, rig: Rig) -> Span {
   if rig.is_loaded { @loaded_time } else { @empty_time }
@@ -192,7 +212,7 @@ pub fn Network.ways(self, root: JunctionId, rig: Rig) -> Ways {
       }
 
       road = @roads.get(id) else panic("an exit is one of the roads")
-      if not road.bears(rig) { continue }
+      if not road.condition.bears(rig) { continue }
 
       next = road.far_end(reached.junction) else panic("an exit touches its junction")
       takes = road.time_for(rig)

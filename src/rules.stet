@@ -5,7 +5,7 @@ import ./fleet { Fleet, Shift, Truck, TruckId }
 import ./forest { Forest, Site, StandId }
 import ./orders { Delivery, Order, Trip }
 import ./queues { Visit }
-import ./roads { JunctionId, Leg, Rig, Road, RoadId, Route }
+import ./roads { JunctionId, Leg, Network, Rig, Road, RoadId, Route, Span, Warning }
 
 pub type Roads = Map<RoadId, Road>
 
@@ -50,6 +50,26 @@ pub spec fn is_drivable(
     })
     and legs[legs.size - 1].to == to
     and legs[legs.size - 1].arrives == route.arrives
+}
+
+// The warning closes its road, or the rig is over its weight.
+spec fn is_barred(rig: Rig, warning: Warning) -> Bool {
+  match warning.condition {
+    :closed => true
+    :open(limit) => rig.weight > limit
+  }
+}
+
+// No warning forbids the rig to be on the road until this time.
+pub spec fn is_in_time(network: Network, road: RoadId, rig: Rig, until: Moment) -> Bool {
+  if network.warnings.get(road) is some(warning) and is_barred(rig, warning) {
+    until <= warning.starts
+  }
+}
+
+// The rig clears each road that it's to be barred from, with the margin to spare.
+pub spec fn keeps_warnings(network: Network, route: Route, rig: Rig, margin: Span) -> Bool {
+  every leg in route.legs { is_in_time(network, leg.road, rig, leg.arrives + margin) }
 }
 
 // No drivable route that leaves then or later gets there sooner. If none was found, there is none.
@@ -179,26 +199,40 @@ pub spec fn sets_loads(before: Forest, after: Forest, stand: StandId, loads: Int
   }
 }
 
-spec fn is_clear(roads: Roads, route: Route, rig: Rig) -> Bool {
-  every leg in route.legs {
-    roads.get(leg.road)?.condition is some(:open(limit)) and rig.weight <= limit
+spec fn is_clear(network: Network, route: Route, rig: Rig) -> Bool {
+  keeps_warnings(network, route, rig, 0s) and every leg in route.legs {
+    network.roads.get(leg.road)?.condition is some(:open(limit)) and rig.weight <= limit
   }
 }
 
 // Every road of the order that the truck already has is open, and bears it as it will then be
-// loaded.
-pub spec fn may_carry_on(roads: Roads, truck: Truck) -> Bool {
+// loaded, for as long as it's expected to be there.
+spec fn may_carry_on(network: Network, truck: Truck) -> Bool {
   match truck.order {
-    some(:fetch(trip)) => is_clear(roads, trip.to_stand, when_empty(truck))
-      and is_clear(roads, trip.delivery.to_mill, when_loaded(truck))
-      and is_clear(roads, trip.delivery.to_home, when_empty(truck))
+    some(:fetch(trip)) => is_clear(network, trip.to_stand, when_empty(truck))
+      and is_clear(network, trip.delivery.to_mill, when_loaded(truck))
+      and is_clear(network, trip.delivery.to_home, when_empty(truck))
     some(:deliver(delivery) | :go_home_by_mill(delivery)) => is_clear(
-      roads,
+      network,
       delivery.to_mill,
       when_loaded(truck),
-    ) and is_clear(roads, delivery.to_home, when_empty(truck))
-    some(:go_home(route)) => is_clear(roads, route, as_it_is(truck))
+    ) and is_clear(network, delivery.to_home, when_empty(truck))
+    some(:go_home(route)) => is_clear(network, route, as_it_is(truck))
     some(:wait(_)) | none => true
+  }
+}
+
+// The list has every truck that's waiting, and every one whose order can no longer be driven.
+pub spec fn calls_enough(network: Network, trucks: Fleet, listed: [TruckId]) -> Bool {
+  every id, truck in trucks {
+    listed.has(id) or (truck.order is not some(:wait(_)) and may_carry_on(network, truck))
+  }
+}
+
+// One road now has this warning, or none, and the others have what they had.
+pub spec fn sets_warning(before: Network, after: Network, id: RoadId, warning: Warning?) -> Bool {
+  every other: RoadId {
+    after.warnings.get(other) == if other == id { warning } else { before.warnings.get(other) }
   }
 }
 
