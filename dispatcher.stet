@@ -238,7 +238,7 @@ export fn Dispatcher.next_order(edit self, id: TruckId, at: JunctionId, now: Mom
     asked = Request { id, truck: before, shift: on_duty, at, now }
     new_ticket = if keeps_place(@forest, asked, result) { before.ticket } else { @last_ticket }
     is_sound_order(@forest, before, on_duty, result, at, now)
-      and takes_quickest_roads(@forest, before, on_duty, result, at)
+      and takes_quickest_roads(@forest, @policy, before, on_duty, result, at)
       and allows_for_queues(@forest, old @trucks, asked, result)
       and misses_no_work(@forest, old @trucks, @policy, asked, result)
       and idles_rightly(@forest, old @trucks, @policy, asked, result)

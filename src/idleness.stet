@@ -3,56 +3,69 @@
 
 import ./fleet { Fleet }
 import ./forest { Forest, StandId }
-import ./orders { Delivery, Obstacle, Order }
+import ./orders { Delivery, Obstacle, Order, Trip }
 import ./planner { Request }
 import ./policy { Policy }
-import ./predictions { at_mill_gate, queues_at_mill, usable }
-import ./roads { JunctionId, Rig, Route }
-import ./rules { as_it_is, is_drivable, is_quickest, is_way_by_mill, when_empty, when_loaded }
-import ./work { has_wood }
+import ./predictions { usable }
+import ./roads { Route, Span }
+import ./rules { as_it_is, is_allowed, is_quickest }
+import ./work { can_drive_delivery, can_drive_trip, has_wood }
 
-spec fn is_connected(forest: Forest, rig: Rig, from: JunctionId, to: JunctionId) -> Bool {
-  any route: Route { is_drivable(forest.network.roads, route, rig, from, to) }
-}
+// What stops a trip to this stand, given that something does.
+pub spec fn obstacle_at(
+  forest: Forest,
+  trucks: Fleet,
+  policy: Policy,
+  request: Request,
+  id: StandId,
+) -> Obstacle {
+  stand = forest.stands.get(id) else return :no_wood
+  if not has_wood(forest, trucks, request, id) { return :no_wood }
+  if usable(stand.site.station, request.now).size == 0 { return :no_loader }
+  has_roads = any trip: Trip {
+    trip.stand == id and can_drive_trip(forest, trucks, policy, request, trip)
+  }
 
-// What stops a load at this junction from being delivered, given that something does.
-pub spec fn obstacle_from(forest: Forest, request: Request, from: JunctionId) -> Obstacle {
-  has_roads = is_connected(forest, when_loaded(request.truck), from, forest.mill.junction)
-    and is_connected(forest, when_empty(request.truck), forest.mill.junction, request.shift.home)
   if has_roads { :no_time } else { :no_road }
 }
 
-// What stops a trip to this stand, given that something does.
-pub spec fn obstacle_at(forest: Forest, trucks: Fleet, request: Request, id: StandId) -> Obstacle {
-  stand = forest.stands.get(id) else return :no_wood
-  gate = stand.site.junction
-  if not has_wood(forest, trucks, request, id) { return :no_wood }
-  if usable(stand.site.station, request.now).size == 0 { return :no_loader }
-  if not is_connected(forest, when_empty(request.truck), request.at, gate) { return :no_road }
-  obstacle_from(forest, request, gate)
+// An empty truck's reason is that of the stand which came closest to giving it a trip.
+pub spec fn is_reason(
+  forest: Forest,
+  trucks: Fleet,
+  policy: Policy,
+  request: Request,
+  reason: Obstacle,
+) -> Bool {
+  if request.truck.cargo is not none {
+    has_roads = any delivery: Delivery { can_drive_delivery(forest, trucks, request, delivery) }
+    return reason == if has_roads { :no_time } else { :no_road }
+  }
+
+  (every id, _ in forest.stands {
+    Int(obstacle_at(forest, trucks, policy, request, id)) <= Int(reason)
+  })
+    and (reason == :no_wood
+      or any id, _ in forest.stands { obstacle_at(forest, trucks, policy, request, id) == reason })
 }
 
-// An empty truck's reason is that of the stand which came closest to giving it a trip.
-pub spec fn is_reason(forest: Forest, trucks: Fleet, request: Request, reason: Obstacle) -> Bool {
-  if request.truck.cargo is not none { return reason == obstacle_from(forest, request, request.at) }
-
-  (every id, _ in forest.stands { Int(obstacle_at(forest, trucks, request, id)) <= Int(reason) })
-    and (reason == :no_wood
-      or any id, _ in forest.stands { obstacle_at(forest, trucks, request, id) == reason })
+// The route leaves then, and goes straight home with the margin to spare before each warning.
+spec fn is_way_home(
+  forest: Forest,
+  request: Request,
+  route: Route,
+  leaves: Moment,
+  margin: Span,
+) -> Bool {
+  Request { truck, shift, at, .. } = request
+  route.leaves == leaves
+    and is_allowed(forest.network, route, as_it_is(truck), margin, at, shift.home)
 }
 
 // The driver could stay this long, and then drive straight home by the deadline.
 spec fn is_home_by(forest: Forest, request: Request, pause: Duration, deadline: Moment) -> Bool {
   any route: Route {
-    route.leaves == request.now
-      and is_drivable(
-        forest.network.roads,
-        route,
-        as_it_is(request.truck),
-        request.at,
-        request.shift.home,
-      )
-      and route.arrives + pause <= deadline
+    is_way_home(forest, request, route, request.now, 0s) and route.arrives + pause <= deadline
   }
 }
 
@@ -66,19 +79,19 @@ pub spec fn idles_rightly(
   order: Order,
 ) -> Bool {
   Request { truck, shift, at, now, .. } = request
-  has_way_home = is_connected(forest, as_it_is(truck), at, shift.home)
+  has_way_home = any route: Route { is_way_home(forest, request, route, now, 0s) }
   may_wait = is_home_by(forest, request, policy.ask_again_after, shift.ends)
   match order {
     :wait(wait) => wait.ask_again_at == now + policy.ask_again_after
       and if has_way_home {
-        is_reason(forest, trucks, request, wait.reason)
+        is_reason(forest, trucks, policy, request, wait.reason)
           and (at == shift.home or (may_wait and wait.reason != :no_time))
       } else {
         wait.reason == :no_way_home
       }
     :go_home(route) => at != shift.home
-      and is_quickest(forest.network.roads, route, as_it_is(truck), at, shift.home, now)
-      and (not may_wait or is_reason(forest, trucks, request, :no_time))
+      and is_quickest(forest.network, route, as_it_is(truck), 0s, at, shift.home, now)
+      and (not may_wait or is_reason(forest, trucks, policy, request, :no_time))
     :go_home_by_mill(delivery) =>
       at != shift.home and not is_home_by(forest, request, 0s, delivery.to_home.arrives)
     :fetch(_) | :deliver(_) => true
@@ -106,13 +119,9 @@ pub spec fn goes_home_soonest(
   if truck.cargo is none or at == shift.home or order is :deliver(_) { return true }
 
   every by_mill: Delivery {
-    if is_way_by_mill(forest, truck, shift, by_mill, at, now)
-        and queues_at_mill(forest, trucks, request, at_mill_gate(forest, request), by_mill) {
+    if can_drive_delivery(forest, trucks, request, by_mill) {
       home_at(order) is some(home) and home <= by_mill.to_home.arrives and every straight: Route {
-        if straight.leaves == now
-            and is_drivable(forest.network.roads, straight, as_it_is(truck), at, shift.home) {
-          home <= straight.arrives
-        }
+        if is_way_home(forest, request, straight, now, 0s) { home <= straight.arrives }
       }
     }
   }

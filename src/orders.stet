@@ -32,7 +32,7 @@ pub type Obstacle =
   | no_wood
   // The stands that have wood have no loader that can be counted on.
   | no_loader
-  // Closed or weak roads are in the way, there or back.
+  // Roads that are closed or weak, or are going to be, are in the way, there or back.
   | no_road
   // The driver wouldn't be home by the end of the shift.
   | no_time

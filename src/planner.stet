@@ -5,13 +5,13 @@ part proofs/planner
 import ./facts { has_its_stand, is_in_order }
 import ./fleet { Fleet, Shift, Truck, TruckId, promised_loads }
 import ./forest { Forest, Harvest, StandId }
-import ./idleness { goes_home_soonest, idles_rightly, is_reason, obstacle_at, obstacle_from }
+import ./idleness { goes_home_soonest, idles_rightly, is_reason, obstacle_at }
 import ./mix { Yard }
 import ./orders { Delivery, Obstacle, Order, Trip, Wait }
 import ./policy { Policy }
 import ./predictions { after_all, allows_for_queues, keeps_place, queues_at_mill, turn, usable }
 import ./queues { Arrival, Place, Station }
-import ./roads { JunctionId, Route, Span, Ways }
+import ./roads { Departure, JunctionId, Route, Span, Ways }
 import ./rules { is_quickest_delivery, is_sound_order, is_way_by_mill, takes_quickest_roads }
 import ./traffic { Traffic }
 import ./work { has_no_work, is_possible_trip, misses_no_work }
@@ -19,7 +19,8 @@ import ./work { has_no_work, is_possible_trip, misses_no_work }
 // A truck at a junction, asking where to go.
 pub data Request { id: TruckId, truck: read Truck, shift: Shift, at: JunctionId, now: Moment }
 
-// Three searches of the map serve for all of the stands.
+// Three searches of the map serve for all of the stands. A stretch only needs one of its own where
+// a warning is in the way.
 type Planner {
   forest: read Forest,
   trucks: read Fleet,
@@ -39,15 +40,16 @@ type Planner {
     @forest.mill.junction,
     @request.truck.loaded_rig(),
   )
+  claim @loaded_to_mill.departure is none
   claim @empty_from_mill.is_search_of(
     @forest.network,
     @forest.mill.junction,
     @request.truck.empty_rig(),
   )
 
-spec fn Request.allows(self, forest: Forest, order: Order) -> Bool {
+spec fn Request.allows(self, forest: Forest, policy: Policy, order: Order) -> Bool {
   is_sound_order(forest, @truck, @shift, order, @at, @now)
-    and takes_quickest_roads(forest, @truck, @shift, order, @at)
+    and takes_quickest_roads(forest, policy, @truck, @shift, order, @at)
 }
 
 pub fn choose_order(
@@ -59,14 +61,17 @@ pub fn choose_order(
 ) -> Order {
   proved require is_in_order(forest, yard)
   proved require every _, truck in trucks { has_its_stand(forest, truck) }
-  claim request.allows(forest, result)
+  claim request.allows(forest, policy, result)
   claim allows_for_queues(forest, trucks, request, result)
   claim misses_no_work(forest, trucks, policy, request, result)
   claim idles_rightly(forest, trucks, policy, request, result)
   claim goes_home_soonest(forest, trucks, request, result)
   claim request.truck.stays_in_queue(result) == keeps_place(forest, request, result)
 
+  // Without warnings, one search from here suits every departure. With them, it's made for the one
+  // that most stands need.
   truck = request.truck
+  new_trip = Departure { leaves: request.now, margin: policy.shift_margin }
   planner = Planner {
     forest,
     trucks,
@@ -74,7 +79,11 @@ pub fn choose_order(
     policy,
     request,
     traffic: Traffic(trucks, request.id, request.now),
-    from_here: forest.network.ways(request.at, truck.rig()),
+    from_here: forest.network.ways(
+      request.at,
+      truck.rig(),
+      if forest.network.warnings.is_empty() { none } else { new_trip },
+    ),
     loaded_to_mill: forest.network.ways(forest.mill.junction, truck.loaded_rig()),
     empty_from_mill: forest.network.ways(forest.mill.junction, truck.empty_rig()),
   }
@@ -83,7 +92,7 @@ pub fn choose_order(
 }
 
 fn Planner.find_work(self) -> Order fails Obstacle {
-  claim if succeeds { @request.allows(@forest, result) }
+  claim if succeeds { @request.allows(@forest, @policy, result) }
   claim if succeeds { misses_no_work(@forest, @trucks, @policy, @request, result) }
   claim if succeeds { result is :fetch(_) | :deliver(_) }
   claim if succeeds {
@@ -91,7 +100,7 @@ fn Planner.find_work(self) -> Order fails Obstacle {
   }
 
   claim if fails { has_no_work(@forest, @trucks, @policy, @request) }
-  claim if fails Obstacle(reason) { is_reason(@forest, @trucks, @request, reason) }
+  claim if fails Obstacle(reason) { is_reason(@forest, @trucks, @policy, @request, reason) }
 
   if @request.truck.cargo is none { return :fetch(@best_trip()) }
   delivery = @plan_from_here()
@@ -102,7 +111,7 @@ fn Planner.find_work(self) -> Order fails Obstacle {
 // How the load that's on board would be delivered.
 fn Planner.plan_from_here(self) -> Delivery fails Obstacle {
   at_gate = @request.truck.place_at_mill() else Place.joining(@request.now)
-  @plan_delivery(@request.at, @request.now, at_gate)
+  @plan_delivery(@request.at, Departure { leaves: @request.now, margin: 0s }, at_gate)
 }
 
 // A trip that keeps every rule. `queueing` is this truck's wait at the stand and the waits that it
@@ -116,13 +125,20 @@ spec fn Planner.may_assign(self, trip: Trip) -> Bool {
 // The trip takes the quickest roads, and none at all to a stand that the truck is at.
 spec fn Planner.is_direct(self, trip: Trip) -> Bool {
   trip.to_stand.legs.is_empty() == (@forest.stands.get(trip.stand)?.site.junction == @request.at)
-    and takes_quickest_roads(@forest, @request.truck, @request.shift, :fetch(trip), @request.at)
+    and takes_quickest_roads(
+      @forest,
+      @policy,
+      @request.truck,
+      @request.shift,
+      :fetch(trip),
+      @request.at,
+    )
 }
 
 fn Planner.best_trip(self) -> Trip fails Obstacle {
   proved require @request.truck.cargo is none
   claim if succeeds { @may_assign(result) and @is_direct(result) }
-  claim if fails Obstacle(reason) { is_reason(@forest, @trucks, @request, reason) }
+  claim if fails Obstacle(reason) { is_reason(@forest, @trucks, @policy, @request, reason) }
   claim if fails {
     every trip: Trip { not @may_assign(trip) }
   }
@@ -136,12 +152,14 @@ fn Planner.best_trip(self) -> Trip fails Obstacle {
 
     invariant if best is none {
       every done, _ in @forest.stands {
-        _rest.has(done) or Int(obstacle_at(@forest, @trucks, @request, done)) <= Int(furthest)
+        _rest.has(done)
+          or Int(obstacle_at(@forest, @trucks, @policy, @request, done)) <= Int(furthest)
       }
     }
 
-    invariant furthest == :no_wood
-      or any done, _ in @forest.stands { obstacle_at(@forest, @trucks, @request, done) == furthest }
+    invariant furthest == :no_wood or any done, _ in @forest.stands {
+      obstacle_at(@forest, @trucks, @policy, @request, done) == furthest
+    }
 
     candidate = @consider(id, stand) catch obstacle {
       if Int(obstacle) > Int(furthest) { furthest = obstacle }
@@ -176,7 +194,10 @@ fn Planner.cost(self, candidate: Candidate, mix_handicap: Duration) -> Duration 
 fn Planner.consider(self, id: StandId, stand: Harvest) -> Candidate fails Obstacle {
   proved require @request.truck.cargo is none and identical(@forest.stands.get(id), stand)
   claim if succeeds { @may_assign(result.trip) and @is_direct(result.trip) }
-  claim if fails Obstacle(reason) { reason == obstacle_at(@forest, @trucks, @request, id) }
+  claim if fails Obstacle(reason) {
+    reason == obstacle_at(@forest, @trucks, @policy, @request, id)
+  }
+
   claim if fails {
     every trip: Trip { trip.stand != id or not @may_assign(trip) }
   }
@@ -186,14 +207,15 @@ fn Planner.consider(self, id: StandId, stand: Harvest) -> Candidate fails Obstac
   if not is_under_way and promised_loads(@trucks, id) >= stand.loads_left { fail :no_wood }
   if not stand.site.station.can_serve(now) { fail :no_loader }
 
-  to_stand = @from_here.route_to(stand.site.junction, now) else fail :no_road
+  margin = if is_under_way { 0s } else { @policy.shift_margin }
+  to_stand =
+    @from_here.route_to(stand.site.junction, Departure { leaves: now, margin }) else fail :no_road
   place = place_after(to_stand, @request.truck.place_at_stand(id) else Place.joining(now))
   forecast = stand.site.station.forecast(@traffic.at_stand(id), place, now)
   loading = forecast.visit
   proof later_is_no_sooner(stand.site.station, @traffic.at_stand(id), place, now)
 
-  margin = if is_under_way { 0s } else { @policy.shift_margin }
-  delivery = @plan_delivery(stand.site.junction, loading.ends, none)
+  delivery = @plan_delivery(stand.site.junction, Departure { leaves: loading.ends, margin }, none)
   if delivery.to_home.arrives + margin > @request.shift.ends { fail :no_time }
 
   // The trucks behind one that's under way have allowed for it already. To charge it for them too
@@ -217,12 +239,14 @@ fn place_after(route: Route, at_gate: Place?) -> Place {
 }
 
 // Plans the way home by the mill, whether or not the shift has time for it.
-fn Planner.plan_delivery(self, from: JunctionId, leaves: Moment, at_gate: Place?) -> Delivery
+fn Planner.plan_delivery(self, from: JunctionId, departure: Departure, at_gate: Place?) -> Delivery
     fails Obstacle {
+  spec leaves = departure.leaves
+  spec margin = departure.margin
   proved require at_gate is none or leaves == @request.now
   claim if succeeds {
-    is_way_by_mill(@forest, @request.truck, @request.shift, result, from, leaves)
-      and is_quickest_delivery(@forest, @request.truck, @request.shift, result, from)
+    is_way_by_mill(@forest, @request.truck, @request.shift, result, from, leaves, margin)
+      and is_quickest_delivery(@forest, @request.truck, @request.shift, result, from, margin)
   }
 
   claim if succeeds {
@@ -235,8 +259,7 @@ fn Planner.plan_delivery(self, from: JunctionId, leaves: Moment, at_gate: Place?
     )
   }
 
-  claim if fails Obstacle(reason) { reason == obstacle_from(@forest, @request, from) }
-  claim if succeeds { obstacle_from(@forest, @request, from) == :no_time }
+  claim if fails Obstacle(reason) { reason == :no_road }
   claim if succeeds {
     result.to_mill.legs.is_empty() == (from == @forest.mill.junction)
   }
@@ -244,7 +267,7 @@ fn Planner.plan_delivery(self, from: JunctionId, leaves: Moment, at_gate: Place?
   claim every other: Delivery {
     if other.to_mill.leaves >= leaves
         and is_way_by_mill(
-          @forest, @request.truck, @request.shift, other, from, other.to_mill.leaves,
+          @forest, @request.truck, @request.shift, other, from, other.to_mill.leaves, margin,
         )
         and queues_at_mill(
           @forest,
@@ -257,26 +280,30 @@ fn Planner.plan_delivery(self, from: JunctionId, leaves: Moment, at_gate: Place?
     }
   }
 
-  to_mill = @loaded_to_mill.route_from(from, leaves) else fail :no_road
+  to_mill = @loaded_to_mill.route_from(from, departure) else fail :no_road
   place = place_after(to_mill, at_gate)
   unloading = @forest.mill.station.forecast(@traffic.at_mill, place, @request.now).visit
   proof later_is_no_sooner(@forest.mill.station, @traffic.at_mill, place, @request.now)
-  to_home = @empty_from_mill.route_to(@request.shift.home, unloading.ends) else fail :no_road
+  to_home = @empty_from_mill.route_to(@request.shift.home, Departure {
+    ..departure,
+    leaves: unloading.ends,
+  }) else fail :no_road
+
   Delivery { to_mill, unloading, to_home }
 }
 
 // A truck without a trip stays where it is while work may turn up, until it has to leave for home.
 // A loaded one goes by the mill if that gets its driver home sooner.
 fn Planner.stand_by(self, reason: Obstacle) -> Order {
-  proved require is_reason(@forest, @trucks, @request, reason)
-  claim result is not :fetch(_) | :deliver(_) and @request.allows(@forest, result)
+  proved require is_reason(@forest, @trucks, @policy, @request, reason)
+  claim result is not :fetch(_) | :deliver(_) and @request.allows(@forest, @policy, result)
   claim allows_for_queues(@forest, @trucks, @request, result)
   claim idles_rightly(@forest, @trucks, @policy, @request, result)
   claim goes_home_soonest(@forest, @trucks, @request, result)
   claim @request.truck.stays_in_queue(result) == keeps_place(@forest, @request, result)
 
   Request { truck, shift, at, now, .. } = @request
-  straight = @from_here.route_to(shift.home, now)
+  straight = @from_here.route_to(shift.home, Departure { leaves: now, margin: 0s })
   by_mill: Delivery? = if truck.cargo is none {
     none
   } else {

@@ -2,7 +2,9 @@
 
 part proofs/roads
 
-import ./rules { driving_time, is_drivable, is_on_map, is_passable, is_quickest }
+import ./rules {
+  driving_time, is_allowed, is_drivable, is_in_time, is_on_map, is_passable, is_quickest,
+}
 
 // The service chooses its own numbers for junctions and roads.
 pub type JunctionId = distinct Int
@@ -34,6 +36,9 @@ pub data Route { leaves: Moment, legs: List<Leg>, arrives: Moment }
 
 // What the roads need to know about a truck.
 pub data Rig { weight: Kilograms, is_loaded: Bool }
+
+// When a truck sets out, and how long before a warning starts it has to be off that road.
+pub data Departure { leaves: Moment, margin: Span }
 
 pub type Network {
   pub readonly roads: Map<RoadId, Road>,
@@ -108,6 +113,12 @@ fn Road.far_end(self, from: JunctionId) -> JunctionId? {
   if @ends.0 == from { @ends.1 } else if @ends.1 == from { @ends.0 } else { none }
 }
 
+// Whether a warning forbids the rig to leave the road `after` that long. With no departure, none
+// does.
+fn Network.is_too_late(self, id: RoadId, rig: Rig, departure: Departure?, after: Duration) -> Bool {
+  departure is some(it) and @bars(id, rig, it.leaves + after + it.margin)
+}
+
 // A leg that hasn't been given a time of day yet.
 data Hop { road: RoadId, from: JunctionId, to: JunctionId, takes: Span }
 
@@ -152,36 +163,47 @@ spec fn is_no_short_cut(
 }
 
 spec fn is_explored(
-  roads: Map<RoadId, Road>,
+  network: Network,
   rig: Rig,
+  departure: Departure?,
   quickest: Times,
   from: JunctionId,
   time: Duration,
 ) -> Bool {
-  every _, road in roads { is_no_short_cut(road, rig, quickest, from, time) }
+  every id, road in network.roads {
+    is_no_short_cut(road, rig, quickest, from, time)
+      or network.is_too_late(id, rig, departure, time + driving_time(road, rig))
+  }
 }
 
-// The quickest ways between one junction, the root, and all others that a rig can reach. It borrows
-// the roads, so it can't outlive a change to them.
+// The quickest ways between one junction, the root, and all others that a rig can reach. With a
+// departure from the root, they keep the warnings, and otherwise they ignore them. It borrows the
+// network, so it can't outlive a change to it.
 pub type Ways {
-  pub readonly roads: read Map<RoadId, Road>,
+  pub readonly network: read Network,
   pub readonly rig: Rig,
   pub readonly root: JunctionId,
+  pub readonly departure: Departure?,
   toward_root: Map<JunctionId, Hop>,
   quickest: Times,
 }
   claim is_tree(@toward_root, @quickest, @root)
-  claim every junction, time in @quickest { is_explored(@roads, @rig, @quickest, junction, time) }
-  claim every junction, hop in @toward_root { hop.from == junction and is_sound(hop, @roads, @rig) }
+  claim every junction, time in @quickest {
+    is_explored(@network, @rig, @departure, @quickest, junction, time)
+  }
+  claim every junction, hop in @toward_root {
+    hop.from == junction and is_sound(hop, @network.roads, @rig)
+  }
 
 pub spec fn Ways.is_search_of(self, network: Network, root: JunctionId, rig: Rig) -> Bool {
-  identical(@roads, network.roads) and @root == root and @rig == rig
+  identical(@network, network) and @root == root and @rig == rig
 }
 
-// This is Dijkstra's search.
-pub fn Network.ways(self, root: JunctionId, rig: Rig) -> Ways {
+// This is Dijkstra's search. That's enough for warnings too, since to be somewhere sooner never
+// takes a road away.
+pub fn Network.ways(self, root: JunctionId, rig: Rig, departure: Departure? = none) -> Ways {
   claim never panics
-  claim result.is_search_of(self, root, rig)
+  claim result.is_search_of(self, root, rig) and result.departure == departure
 
   var toward_root = Map<JunctionId, Hop>()
   var quickest = Map<JunctionId, Duration>(), frontier = Heap<Reached>()
@@ -192,7 +214,7 @@ pub fn Network.ways(self, root: JunctionId, rig: Rig) -> Ways {
     invariant is_tree(toward_root, quickest, root)
     invariant every junction, time in quickest {
       frontier.items().has(Reached { junction, after: time })
-        or is_explored(@roads, rig, quickest, junction, time)
+        or is_explored(self, rig, departure, quickest, junction, time)
     }
 
     if quickest.get(reached.junction) != reached.after { continue }
@@ -203,12 +225,13 @@ pub fn Network.ways(self, root: JunctionId, rig: Rig) -> Ways {
       invariant every junction, time in quickest {
         junction == reached.junction
           or frontier.items().has(Reached { junction, after: time })
-          or is_explored(@roads, rig, quickest, junction, time)
+          or is_explored(self, rig, departure, quickest, junction, time)
       }
 
       invariant every done in exits[..i] {
         @roads.get(done) is some(it)
-          and is_no_short_cut(it, rig, quickest, reached.junction, reached.after)
+          and (is_no_short_cut(it, rig, quickest, reached.junction, reached.after)
+            or @is_too_late(done, rig, departure, reached.after + driving_time(it, rig)))
       }
 
       road = @roads.get(id) else panic("an exit is one of the roads")
@@ -218,6 +241,7 @@ pub fn Network.ways(self, root: JunctionId, rig: Rig) -> Ways {
       takes = road.time_for(rig)
       after = reached.after + takes
       if quickest.get(next) is some(known) and known <= after { continue }
+      if @is_too_late(id, rig, departure, after) { continue }
 
       quickest[next] = after
       toward_root[next] = Hop { road: id, from: next, to: reached.junction, takes }
@@ -225,40 +249,83 @@ pub fn Network.ways(self, root: JunctionId, rig: Rig) -> Ways {
     }
   }
 
-  Ways { roads: @roads, rig, root, toward_root, quickest }
+  Ways { network: self, rig, root, departure, toward_root, quickest }
 }
 
 data Reached { junction: JunctionId, after: Duration }
 
 fn is_sooner(a: Reached, b: Reached) -> Bool { a.after < b.after }
 
-// Returns the route from `start` to the root, if there is one.
-pub fn Ways.route_from(self, start: JunctionId, leaves: Moment) -> Route? {
-  claim if result is some(route) {
-    route.leaves == leaves
-      and is_drivable(@roads, route, @rig, start, @root)
-      and route.legs.is_empty() == (start == @root)
-  }
-
-  claim is_quickest(@roads, result, @rig, start, @root, leaves)
-
-  proof takes_at_least(self, start)
-  timed(try @hops_from(start), leaves)
+pub spec fn is_best_route(
+  network: Network,
+  found: Route?,
+  rig: Rig,
+  from: JunctionId,
+  to: JunctionId,
+  departure: Departure,
+) -> Bool {
+  is_quickest(network, found, rig, departure.margin, from, to, departure.leaves)
+    and if found is some(route) {
+      route.leaves == departure.leaves
+        and is_allowed(network, route, rig, departure.margin, from, to)
+        and route.legs.is_empty() == (from == to)
+    }
 }
 
-// Returns the route from the root to `end`, if there is one.
-pub fn Ways.route_to(self, end: JunctionId, leaves: Moment) -> Route? {
+// Returns the quickest route from `start` to the root that keeps the warnings, if there is one.
+pub fn Ways.route_from(self, start: JunctionId, departure: Departure) -> Route? {
+  proved require @departure is none
+  claim is_best_route(@network, result, @rig, start, @root, departure)
+
+  proof takes_at_least(self, start, departure)
+  usual = timed(try @hops_from(start), departure.leaves)
+  if not @network.catches(usual, @rig, departure.margin) { return usual }
+  @network.search_for(start, @root, @rig, departure)
+}
+
+// Returns the quickest route from the root to `end` that keeps the warnings, if there is one. Ways
+// that were found for another departure may have left out a road that this one can take.
+pub fn Ways.route_to(self, end: JunctionId, departure: Departure) -> Route? {
+  claim is_best_route(@network, result, @rig, @root, end, departure)
+
+  if @departure is none or @departure == departure {
+    usual = try @follow_to(end, departure)
+    if not @network.catches(usual, @rig, departure.margin) { return usual }
+  }
+
+  @network.search_for(@root, end, @rig, departure)
+}
+
+// Whether a warning starts too soon for the rig to drive the route with the margin to spare.
+fn Network.catches(self, route: Route, rig: Rig, margin: Span) -> Bool {
+  route.legs.any(leg => @bars(leg.road, rig, leg.arrives + margin))
+}
+
+fn Network.search_for(
+  self,
+  start: JunctionId,
+  end: JunctionId,
+  rig: Rig,
+  departure: Departure,
+) -> Route? {
+  claim is_best_route(self, result, rig, start, end, departure)
+
+  @ways(start, rig, departure).follow_to(end, departure)
+}
+
+fn Ways.follow_to(self, end: JunctionId, departure: Departure) -> Route? {
+  proved require @departure is none or @departure == departure
   claim if result is some(route) {
-    route.leaves == leaves
-      and is_drivable(@roads, route, @rig, @root, end)
+    route.leaves == departure.leaves
+      and is_drivable(@network.roads, route, @rig, @root, end)
       and route.legs.is_empty() == (end == @root)
   }
 
-  claim is_quickest(@roads, result, @rig, @root, end, leaves)
+  claim is_quickest(@network, result, @rig, departure.margin, @root, end, departure.leaves)
 
-  proof takes_at_least(self, end)
+  proof takes_at_least(self, end, departure)
   hops = try @hops_from(end)
-  timed(hops.reversed().map(hop => Hop { ..hop, from: hop.to, to: hop.from }), leaves)
+  timed(hops.reversed().map(hop => Hop { ..hop, from: hop.to, to: hop.from }), departure.leaves)
 }
 
 spec fn micros_of(hops: [Hop]) -> Int { hops.sum(hop => hop.takes.micros()) }
@@ -272,7 +339,7 @@ spec fn is_reached_by(arrives: Moment, leaves: Moment, hops: [Hop]) -> Bool {
 
 fn Ways.hops_from(self, start: JunctionId) -> List<Hop>? {
   claim if result is some(hops) {
-    is_chain(hops, start, @root) and every hop in hops { is_sound(hop, @roads, @rig) }
+    is_chain(hops, start, @root) and every hop in hops { is_sound(hop, @network.roads, @rig) }
   }
 
   claim if start == @root { result is some(hops) and hops.is_empty() }

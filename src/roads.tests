@@ -1,4 +1,5 @@
 const start = Moment.epoch()
+const at_start = Departure { leaves: start, margin: 0s }
 const empty = Rig { weight: 20_000, is_loaded: false }
 const loaded = Rig { weight: 70_000, is_loaded: true }
 
@@ -15,7 +16,7 @@ fn network(roads: [Road]) -> Network {
 // Road 0 is a short cut from junction 0 to 2, and roads 1 and 2 go around by junction 1.
 fn roads_taken(short_cut: Condition, rig: Rig) -> List<Int>? {
   map = network([road(0, 2, 10m, short_cut), road(0, 1, 10m), road(2, 1, 10m)])
-  route = try map.ways(JunctionId(0), rig).route_to(JunctionId(2), start)
+  route = try map.ways(JunctionId(0), rig).route_to(JunctionId(2), at_start)
   route.legs.map(leg => Int(leg.road))
 }
 
@@ -29,7 +30,7 @@ test "a route avoids a road that's closed or too weak" {
 
 test "each leg has its direction and its time, which depends on the load" {
   map = network([road(0, 1, 10m), road(2, 1, 5m)])
-  route = map.ways(JunctionId(0), loaded).route_from(JunctionId(2), start) else panic("no route")
+  route = map.ways(JunctionId(0), loaded).route_from(JunctionId(2), at_start) else panic("no route")
   expect route.arrives == start + 30m
   expect route.legs == [
     Leg { road: RoadId(1), from: JunctionId(2), to: JunctionId(1), arrives: start + 10m },
@@ -63,7 +64,7 @@ test "routes are as quick as trying every road again and again" (sketches: List<
   ways = map.ways(JunctionId(0), loaded)
   for junction, minutes in best {
     expected = minutes.map(count => start + count * 1m)
-    expect ways.route_to(JunctionId(junction), start)?.arrives == expected
-    expect ways.route_from(JunctionId(junction), start)?.arrives == expected
+    expect ways.route_to(JunctionId(junction), at_start)?.arrives == expected
+    expect ways.route_from(JunctionId(junction), at_start)?.arrives == expected
   }
 }

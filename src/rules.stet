@@ -4,6 +4,7 @@
 import ./fleet { Fleet, Shift, Truck, TruckId }
 import ./forest { Forest, Site, StandId }
 import ./orders { Delivery, Order, Trip }
+import ./policy { Policy }
 import ./queues { Visit }
 import ./roads { JunctionId, Leg, Network, Rig, Road, RoadId, Route, Span, Warning }
 
@@ -72,20 +73,41 @@ pub spec fn keeps_warnings(network: Network, route: Route, rig: Rig, margin: Spa
   every leg in route.legs { is_in_time(network, leg.road, rig, leg.arrives + margin) }
 }
 
-// No drivable route that leaves then or later gets there sooner. If none was found, there is none.
+pub spec fn is_allowed(
+  network: Network,
+  route: Route,
+  rig: Rig,
+  margin: Span,
+  from: JunctionId,
+  to: JunctionId,
+) -> Bool {
+  is_drivable(network.roads, route, rig, from, to) and keeps_warnings(network, route, rig, margin)
+}
+
+// No allowed route that leaves then or later gets there sooner. If none was found, there is none.
 pub spec fn is_quickest(
-  roads: Roads,
+  network: Network,
   found: Route?,
   rig: Rig,
+  margin: Span,
   from: JunctionId,
   to: JunctionId,
   leaves: Moment,
 ) -> Bool {
   every other: Route {
-    if is_drivable(roads, other, rig, from, to) {
-      found is some(route) and (other.leaves < leaves or route.arrives <= other.arrives)
+    if other.leaves >= leaves and is_allowed(network, other, rig, margin, from, to) {
+      found is some(route) and route.arrives <= other.arrives
     }
   }
+}
+
+pub spec fn is_under_way(truck: Truck, stand: StandId) -> Bool {
+  truck.order is some(:fetch(trip)) and trip.stand == stand
+}
+
+// The time that a trip to this stand has to leave spare, before each warning and the shift's end.
+pub spec fn margin_for(policy: Policy, truck: Truck, stand: StandId) -> Span {
+  if is_under_way(truck, stand) { 0s } else { policy.shift_margin }
 }
 
 pub spec fn when_empty(truck: Truck) -> Rig {
@@ -114,46 +136,36 @@ pub spec fn is_way_by_mill(
   delivery: Delivery,
   from: JunctionId,
   leaves: Moment,
+  margin: Span,
 ) -> Bool {
-  roads = forest.network.roads
+  mill = forest.mill.junction
   delivery.to_mill.leaves == leaves
-    and is_drivable(roads, delivery.to_mill, when_loaded(truck), from, forest.mill.junction)
+    and is_allowed(forest.network, delivery.to_mill, when_loaded(truck), margin, from, mill)
     and is_served(forest.mill, delivery.to_mill, delivery.unloading)
     and delivery.to_home.leaves == delivery.unloading.ends
-    and is_drivable(roads, delivery.to_home, when_empty(truck), forest.mill.junction, shift.home)
+    and is_allowed(forest.network, delivery.to_home, when_empty(truck), margin, mill, shift.home)
 }
 
-pub spec fn is_sound_delivery(
-  forest: Forest,
-  truck: Truck,
-  shift: Shift,
-  delivery: Delivery,
-  from: JunctionId,
-  leaves: Moment,
-) -> Bool {
-  is_way_by_mill(forest, truck, shift, delivery, from, leaves)
-    and delivery.to_home.arrives <= shift.ends
-}
-
-pub spec fn is_sound_trip(
+// The truck drives to the stand, is loaded, and goes home by the mill, however late that is.
+pub spec fn is_way_by_stand(
   forest: Forest,
   truck: Truck,
   shift: Shift,
   trip: Trip,
   at: JunctionId,
   now: Moment,
+  margin: Span,
 ) -> Bool {
-  forest.stands.get(trip.stand) is some(stand)
-    and trip.to_stand.leaves == now
-    and is_drivable(forest.network.roads, trip.to_stand, when_empty(truck), at, stand.site.junction)
+  stand = forest.stands.get(trip.stand) else return false
+  gate = stand.site.junction
+  trip.to_stand.leaves == now
+    and is_allowed(forest.network, trip.to_stand, when_empty(truck), margin, at, gate)
     and is_served(stand.site, trip.to_stand, trip.loading)
-    and is_sound_delivery(
-      forest, truck, shift, trip.delivery, stand.site.junction, trip.loading.ends,
-    )
+    and is_way_by_mill(forest, truck, shift, trip.delivery, gate, trip.loading.ends, margin)
 }
 
 // The order runs without a gap from here and now to the driver's home, on roads that bear the truck
-// as it will then be loaded. If it's a trip, it ends within the shift.
+// as it will then be loaded, and keeps every warning. If it's a trip, it ends within the shift.
 pub spec fn is_sound_order(
   forest: Forest,
   truck: Truck,
@@ -163,13 +175,16 @@ pub spec fn is_sound_order(
   now: Moment,
 ) -> Bool {
   match order {
-    :fetch(trip) => truck.cargo is none and is_sound_trip(forest, truck, shift, trip, at, now)
-    :deliver(delivery) =>
-      truck.cargo is not none and is_sound_delivery(forest, truck, shift, delivery, at, now)
-    :go_home(route) => route.leaves == now
-      and is_drivable(forest.network.roads, route, as_it_is(truck), at, shift.home)
+    :fetch(trip) => truck.cargo is none
+      and is_way_by_stand(forest, truck, shift, trip, at, now, 0s)
+      and trip.delivery.to_home.arrives <= shift.ends
+    :deliver(delivery) => truck.cargo is not none
+      and is_way_by_mill(forest, truck, shift, delivery, at, now, 0s)
+      and delivery.to_home.arrives <= shift.ends
+    :go_home(route) =>
+      route.leaves == now and is_allowed(forest.network, route, as_it_is(truck), 0s, at, shift.home)
     :go_home_by_mill(delivery) =>
-      truck.cargo is not none and is_way_by_mill(forest, truck, shift, delivery, at, now)
+      truck.cargo is not none and is_way_by_mill(forest, truck, shift, delivery, at, now, 0s)
     :wait(_) => true
   }
 }
@@ -268,13 +283,14 @@ pub spec fn are_last_in_line(
 }
 
 spec fn is_unbeaten(
-  roads: Roads,
+  forest: Forest,
   route: Route,
   rig: Rig,
+  margin: Span,
   from: JunctionId,
   to: JunctionId,
 ) -> Bool {
-  is_quickest(roads, route, rig, from, to, route.leaves)
+  is_quickest(forest.network, route, rig, margin, from, to, route.leaves)
 }
 
 pub spec fn is_quickest_delivery(
@@ -283,28 +299,32 @@ pub spec fn is_quickest_delivery(
   shift: Shift,
   delivery: Delivery,
   from: JunctionId,
+  margin: Span,
 ) -> Bool {
-  (roads, mill) = (forest.network.roads, forest.mill.junction)
-  is_unbeaten(roads, delivery.to_mill, when_loaded(truck), from, mill)
-    and is_unbeaten(roads, delivery.to_home, when_empty(truck), mill, shift.home)
+  mill = forest.mill.junction
+  is_unbeaten(forest, delivery.to_mill, when_loaded(truck), margin, from, mill)
+    and is_unbeaten(forest, delivery.to_home, when_empty(truck), margin, mill, shift.home)
 }
 
 // Each stretch of the order is as quick as any that the truck may drive.
 pub spec fn takes_quickest_roads(
   forest: Forest,
+  policy: Policy,
   truck: Truck,
   shift: Shift,
   order: Order,
   at: JunctionId,
 ) -> Bool {
-  roads = forest.network.roads
   match order {
-    :fetch(trip) => forest.stands.get(trip.stand) is some(stand)
-      and is_unbeaten(roads, trip.to_stand, when_empty(truck), at, stand.site.junction)
-      and is_quickest_delivery(forest, truck, shift, trip.delivery, stand.site.junction)
+    :fetch(trip) => {
+      margin = margin_for(policy, truck, trip.stand)
+      forest.stands.get(trip.stand) is some(stand)
+        and is_unbeaten(forest, trip.to_stand, when_empty(truck), margin, at, stand.site.junction)
+        and is_quickest_delivery(forest, truck, shift, trip.delivery, stand.site.junction, margin)
+    }
     :deliver(delivery) | :go_home_by_mill(delivery) =>
-      is_quickest_delivery(forest, truck, shift, delivery, at)
-    :go_home(route) => is_unbeaten(roads, route, as_it_is(truck), at, shift.home)
+      is_quickest_delivery(forest, truck, shift, delivery, at, 0s)
+    :go_home(route) => is_unbeaten(forest, route, as_it_is(truck), 0s, at, shift.home)
     :wait(_) => true
   }
 }

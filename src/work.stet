@@ -7,18 +7,39 @@ import ./orders { Delivery, Order, Trip }
 import ./planner { Request }
 import ./policy { Policy }
 import ./predictions { at_mill_gate, queues_at_mill, queues_at_stand }
-import ./rules { is_sound_delivery, is_sound_trip, loads_at, promises }
-
-spec fn is_under_way(request: Request, stand: StandId) -> Bool {
-  request.truck.order is some(:fetch(trip)) and trip.stand == stand
-}
+import ./rules { is_under_way, is_way_by_mill, is_way_by_stand, loads_at, margin_for, promises }
 
 pub spec fn has_wood(forest: Forest, trucks: Fleet, request: Request, stand: StandId) -> Bool {
-  is_under_way(request, stand) or promises(trucks, stand) < loads_at(forest, stand)
+  is_under_way(request.truck, stand) or promises(trucks, stand) < loads_at(forest, stand)
 }
 
-// A trip by any roads at all that keeps the three rules, and waits its turn in both queues. If it's
-// new, it leaves the margin to spare.
+// A trip by any roads at all that waits its turn in both queues, however late it ends. If it's new,
+// it keeps the warnings with the margin to spare.
+pub spec fn can_drive_trip(
+  forest: Forest,
+  trucks: Fleet,
+  policy: Policy,
+  request: Request,
+  trip: Trip,
+) -> Bool {
+  Request { truck, shift, at, now, .. } = request
+  is_way_by_stand(forest, truck, shift, trip, at, now, margin_for(policy, truck, trip.stand))
+    and queues_at_stand(forest, trucks, request, trip)
+    and queues_at_mill(forest, trucks, request, none, trip.delivery)
+}
+
+// The same for the load that's on board, which needs no margin.
+pub spec fn can_drive_delivery(
+  forest: Forest,
+  trucks: Fleet,
+  request: Request,
+  delivery: Delivery,
+) -> Bool {
+  is_way_by_mill(forest, request.truck, request.shift, delivery, request.at, request.now, 0s)
+    and queues_at_mill(forest, trucks, request, at_mill_gate(forest, request), delivery)
+}
+
+// A trip that keeps every rule. If it's new, it leaves the margin to spare in the shift too.
 pub spec fn is_possible_trip(
   forest: Forest,
   trucks: Fleet,
@@ -26,12 +47,10 @@ pub spec fn is_possible_trip(
   request: Request,
   trip: Trip,
 ) -> Bool {
-  margin = if is_under_way(request, trip.stand) { 0s } else { policy.shift_margin }
+  margin = margin_for(policy, request.truck, trip.stand)
   request.truck.cargo is none
     and has_wood(forest, trucks, request, trip.stand)
-    and is_sound_trip(forest, request.truck, request.shift, trip, request.at, request.now)
-    and queues_at_stand(forest, trucks, request, trip)
-    and queues_at_mill(forest, trucks, request, none, trip.delivery)
+    and can_drive_trip(forest, trucks, policy, request, trip)
     and trip.delivery.to_home.arrives + margin <= request.shift.ends
 }
 
@@ -42,8 +61,8 @@ pub spec fn is_possible_delivery(
   delivery: Delivery,
 ) -> Bool {
   request.truck.cargo is not none
-    and is_sound_delivery(forest, request.truck, request.shift, delivery, request.at, request.now)
-    and queues_at_mill(forest, trucks, request, at_mill_gate(forest, request), delivery)
+    and can_drive_delivery(forest, trucks, request, delivery)
+    and delivery.to_home.arrives <= request.shift.ends
 }
 
 pub spec fn has_no_work(forest: Forest, trucks: Fleet, policy: Policy, request: Request) -> Bool {

@@ -2,6 +2,7 @@
 // loaded truck.
 
 import ../dispatcher { Dispatcher, Setup }
+import ../src/fleet { Shift }
 import ../src/roads { Kilograms, RoadId, Warning }
 import ./town { ask, gate, mill, road, setup, stand, start, town }
 import ./valley { ana, at, bia }
@@ -20,6 +21,25 @@ fn closes(minute: Int) -> Warning { Warning { starts: at(minute), condition: :cl
 
 fn bears(weight: Kilograms, minute: Int) -> Warning {
   Warning { starts: at(minute), condition: :open(weight) }
+}
+
+// Road 3 is a longer way between the mill and the stand.
+fn two_roads() -> Setup {
+  var layout = firm_roads()
+  layout.roads[RoadId(3)] = road(mill, gate, 50, 70)
+  layout
+}
+
+fn warned(id: RoadId, warning: Warning, layout: Setup = firm_roads()) -> Dispatcher {
+  var dispatcher = start(layout)
+  expect dispatcher.report_warning(id, warning) == []
+  dispatcher
+}
+
+fn with_ana_loaded(id: RoadId, warning: Warning) -> Dispatcher {
+  var dispatcher = warned(id, warning)
+  _ = dispatcher.report_loaded(ana, stand, 70_000, at(50))
+  dispatcher
 }
 
 fn with_ana_sent() -> Dispatcher {
@@ -64,4 +84,79 @@ test "an unknown road is refused, and a lifting where there's no warning isn't" 
   expect dispatcher.lift_warning(RoadId(9)) fails :unknown_road(RoadId(9))
   expect dispatcher.lift_warning(town_road) == []
   expect ask(edit dispatcher, ana, mill, 0) == usual_trip
+}
+
+test "a new trip has to clear a road with the margin to spare" {
+  (minute, expected) = each((105, usual_trip), (104, "wait: no_road"))
+  var dispatcher = warned(stand_road, closes(minute))
+  expect ask(edit dispatcher, ana, mill, 0) == expected
+}
+
+test "a trip has to clear a road after its wait in the queue" {
+  (minute, expected) = each(
+    (125, "fetch: [2], load 50-70, [2], unload 110-120, [1], home at 130"),
+    (124, "wait: no_road"),
+  )
+  var dispatcher = warned(stand_road, closes(minute))
+  expect ask(edit dispatcher, ana, mill, 0) == usual_trip
+  expect ask(edit dispatcher, bia, mill, 0) == expected
+}
+
+test "a trip under way may use up the margin, and keeps its promise until it asks" {
+  var dispatcher = with_ana_sent()
+  expect dispatcher.report_warning(stand_road, closes(90)) == []
+  expect ask(edit dispatcher, ana, gate, 30)
+    == "fetch: [], load 30-50, [2], unload 90-100, [1], home at 110"
+
+  expect dispatcher.report_warning(stand_road, closes(89)) == [ana]
+  expect dispatcher.loads(stand).promised == 1
+  expect ask(edit dispatcher, ana, gate, 30) == "wait: no_road"
+  expect dispatcher.loads(stand).promised == 0
+}
+
+test "each stretch takes the quickest roads that keep the warning" {
+  in_by_2_out_by_3 = "fetch: [2], load 30-50, [3], unload 120-130, [1], home at 140"
+  (warning, expected) = each(
+    (bears(40_000, 0), in_by_2_out_by_3),
+    (closes(45), in_by_2_out_by_3),
+    (closes(44), "fetch: [3], load 50-70, [3], unload 140-150, [1], home at 160"),
+    (bears(70_000, 0), usual_trip),
+  )
+  var dispatcher = warned(stand_road, warning, two_roads())
+  expect ask(edit dispatcher, ana, mill, 0) == expected
+}
+
+test "a truck goes home if the warning leaves only ways that are too slow for the shift" {
+  var dispatcher = warned(stand_road, bears(40_000, 0), two_roads())
+  dispatcher.start_shift(ana, Shift { home: town, ends: at(154) })
+  expect ask(edit dispatcher, ana, mill, 0) == "go home: [1], home at 10"
+}
+
+test "a delivery may use up the margin" {
+  var dispatcher = with_ana_loaded(stand_road, closes(90))
+  expect ask(edit dispatcher, ana, gate, 50) == "deliver: [2], unload 90-100, [1], home at 110"
+}
+
+test "a truck that's too late for its only road waits until the warning is lifted" {
+  var dispatcher = with_ana_loaded(stand_road, closes(90))
+  expect ask(edit dispatcher, ana, gate, 51) == "wait: no_way_home"
+  expect dispatcher.lift_warning(stand_road) == [ana]
+  expect ask(edit dispatcher, ana, gate, 52) == "deliver: [2], unload 92-102, [1], home at 112"
+}
+
+test "a warning stands after its time, and never changes a report or is changed by one" {
+  var dispatcher = warned(stand_road, closes(60))
+  _ = dispatcher.report_road(stand_road, :open(74_000))
+  expect ask(edit dispatcher, ana, mill, 200) == "wait: no_road"
+
+  _ = dispatcher.report_road(stand_road, :closed)
+  _ = dispatcher.report_warning(stand_road, bears(74_000, 0))
+  expect ask(edit dispatcher, ana, mill, 200) == "wait: no_road"
+
+  _ = dispatcher.lift_warning(stand_road)
+  expect ask(edit dispatcher, ana, mill, 200) == "wait: no_road"
+
+  _ = dispatcher.report_road(stand_road, :open(74_000))
+  expect ask(edit dispatcher, ana, mill, 200)
+    == "fetch: [2], load 230-250, [2], unload 290-300, [1], home at 310"
 }

@@ -4,20 +4,30 @@
 part of roads
 
 // No route from the root reaches the end of its first `count` legs sooner than the search did.
-proof fn no_quicker_way_out(ways: Ways, route: Route, end: JunctionId, count: Int) {
-  require is_drivable(ways.roads, route, ways.rig, ways.root, end), 1 <= count <= route.legs.size
+proof fn no_quicker_way_out(
+  ways: Ways,
+  route: Route,
+  end: JunctionId,
+  departure: Departure,
+  count: Int,
+) {
+  require ways.departure is none or ways.departure == departure
+  require is_allowed(ways.network, route, ways.rig, departure.margin, ways.root, end)
+  require route.leaves >= departure.leaves, 1 <= count <= route.legs.size
 
   spec leg = route.legs[count - 1]
   claim ways.quickest.get(leg.to) is some(time) and route.leaves + time <= leg.arrives
 
   decreases count
 
-  if count > 1 { no_quicker_way_out(ways, route, end, count - 1) }
+  if count > 1 { no_quicker_way_out(ways, route, end, departure, count - 1) }
 }
 
 // No route to the root drives its legs from `first` on in less time than the search found.
 proof fn no_quicker_way_in(ways: Ways, route: Route, start: JunctionId, first: Int) {
-  require is_drivable(ways.roads, route, ways.rig, start, ways.root), 0 <= first < route.legs.size
+  require ways.departure is none
+  require is_drivable(ways.network.roads, route, ways.rig, start, ways.root),
+    0 <= first < route.legs.size
 
   spec leaves = if first == 0 { route.leaves } else { route.legs[first - 1].arrives }
   claim ways.quickest.get(route.legs[first].from) is some(time) and leaves + time <= route.arrives
@@ -27,17 +37,23 @@ proof fn no_quicker_way_in(ways: Ways, route: Route, start: JunctionId, first: I
   if first + 1 < route.legs.size { no_quicker_way_in(ways, route, start, first + 1) }
 }
 
-proof fn takes_at_least(ways: Ways, junction: JunctionId) {
+proof fn takes_at_least(ways: Ways, junction: JunctionId, departure: Departure) {
+  require ways.departure is none or ways.departure == departure
+
   claim every route: Route {
-    if is_drivable(ways.roads, route, ways.rig, ways.root, junction) {
+    if route.leaves >= departure.leaves
+        and is_allowed(ways.network, route, ways.rig, departure.margin, ways.root, junction) {
       ways.quickest.get(junction) is some(time) and route.leaves + time <= route.arrives
     }
   } by {
-    if route.legs.size > 0 { no_quicker_way_out(ways, route, junction, route.legs.size) }
+    if route.legs.size > 0 {
+      no_quicker_way_out(ways, route, junction, departure, route.legs.size)
+    }
   }
 
   claim every route: Route {
-    if is_drivable(ways.roads, route, ways.rig, junction, ways.root) {
+    if ways.departure is none
+        and is_drivable(ways.network.roads, route, ways.rig, junction, ways.root) {
       ways.quickest.get(junction) is some(time) and route.leaves + time <= route.arrives
     }
   } by {
