@@ -10,7 +10,7 @@ import ./src/fleet {
   withdraw_excess,
 }
 import ./src/forest { AgeClass, Forest, Mill, Stand, StandId }
-import ./src/idleness { goes_home_soonest, idles_rightly }
+import ./src/idleness { goes_home_soonest, idles_rightly, keeps_way_home }
 import ./src/mix { Recipe, Tonnes, Yard }
 import ./src/orders { Order }
 import ./src/planner { Request, choose_order }
@@ -243,6 +243,7 @@ export fn Dispatcher.next_order(edit self, id: TruckId, at: JunctionId, now: Mom
       and misses_no_work(@forest, old @trucks, @policy, asked, result)
       and idles_rightly(@forest, old @trucks, @policy, asked, result)
       and goes_home_soonest(@forest, old @trucks, asked, result)
+      and keeps_way_home(@forest, old @trucks, asked, result)
       and @trucks.get(id) == Truck { ..before, order: result, ticket: new_ticket }
   }
 

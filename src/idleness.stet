@@ -62,10 +62,16 @@ spec fn is_way_home(
     and is_allowed(forest.network, route, as_it_is(truck), margin, at, shift.home)
 }
 
-// The driver could stay this long, and then drive straight home by the deadline.
-spec fn is_home_by(forest: Forest, request: Request, pause: Duration, deadline: Moment) -> Bool {
+// The driver could leave then, and drive straight home by the deadline.
+pub spec fn is_home_by(
+  forest: Forest,
+  request: Request,
+  leaves: Moment,
+  margin: Span,
+  deadline: Moment,
+) -> Bool {
   any route: Route {
-    is_way_home(forest, request, route, request.now, 0s) and route.arrives + pause <= deadline
+    is_way_home(forest, request, route, leaves, margin) and route.arrives <= deadline
   }
 }
 
@@ -80,9 +86,10 @@ pub spec fn idles_rightly(
 ) -> Bool {
   Request { truck, shift, at, now, .. } = request
   has_way_home = any route: Route { is_way_home(forest, request, route, now, 0s) }
-  may_wait = is_home_by(forest, request, policy.ask_again_after, shift.ends)
+  next_due = now + policy.ask_again_after
+  may_wait = is_home_by(forest, request, next_due, policy.shift_margin, shift.ends)
   match order {
-    :wait(wait) => wait.ask_again_at == now + policy.ask_again_after
+    :wait(wait) => wait.ask_again_at == next_due
       and if has_way_home {
         is_reason(forest, trucks, policy, request, wait.reason)
           and (at == shift.home or (may_wait and wait.reason != :no_time))
@@ -93,8 +100,19 @@ pub spec fn idles_rightly(
       and is_quickest(forest.network, route, as_it_is(truck), 0s, at, shift.home, now)
       and (not may_wait or is_reason(forest, trucks, policy, request, :no_time))
     :go_home_by_mill(delivery) =>
-      at != shift.home and not is_home_by(forest, request, 0s, delivery.to_home.arrives)
+      at != shift.home and not is_home_by(forest, request, now, 0s, delivery.to_home.arrives)
     :fetch(_) | :deliver(_) => true
+  }
+}
+
+// A driver who has any way home, straight or by the mill, still has one when a wait ends.
+pub spec fn keeps_way_home(forest: Forest, trucks: Fleet, request: Request, order: Order) -> Bool {
+  :wait(wait) = order else return true
+  has_way = (any route: Route { is_way_home(forest, request, route, request.now, 0s) })
+    or (request.truck.cargo is not none
+      and any by_mill: Delivery { can_drive_delivery(forest, trucks, request, by_mill) })
+  if has_way and request.at != request.shift.home {
+    any route: Route { is_way_home(forest, request, route, wait.ask_again_at, 0s) }
   }
 }
 

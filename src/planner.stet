@@ -5,7 +5,9 @@ part proofs/planner
 import ./facts { has_its_stand, is_in_order }
 import ./fleet { Fleet, Shift, Truck, TruckId, promised_loads }
 import ./forest { Forest, Harvest, StandId }
-import ./idleness { goes_home_soonest, idles_rightly, is_reason, obstacle_at }
+import ./idleness {
+  goes_home_soonest, idles_rightly, is_home_by, is_reason, keeps_way_home, obstacle_at,
+}
 import ./mix { Yard }
 import ./orders { Delivery, Obstacle, Order, Trip, Wait }
 import ./policy { Policy }
@@ -66,6 +68,7 @@ pub fn choose_order(
   claim misses_no_work(forest, trucks, policy, request, result)
   claim idles_rightly(forest, trucks, policy, request, result)
   claim goes_home_soonest(forest, trucks, request, result)
+  claim keeps_way_home(forest, trucks, request, result)
   claim request.truck.stays_in_queue(result) == keeps_place(forest, request, result)
 
   // Without warnings, one search from here suits every departure. With them, it's made for the one
@@ -300,6 +303,7 @@ fn Planner.stand_by(self, reason: Obstacle) -> Order {
   claim allows_for_queues(@forest, @trucks, @request, result)
   claim idles_rightly(@forest, @trucks, @policy, @request, result)
   claim goes_home_soonest(@forest, @trucks, @request, result)
+  claim keeps_way_home(@forest, @trucks, @request, result)
   claim @request.truck.stays_in_queue(result) == keeps_place(@forest, @request, result)
 
   Request { truck, shift, at, now, .. } = @request
@@ -318,7 +322,19 @@ fn Planner.stand_by(self, reason: Obstacle) -> Order {
   ask_again_at = now + @policy.ask_again_after
   route = straight else return :wait(Wait { reason: :no_way_home, ask_again_at })
 
-  must_leave = reason == :no_time or route.arrives + @policy.ask_again_after > shift.ends
-  if must_leave and at != shift.home { return :go_home(route) }
+  if at != shift.home and (reason == :no_time or not @may_stay_until(ask_again_at)) {
+    return :go_home(route)
+  }
+
   :wait(Wait { reason, ask_again_at })
+}
+
+// Whether the truck could leave then, clear each warning with the margin to spare, and be home
+// within the shift.
+fn Planner.may_stay_until(self, leaves: Moment) -> Bool {
+  claim result == is_home_by(@forest, @request, leaves, @policy.shift_margin, @request.shift.ends)
+
+  later =
+    @from_here.route_to(@request.shift.home, Departure { leaves, margin: @policy.shift_margin })
+  later is some(route) and route.arrives <= @request.shift.ends
 }

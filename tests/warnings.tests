@@ -160,3 +160,26 @@ test "a warning stands after its time, and never changes a report or is changed 
   expect ask(edit dispatcher, ana, mill, 200)
     == "fetch: [2], load 230-250, [2], unload 290-300, [1], home at 310"
 }
+
+test "a truck only waits while it could still clear the road with the margin to spare" {
+  var dispatcher = with_ana_sent()
+  _ = dispatcher.report_warning(stand_road, closes(89))
+  expect ask(edit dispatcher, ana, gate, 30) == "wait: no_road"
+  expect ask(edit dispatcher, ana, gate, 39) == "wait: no_road"
+  expect ask(edit dispatcher, ana, gate, 40) == "go home: [2, 1], home at 80"
+}
+
+test "a truck waits past a warning only if the way that's left gets it home within the shift" {
+  (ends, expected) = each((105, "wait: no_wood"), (104, "go home: [2, 1], home at 80"))
+  var dispatcher = warned(stand_road, closes(70), two_roads())
+  _ = dispatcher.report_loads_left(stand, 0)
+  dispatcher.start_shift(ana, Shift { home: town, ends: at(ends) })
+  expect ask(edit dispatcher, ana, gate, 40) == expected
+}
+
+test "a loaded truck goes straight home if unloading would leave it cut off" {
+  (minute, expected) =
+    each((120, "deliver: [], unload 100-110, [1], home at 120"), (119, "go home: [1], home at 110"))
+  var dispatcher = with_ana_loaded(town_road, closes(minute))
+  expect ask(edit dispatcher, ana, mill, 100) == expected
+}
