@@ -8,7 +8,7 @@ import ../src/forest { AgeClass, StandId }
 import ../src/orders { Obstacle, Order }
 import ../src/policy { Policy }
 import ../src/queues { LoaderStatus }
-import ../src/roads { JunctionId }
+import ../src/roads { Condition, JunctionId, RoadId, Warning }
 
 pub fn minutes(time: Duration) -> Int { time / 1m }
 pub fn minute_of(time: Moment) -> Int { minutes(time - Moment.epoch()) }
@@ -37,6 +37,7 @@ pub data Reference {
   // In the order that they were booked, which settles ties.
   lorries: List<Lorry>,
   yard: Map<AgeClass, Int> = Map(),
+  warnings: Map<RoadId, Warning> = Map(),
   now: Int = 0,
 }
 
@@ -62,22 +63,36 @@ pub fn Lorry.withdraw(edit self) {
   @bookings = []
 }
 
+fn is_too_weak(condition: Condition, gross: Int) -> Bool {
+  not (condition is :open(limit) and limit >= gross)
+}
+
+// Whether a truck of this weight may be on the road until that minute.
+pub fn Reference.may_use(self, id: RoadId, gross: Int, until: Int) -> Bool {
+  if is_too_weak(@world.roads[id].condition, gross) { return false }
+  warning = @warnings.get(id) else return true
+  until <= minute_of(warning.starts) or not is_too_weak(warning.condition, gross)
+}
+
+// Returns the first minute when the truck could be there, with `spare` minutes before each warning.
 pub fn Reference.drive(
   self,
   lorry: Lorry,
   is_loaded: Bool,
   from: JunctionId,
   to: JunctionId,
+  leaves: Int,
+  spare: Int = 0,
 ) -> Int? {
-  var best = Map.of_pairs([(from, 0)]), has_changed = true
+  var best = Map.of_pairs([(from, leaves)]), has_changed = true
   while has_changed {
     has_changed = false
-    for _, road in @world.roads {
-      if not (road.condition is :open(limit) and limit >= lorry.gross(is_loaded)) { continue }
+    for id, road in @world.roads {
       takes = minutes(if is_loaded { road.loaded_time } else { road.empty_time })
       for (a, b) in [road.ends, (road.ends.1, road.ends.0)] {
         time = (best.get(a) else continue) + takes
         if best.get(b) is some(known) and known <= time { continue }
+        if not @may_use(id, lorry.gross(is_loaded), time + spare) { continue }
         best[b] = time
         has_changed = true
       }
@@ -160,14 +175,14 @@ fn Reference.turn(
 }
 
 // Plans a delivery, whether or not the shift has time for it.
-pub fn Reference.delivery(self, lorry: Lorry, from: JunctionId, leaves: Int) -> Plan
+pub fn Reference.delivery(self, lorry: Lorry, from: JunctionId, leaves: Int, spare: Int = 0) -> Plan
     fails Obstacle {
   mill = @world.mill
-  to_mill = @drive(lorry, true, from, mill.junction) else fail :no_road
-  to_home = @drive(lorry, false, mill.junction, lorry.home) else fail :no_road
+  reaches = @drive(lorry, true, from, mill.junction, leaves, spare) else fail :no_road
   is_there = lorry.load is not none and from == mill.junction
-  turn = @turn(lorry, :mill, leaves + to_mill, is_there, minutes(mill.unloading_time))
-  Plan { turns: [turn], returns: turn.ends + to_home }
+  turn = @turn(lorry, :mill, reaches, is_there, minutes(mill.unloading_time))
+  returns = @drive(lorry, false, mill.junction, lorry.home, turn.ends, spare) else fail :no_road
+  Plan { turns: [turn], returns }
 }
 
 // Plans a trip, whether or not the shift has time for it.
@@ -177,9 +192,10 @@ pub fn Reference.trip(self, lorry: Lorry, here: JunctionId, id: StandId) -> Plan
   if to_others >= stand.loads_left { fail :no_wood }
   if @usable_from(:stand(id)).is_empty() { fail :no_loader }
 
-  out = @drive(lorry, false, here, stand.junction) else fail :no_road
-  turn = @turn(lorry, :stand(id), @now + out, here == stand.junction, minutes(stand.loading_time))
-  back = @delivery(lorry, stand.junction, turn.ends)
+  spare = if lorry.stand() == id { 0 } else { minutes(@policy.shift_margin) }
+  reaches = @drive(lorry, false, here, stand.junction, @now, spare) else fail :no_road
+  turn = @turn(lorry, :stand(id), reaches, here == stand.junction, minutes(stand.loading_time))
+  back = @delivery(lorry, stand.junction, turn.ends, spare)
   Plan { turns: [turn, back.turns[0]], returns: back.returns }
 }
 
@@ -207,8 +223,8 @@ pub fn Reference.options(self, lorry: Lorry, here: JunctionId) -> (List<Plan>, L
 pub fn Reference.way_by_mill(self, lorry: Lorry, here: JunctionId) -> Plan? {
   if lorry.load is none or here == lorry.home { return none }
   plan = @delivery(lorry, here, @now) catch _ { return none }
-  straight = @drive(lorry, true, here, lorry.home) else return plan
-  if plan.returns < @now + straight { plan } else { none }
+  straight = @drive(lorry, true, here, lorry.home, @now) else return plan
+  if plan.returns < straight { plan } else { none }
 }
 
 fn Reference.mix_handicap(self, lorry: Lorry, class: AgeClass) -> Duration {

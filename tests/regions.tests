@@ -9,7 +9,7 @@ import ../src/mix { Recipe }
 import ../src/orders { Delivery, Obstacle, Order, Wait }
 import ../src/policy { Policy }
 import ../src/queues { LoaderStatus, Visit }
-import ../src/roads { Condition, JunctionId, Road, RoadId, Route }
+import ../src/roads { Condition, JunctionId, Road, RoadId, Route, Warning }
 import ./reference { Lorry, Machine, Plan, Reference, Stop, Turn, minute_of, minutes }
 import ./valley { at }
 
@@ -129,20 +129,43 @@ fn is_order_for(order: Order, plan: Plan) -> Bool {
 fn Day.expect_idle(edit self, order: Order, lorry: Lorry, here: JunctionId, obstacles: [Obstacle]) {
   Reference { now, policy, .. } = @model
   ask_again_at = at(now) + policy.ask_again_after
-  to_home = @model.drive(lorry, lorry.load is not none, here, lorry.home)
+  (is_loaded, margin) = (lorry.load is not none, minutes(policy.shift_margin))
+  to_home = @model.drive(lorry, is_loaded, here, lorry.home, now)
+  after_wait = @model.drive(lorry, is_loaded, here, lorry.home, minute_of(ask_again_at), margin)
+  may_wait = after_wait is some(returns) and returns <= (lorry.shift_ends else 0)
   var reason = [Obstacle.no_time, :no_road, :no_loader].first_where(it => obstacles.has(it))
     else Obstacle.no_wood
   if to_home is none { reason = :no_way_home }
 
-  if here != lorry.home
-      and to_home is some(time)
-      and (reason == :no_time or minute_of(ask_again_at) + time > (lorry.shift_ends else 0)) {
-    expect order is :go_home(route) and route.arrives == at(now + time)
+  if here != lorry.home and to_home is some(time) and (reason == :no_time or not may_wait) {
+    expect order is :go_home(route) and route.arrives == at(time)
+    if reason != :no_time and after_wait is none { @seen.add("home before a warning") }
     @seen.add(if reason == :no_time { "home at once" } else { "home at the last moment" })
   } else {
     expect order == :wait(Wait { reason, ask_again_at })
     @seen.add(reason.name)
   }
+}
+
+// Whether every road of the order may be used at its expected time.
+fn Day.can_drive(self, lorry: Lorry, order: Order) -> Bool {
+  stretches: List<(Route, Bool)> = match order {
+    :fetch(trip) => [
+      (trip.to_stand, false),
+      (trip.delivery.to_mill, true),
+      (trip.delivery.to_home, false),
+    ]
+    :deliver(delivery) | :go_home_by_mill(delivery) => [
+      (delivery.to_mill, true),
+      (delivery.to_home, false),
+    ]
+    :go_home(route) => [(route, lorry.load is not none)]
+    :wait(_) => []
+  }
+
+  stretches.all(((route, is_loaded)) => route.legs.all(leg => {
+    @model.may_use(leg.road, lorry.gross(is_loaded), minute_of(leg.arrives))
+  }))
 }
 
 fn Day.ask(edit self, i: Int, here: JunctionId) {
@@ -153,6 +176,7 @@ fn Day.ask(edit self, i: Int, here: JunctionId) {
   }
 
   order = @dispatcher.next_order(lorry.id, here, at(@model.now))
+  expect @can_drive(lorry, order)
   (plans, obstacles) = @model.options(lorry, here)
   fitting = plans.filter(plan => @model.needs_until(lorry, plan) <= ends)
   var next = Lorry { ..lorry, order, bookings: [], last_asked: @model.now }
@@ -170,6 +194,10 @@ fn Day.ask(edit self, i: Int, here: JunctionId) {
     next.bookings = plan.turns.map(turn => turn.booking)
 
     if @model.needs_until(lorry, plan) == ends { @seen.add("just fits") }
+    if not Reference { ..@model, warnings: Map() }.options(lorry, here).0.has(plan) {
+      @seen.add("goes around a warning")
+    }
+
     if plan.turns.all(turn => turn.starts > turn.reaches) { @seen.add("queues") }
     if fitting.size > 1 and lorry.stand() is some(id) and next.stand() != id {
       @seen.add("diverted")
@@ -260,32 +288,34 @@ fn Day.trucks_where(self, test: fn(Lorry) -> Bool) -> List<TruckId> {
   @model.lorries.filter(test).map(lorry => lorry.id).sorted()
 }
 
+fn Day.to_call_about_roads(self) -> List<TruckId> {
+  @trucks_where(
+    lorry => lorry.order is some(order) and (order is :wait(_) or not @can_drive(lorry, order))
+  )
+}
+
 fn Day.change_a_road(edit self) {
   (id, condition) = (RoadId(@rng.below(@model.world.roads.size)), any_condition(edit @rng))
   @model.world.roads[id].condition = condition
-  to_call = @trucks_where(lorry => {
-    stretches: List<(Route, Bool)> = match lorry.order {
-      some(:fetch(trip)) => [
-        (trip.to_stand, false),
-        (trip.delivery.to_mill, true),
-        (trip.delivery.to_home, false),
-      ]
-      some(:deliver(delivery) | :go_home_by_mill(delivery)) => [
-        (delivery.to_mill, true),
-        (delivery.to_home, false),
-      ]
-      some(:go_home(route)) => [(route, lorry.load is not none)]
-      some(:wait(_)) => return true
-      none => []
-    }
+  expect @dispatcher.report_road(id, condition) == @to_call_about_roads()
+}
 
-    stretches.any(((route, is_loaded)) => route.legs.any(leg => {
-      not (@model.world.roads[leg.road].condition is :open(limit)
-        and limit >= lorry.gross(is_loaded))
-    }))
-  })
+// Most warnings start while the orders that are out are still being driven.
+fn Day.change_a_warning(edit self) {
+  id = RoadId(@rng.below(@model.world.roads.size))
+  if @rng.below(3) == 0 {
+    _ = @model.warnings.swap_remove(id)
+    expect @dispatcher.lift_warning(id) == @to_call_about_roads()
+    return
+  }
 
-  expect @dispatcher.report_road(id, condition) == to_call
+  condition = if @rng.below(2) == 0 { Condition.closed } else { any_condition(edit @rng) }
+  warning = Warning { starts: at(@model.now + @rng.below(35) - 5), condition }
+  called_before = @to_call_about_roads()
+  @model.warnings[id] = warning
+  to_call = @dispatcher.report_warning(id, warning)
+  expect to_call == @to_call_about_roads()
+  if to_call.size > called_before.size { @seen.add("caught by a warning") }
 }
 
 fn Day.change_a_loader(edit self, stand: StandId) {
@@ -354,13 +384,32 @@ fn Day.take_a_step(edit self) {
   }
 }
 
-fn run_day(seed: Int) -> Set<Text> {
+fn run_day(seed: Int, has_warnings: Bool = false) -> Set<Text> {
   var day = Day(seed)
-  for _ in 0..150 { day.take_a_step() }
+  for _ in 0..150 {
+    if has_warnings and day.rng.below(5) == 0 { day.change_a_warning() }
+    day.take_a_step()
+  }
+
   day.seen
 }
 
 test "every answer of a random day is the reference's" (seed: Int) { _ = run_day(seed) }
+
+test "every answer of a random day with warnings is the reference's" (seed: Int) {
+  _ = run_day(seed, has_warnings: true)
+}
+
+test "a hundred fixed days with warnings agree with the reference, and the warnings matter" {
+  set_time_limit(120s)
+  var seen = Set<Text>()
+  for seed in 0..100 { seen.add_all(run_day(seed, has_warnings: true)) }
+  expect seen.has_all(Set.of([
+    "goes around a warning",
+    "home before a warning",
+    "caught by a warning",
+  ]))
+}
 
 test "a hundred fixed days agree with the reference, and reach every kind of answer" {
   set_time_limit(120s)
