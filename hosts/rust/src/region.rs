@@ -71,21 +71,34 @@ pub fn setup() -> Setup {
 #[derive(Clone, Debug)]
 pub enum Incident {
     Road(RoadId, Condition),
+    Warn(RoadId, Warning),
+    Lift(RoadId),
     Loader(StandId, LoaderStatus),
     Recount(StandId, u32),
 }
 
+/// A road that closes or weakens for a while. There's a warning three hours ahead, which is lifted
+/// when the road is firm again.
+pub fn closure(id: RoadId, condition: Condition, from: u64, until: u64) -> [(u64, Incident); 4] {
+    let warning = Warning { starts: clock(from), condition: condition.clone() };
+    [
+        (from.saturating_sub(3 * 60), Incident::Warn(id, warning)),
+        (from, Incident::Road(id, condition)),
+        (until, Incident::Road(id, FIRM)),
+        (until, Incident::Lift(id)),
+    ]
+}
+
 /// A wet spell, with the minute of each incident.
 pub fn storm() -> Vec<(u64, Incident)> {
-    vec![
+    let mut incidents = vec![
         (300, Incident::Loader(StandId(13), LoaderStatus::DownUntil(clock(420)))),
         (450, Incident::Loader(StandId(13), LoaderStatus::Working)),
         (600, Incident::Recount(StandId(11), 1)),
-        (900, Incident::Road(RoadId(7), Condition::Closed)),
-        (930, Incident::Road(RoadId(9), Condition::Open(40_000))),
-        (1260, Incident::Road(RoadId(9), FIRM)),
-        (1500, Incident::Road(RoadId(7), FIRM)),
         (1900, Incident::Loader(StandId(16), LoaderStatus::Down)),
         (2080, Incident::Loader(StandId(16), LoaderStatus::Working)),
-    ]
+    ];
+    incidents.extend(closure(RoadId(7), Condition::Closed, 900, 1500));
+    incidents.extend(closure(RoadId(9), Condition::Open(40_000), 930, 1260));
+    incidents
 }

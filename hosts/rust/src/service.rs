@@ -49,6 +49,7 @@ pub struct Tally {
     pub overtime_in_queues: u64,
     pub diversions: u64,
     pub orders_home_by_mill: u64,
+    pub waits_with_no_way_home: u64,
     pub starved_minutes: u64,
     /// How late each driver came home, in minutes.
     pub shift_changes: Vec<u64>,
@@ -57,6 +58,7 @@ pub struct Tally {
 pub struct Service {
     dispatcher: Dispatcher,
     world: Setup,
+    warnings: BTreeMap<RoadId, Warning>,
     broken: Vec<StandId>,
     yard: BTreeMap<AgeClass, f64>,
     trucks: Vec<Truck>,
@@ -92,6 +94,7 @@ impl Service {
         Ok(Service {
             dispatcher,
             world,
+            warnings: BTreeMap::new(),
             broken: vec![],
             yard,
             trucks,
@@ -136,6 +139,14 @@ impl Service {
             Incident::Road(id, condition) => {
                 self.world.roads.get_mut(&id).ok_or("no such road")?.condition = condition.clone();
                 self.dispatcher.report_road(id, &condition)?
+            }
+            Incident::Warn(id, warning) => {
+                self.warnings.insert(id, warning.clone());
+                self.dispatcher.report_warning(id, &warning)?
+            }
+            Incident::Lift(id) => {
+                self.warnings.remove(&id);
+                self.dispatcher.lift_warning(id)?
             }
             Incident::Loader(id, status) => {
                 self.broken.retain(|stand| *stand != id);
@@ -226,6 +237,7 @@ impl Service {
                 (&way.to_mill, Some((Site::Mill, way.unloading.starts)), None)
             }
             Order::Wait(wait) => {
+                self.tally.waits_with_no_way_home += u64::from(wait.reason == Obstacle::NoWayHome);
                 truck.activity = Activity::Until(wait.ask_again_at);
                 return Ok(());
             }
@@ -238,7 +250,11 @@ impl Service {
                 Some(_) => (WEIGHTS.full, road.loaded_time),
                 None => (WEIGHTS.empty, road.empty_time),
             };
-            assert!(matches!(road.condition, Condition::Open(limit) if weight <= limit));
+            assert!(bears(&road.condition, weight));
+            if let Some(warning) = self.warnings.get(&leg.road) {
+                let is_off_in_time = clock(self.minute + whole_minutes(time)) <= warning.starts;
+                assert!(is_off_in_time || bears(&warning.condition, weight));
+            }
 
             // Real trucks run up to three minutes behind the map.
             let delay = (self.minute * 7 + n as u64) % 4;
@@ -278,6 +294,10 @@ impl Service {
             }
         }
     }
+}
+
+fn bears(condition: &Condition, weight: u32) -> bool {
+    matches!(condition, Condition::Open(limit) if weight <= *limit)
 }
 
 fn whole_minutes(time: Micros) -> u64 {

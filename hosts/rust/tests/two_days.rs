@@ -51,12 +51,17 @@ fn a_driver_is_not_left_in_the_queue_when_a_repair_overruns() {
     assert_eq!(run(Policy::default(), &incidents).shift_changes.iter().max(), Some(&0));
 }
 
-/// Each stand's loader breaks down once. Its repair is early or late, and may outlast the run.
-fn breakdowns(mut seed: u64) -> Vec<(u64, Incident)> {
-    let mut below = |limit: u64| {
+/// Returns a source of numbers below a limit, which the seed repeats.
+fn dice(mut seed: u64) -> impl FnMut(u64) -> u64 {
+    move |limit| {
         seed = seed.wrapping_mul(6364136223846793005).wrapping_add(1442695040888963407);
         (seed >> 33) % limit
-    };
+    }
+}
+
+/// Each stand's loader breaks down once. Its repair is early or late, and may outlast the run.
+fn breakdowns(seed: u64) -> Vec<(u64, Incident)> {
+    let mut below = dice(seed);
     let mut incidents = Vec::new();
     for stand in region::setup().stands.into_keys() {
         let breaks = below(48 * 60);
@@ -75,6 +80,31 @@ fn breakdowns(mut seed: u64) -> Vec<(u64, Incident)> {
 fn whatever_the_loaders_do_no_driver_is_still_queueing_when_the_shift_ends() {
     let kept = |seed: &u64| run(Policy::default(), &breakdowns(*seed)).overtime_in_queues > 0;
     assert_eq!((0..40).filter(kept).collect::<Vec<_>>(), []);
+}
+
+/// Each dirt road closes or weakens once, for up to twelve hours.
+fn rain(seed: u64) -> Vec<(u64, Incident)> {
+    let mut below = dice(seed);
+    let closures = (6..=12).flat_map(|road| {
+        let condition = if below(3) == 0 { Condition::Open(40_000) } else { Condition::Closed };
+        let from = 180 + below(36 * 60);
+        region::closure(RoadId(road), condition, from, from + 60 + below(11 * 60))
+    });
+    closures.collect()
+}
+
+#[test]
+fn rain_only_cuts_drivers_off_from_home_when_there_is_no_warning() {
+    for seed in 0..20 {
+        let mut incidents = rain(seed);
+        let warned = run(Policy::default(), &incidents);
+        assert_eq!(warned.waits_with_no_way_home, 0, "seed {seed}");
+        // A driver who leaves at the last moment is still delayed on the road.
+        assert!(warned.shift_changes.iter().all(|late| *late <= 5), "seed {seed}");
+
+        incidents.retain(|(_, incident)| matches!(incident, Incident::Road(..)));
+        assert!(run(Policy::default(), &incidents).waits_with_no_way_home > 0, "seed {seed}");
+    }
 }
 
 /// The region, with each stand of one age class at the end of a further road.
