@@ -1,6 +1,7 @@
 //! What the library's refusals look like from Rust, and how it shares between threads.
 use dispatch_service::region::{self, clock, minutes, DEPOT, MILL_GATE, WEIGHTS};
-use std::{sync::Mutex, thread, time::SystemTime};
+use std::time::{Duration, Instant, SystemTime};
+use std::{sync::Mutex, thread};
 use stet_dispatcher::*;
 
 fn start(setup: &Setup, trucks: i64, shift_ends: SystemTime) -> Dispatcher {
@@ -58,9 +59,8 @@ fn radios_on_many_threads_share_out_the_last_loads() {
     }
 }
 
-#[test]
-fn a_large_region_gives_every_truck_a_trip() {
-    // A grid of 10,000 junctions, with 200 stands and 500 trucks.
+/// A grid of 10,000 junctions, with 200 stands. The mill is in one corner.
+fn large_region() -> Setup {
     const SIDE: i64 = 100;
     let across = (0..SIDE * SIDE).filter(|at| at % SIDE != SIDE - 1).map(|at| (at, at + 1));
     let down = (0..SIDE * (SIDE - 1)).map(|at| (at, at + SIDE));
@@ -70,12 +70,57 @@ fn a_large_region_gives_every_truck_a_trip() {
     setup.roads = (0..).map(RoadId).zip(roads).collect();
     setup.stands =
         (0..200).map(|n| (StandId(n), region::stand(n * 49, 5 + n % 3 * 2, 3))).collect();
+    setup
+}
 
-    let mut dispatcher = start(&setup, 500, clock(6000));
-    let began = std::time::Instant::now();
+#[test]
+fn a_large_region_gives_every_truck_a_trip() {
+    let mut dispatcher = start(&large_region(), 500, clock(6000));
+    let began = Instant::now();
     for id in 0..500 {
         let order = dispatcher.next_order(TruckId(id), JunctionId(id * 19), clock(0)).unwrap();
         assert!(matches!(order, Order::Fetch(_)));
     }
     println!("{:?} for each order", began.elapsed() / 500);
+}
+
+#[test]
+fn an_order_takes_under_a_second_with_warnings_on_a_tenth_of_a_large_region() {
+    let setup = large_region();
+    let mut dispatcher = start(&setup, 500, clock(6000));
+    for id in 1..500 {
+        dispatcher.next_order(TruckId(id), JunctionId(id * 19), clock(0)).unwrap();
+    }
+
+    let warn = |dispatcher: &mut Dispatcher, id: RoadId, minute: u64| {
+        let warning = Warning { starts: clock(minute), condition: Condition::Closed };
+        dispatcher.report_warning(id, &warning).unwrap();
+    };
+    // The best of three tries, since the machine may be busy.
+    let ask = |dispatcher: &mut Dispatcher| {
+        let tries = (0..3).map(|_| {
+            let began = Instant::now();
+            let order = dispatcher.next_order(TruckId(0), JunctionId(5050), clock(0)).unwrap();
+            (began.elapsed(), order)
+        });
+        let (took, order) = tries.min_by_key(|(took, _)| *took).unwrap();
+        println!("{took:?} for an order with warnings");
+        assert!(took < Duration::from_secs(1), "{took:?}");
+        order
+    };
+
+    for id in setup.roads.keys().filter(|id| id.0 % 10 == 5) {
+        warn(&mut dispatcher, *id, id.0 as u64 * 37 % 600);
+    }
+    assert!(matches!(ask(&mut dispatcher), Order::Fetch(_)));
+
+    // This is the slowest case. Every stand needs its own search for a way home, and finds none.
+    for (id, road) in &setup.roads {
+        if road.ends.0 == DEPOT || road.ends.1 == DEPOT {
+            warn(&mut dispatcher, *id, 0);
+        }
+    }
+    assert!(
+        matches!(ask(&mut dispatcher), Order::Wait(wait) if wait.reason == Obstacle::NoWayHome)
+    );
 }
