@@ -4,6 +4,7 @@ part proofs/roads
 
 import ./rules {
   driving_time, is_allowed, is_drivable, is_in_time, is_on_map, is_passable, is_quickest,
+  keeps_warnings,
 }
 
 // The service chooses its own numbers for junctions and roads.
@@ -149,6 +150,19 @@ spec fn is_tree(toward_root: Map<JunctionId, Hop>, quickest: Times, root: Juncti
   }
 }
 
+// No hop is on a road that a warning would have barred by the time that it's driven.
+spec fn are_in_time(
+  network: Network,
+  rig: Rig,
+  departure: Departure?,
+  toward_root: Map<JunctionId, Hop>,
+  quickest: Times,
+) -> Bool {
+  every junction, hop in toward_root {
+    quickest.get(junction) is some(time) and not network.is_too_late(hop.road, rig, departure, time)
+  }
+}
+
 // Driving this road from the junction, reached after `time`, gets nowhere sooner than is known.
 spec fn is_no_short_cut(
   road: Road,
@@ -188,6 +202,7 @@ pub type Ways {
   quickest: Times,
 }
   claim is_tree(@toward_root, @quickest, @root)
+  claim are_in_time(@network, @rig, @departure, @toward_root, @quickest)
   claim every junction, time in @quickest {
     is_explored(@network, @rig, @departure, @quickest, junction, time)
   }
@@ -321,11 +336,18 @@ fn Ways.follow_to(self, end: JunctionId, departure: Departure) -> Route? {
       and route.legs.is_empty() == (end == @root)
   }
 
+  claim if @departure == departure and result is some(route) {
+    keeps_warnings(@network, route, @rig, departure.margin)
+  }
+
   claim is_quickest(@network, result, @rig, departure.margin, @root, end, departure.leaves)
 
   proof takes_at_least(self, end, departure)
   hops = try @hops_from(end)
-  timed(hops.reversed().map(hop => Hop { ..hop, from: hop.to, to: hop.from }), departure.leaves)
+  route =
+    timed(hops.reversed().map(hop => Hop { ..hop, from: hop.to, to: hop.from }), departure.leaves)
+  proof keeps_them_too(self, route, departure)
+  route
 }
 
 spec fn micros_of(hops: [Hop]) -> Int { hops.sum(hop => hop.takes.micros()) }
@@ -340,6 +362,10 @@ spec fn is_reached_by(arrives: Moment, leaves: Moment, hops: [Hop]) -> Bool {
 fn Ways.hops_from(self, start: JunctionId) -> List<Hop>? {
   claim if result is some(hops) {
     is_chain(hops, start, @root) and every hop in hops { is_sound(hop, @network.roads, @rig) }
+  }
+
+  claim if result is some(hops) {
+    every hop in hops { hop.from != @root and @toward_root.get(hop.from) == hop }
   }
 
   claim if start == @root { result is some(hops) and hops.is_empty() }

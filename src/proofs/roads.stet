@@ -60,3 +60,43 @@ proof fn takes_at_least(ways: Ways, junction: JunctionId, departure: Departure) 
     if route.legs.size > 0 { no_quicker_way_in(ways, route, junction, 0) }
   }
 }
+
+// The route leads out from the root by the search's own hops.
+spec fn is_branch(ways: Ways, route: Route) -> Bool {
+  every i, leg in route.legs {
+    leg.to != ways.root
+      and ways.toward_root.get(leg.to) is some(hop)
+      and hop.road == leg.road
+      and hop.to == (if i == 0 { ways.root } else { route.legs[i - 1].to })
+      and leg.arrives == (if i == 0 { route.leaves } else { route.legs[i - 1].arrives }) + hop.takes
+  }
+}
+
+// Such a route reaches each junction by the time that the search did.
+proof fn is_on_schedule(ways: Ways, route: Route, index: Int) {
+  require is_branch(ways, route), 0 <= index < route.legs.size
+
+  spec leg = route.legs[index]
+  claim ways.quickest.get(leg.to) is some(time) and leg.arrives <= route.leaves + time
+
+  decreases index
+
+  if index > 0 { is_on_schedule(ways, route, index - 1) }
+}
+
+// So it keeps the warnings if the search did.
+proof fn keeps_them_too(ways: Ways, route: Route, departure: Departure) {
+  require is_branch(ways, route), route.leaves == departure.leaves
+
+  claim if ways.departure == departure {
+    keeps_warnings(ways.network, route, ways.rig, departure.margin)
+  }
+
+  prove every i, leg in route.legs {
+    if ways.departure == departure {
+      is_in_time(ways.network, leg.road, ways.rig, leg.arrives + departure.margin)
+    }
+  } by {
+    is_on_schedule(ways, route, i)
+  }
+}
