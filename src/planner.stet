@@ -316,6 +316,9 @@ fn Planner.stand_by(self, reason: Obstacle) -> Order {
 
   if by_mill is some(delivery)
       and not (straight is some(direct) and direct.arrives <= delivery.to_home.arrives) {
+    // These steps keep the proof of `idles_rightly` short.
+    prove not is_home_by(@forest, @request, now, 0s, delivery.to_home.arrives)
+    prove at != shift.home
     return :go_home_by_mill(delivery)
   }
 
