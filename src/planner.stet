@@ -14,7 +14,9 @@ import ./policy { Policy }
 import ./predictions { after_all, allows_for_queues, keeps_place, queues_at_mill, turn, usable }
 import ./queues { Arrival, Place, Station }
 import ./roads { Departure, JunctionId, Route, Span, Ways }
-import ./rules { is_quickest_delivery, is_sound_order, is_way_by_mill, takes_quickest_roads }
+import ./rules {
+  is_allowed, is_quickest_delivery, is_sound_order, is_way_by_mill, takes_quickest_roads,
+}
 import ./traffic { Traffic }
 import ./work { has_no_work, is_possible_trip, misses_no_work }
 
@@ -316,9 +318,13 @@ fn Planner.stand_by(self, reason: Obstacle) -> Order {
 
   if by_mill is some(delivery)
       and not (straight is some(direct) and direct.arrives <= delivery.to_home.arrives) {
-    // These steps keep the proof of `idles_rightly` short.
-    prove not is_home_by(@forest, @request, now, 0s, delivery.to_home.arrives)
-    prove at != shift.home
+    // A driver who was home already would have a way that takes no time.
+    prove at != shift.home by {
+      spec staying = Route { leaves: now, legs: [], arrives: now }
+      prove is_allowed(@forest.network, staying, truck.rig(), 0s, at, at)
+      prove now <= delivery.to_home.arrives
+    }
+
     return :go_home_by_mill(delivery)
   }
 
