@@ -1,19 +1,21 @@
 # Notes
 
 ## Open questions
-None.
+- **What if a shift's end is moved to before the expected return of the truck's trip?** The ticket says that the truck keeps its order and needn't be called, but that would break rule 3, so the rule wins. The truck is named. An order to fetch is withdrawn, with its promised load and its place at the stand. A delivery becomes a way home by the mill, and keeps its place there. Should a fetch keep its load and place until the truck asks, as after a closure? That would need rule 3 to allow a late trip to stand meanwhile.
 
 ## Rules that must always hold
 1. A truck is never sent along a road known to be closed, or too weak for its load.
 2. The loads promised from a stand never exceed those left there.
-3. No trip is assigned whose expected return falls after the driver's shift. A trip is an order to fetch or deliver. A way home isn't one, even by the mill, and may be late.
-4. When a closure, a warning, a breakdown, a late repair or a recount spoils an order that's already given, the service is told which truck to call. If a queue or a repair just runs late, there's no report, so a truck asks again once its predicted turn has passed.
+3. No trip is assigned, or left standing, whose expected return falls after the driver's shift. A trip is an order to fetch or deliver. A way home isn't one, even by the mill, and may be late.
+4. When a closure, a warning, a breakdown, a late repair, a recount or an earlier end of the shift spoils an order that's already given, the service is told which truck to call. If a queue or a repair just runs late, there's no report, so a truck asks again once its predicted turn has passed.
 5. No truck is left idle while there's a trip that it could make with the margin to spare, both in its shift and before each warning, and no driver is told to wait past the time to leave for home.
 6. A call that's refused changes nothing.
 7. A loaded truck that can't deliver in time is sent home by the soonest way that it can drive, straight or by the mill.
 8. The date on a loading, an unloading or a finished repair never keeps a working machine out of use.
 9. No order has a truck on a road after the time of a warning that bars it. A warning bars a truck if it closes the road, or if the truck will be over its weight there.
 10. A driver who has a way home is never told to wait until a warning takes it away.
+11. A driver who agrees to stay on loses no trip, promised load or place in a queue by it.
+12. Moving one driver's shift changes no other truck's order or shift.
 
 ## Other rules
 - Roads run both ways, and a truck can turn around at any junction.
@@ -21,7 +23,7 @@ None.
 - Trucks are served in the order that they arrive, and a truck that asks again from a queue keeps its place, also when a delivery becomes a way home by the mill, or the reverse. Of those that join a queue at the same moment, the one that asked first is ahead.
 - A truck that asks from a queue hasn't been started on, so every later order allows it a machine's full time from then.
 - Only trucks with orders count in a queue, so one that has just been loaded isn't expected at the mill until it asks.
-- A truck that's overdue is expected at any moment, but after every truck that's at the gate. It keeps its promised load until it asks again, is loaded, or its shift is changed or ended.
+- A truck that's overdue is expected at any moment, but after every truck that's at the gate. It keeps its promised load until it asks again, is loaded, or its shift is started afresh, ended, or cut too short for the trip.
 - A loader whose repair is overdue isn't counted on until it's reported working. The mill's cranes never break down.
 - When a stand has too few loads for its promises, the trucks that would arrive last lose theirs. One that's overdue loses its promise before any that's already there.
 - A loading is accepted even if the truck wasn't sent there, or the stand was thought empty. Its count then stays at 0.
@@ -33,3 +35,5 @@ None.
 - A barred truck has to be at the road's far end by the warning's time. A new trip also needs the shift margin to spare there, on every stretch. A trip under way, a delivery and a way home don't.
 - Each stretch takes the quickest roads that keep the warnings. If none do, the reason is `no_road` or `no_way_home`, even if only the margin is lacking. If those that do are too slow for the shift, it's `no_time`.
 - A warning, a lifting and a road report name the same trucks: those that are waiting, and those whose orders can't be driven at their expected times, with no margin. Their orders and promises stand until they ask.
+- A shift's end may be moved to any time, any number of times, if the truck has a driver. The truck keeps its order, its promised load and its place in any queue, unless rule 3 forbids it. A trip under way doesn't need the margin again.
+- Moving the end names that truck if it's waiting or has been sent home, straight or by the mill, whichever way the end moves, and even if it stays the same.
