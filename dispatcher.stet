@@ -91,13 +91,14 @@ pub type Dispatcher {
   claim every method except [report_loaded, report_unloaded] {
     every id, truck in old @trucks { @trucks.get(id)?.cargo == truck.cargo }
   }
-  claim every method except [start_shift, end_shift] {
+  claim every method except [start_shift, move_shift_end, end_shift] {
     every id, truck in old @trucks { @trucks.get(id)?.shift == truck.shift }
   }
-  // Orders change only by being given or withdrawn.
+  // Orders change only by being given or withdrawn, or when a shift is cut too short for them.
   claim every method except [
     add_truck,
     start_shift,
+    move_shift_end,
     end_shift,
     next_order,
     report_loaded,
@@ -193,8 +194,8 @@ export fn Dispatcher.add_truck(edit self, id: TruckId, weights: Weights) fails P
   @trucks[id] = Truck { weights }
 }
 
-// Gives a truck a new driver, or changes its driver's shift. Its order is withdrawn, so ask for
-// another.
+// Gives a truck a new driver, or starts its driver's shift afresh. Its order is withdrawn, so ask
+// for another.
 export fn Dispatcher.start_shift(edit self, id: TruckId, shift: Shift) fails Problem {
   claim never panics
   claim succeeds == ((old @trucks).has(id) and @forest.network.has_junction(shift.home))
@@ -208,6 +209,28 @@ export fn Dispatcher.start_shift(edit self, id: TruckId, shift: Shift) fails Pro
   edit truck = @trucks.get(id) else fail :unknown_truck(id)
   truck.shift = shift
   truck.order = none
+}
+
+// Moves the end of a truck's shift, later or earlier. It keeps its order, its promised load and its
+// place in any queue. Returns the truck if it has to ask again, which is when it's waiting or has
+// been sent home, or its trip would now end after the shift. In that last case, an order to fetch
+// is withdrawn, and a delivery becomes a way home by the mill.
+export fn Dispatcher.move_shift_end(edit self, id: TruckId, ends: Moment) -> List<TruckId>
+    fails Problem {
+  edit truck = @trucks.get(id) else fail :unknown_truck(id)
+  shift = truck.shift else fail :no_driver(id)
+  truck.shift = Shift { ..shift, ends }
+
+  match truck.order {
+    some(:fetch(trip)) if trip.delivery.to_home.arrives > ends => truck.order = none
+    // A way home may be late, and keeps the truck's place at the mill.
+    some(:deliver(delivery)) if delivery.to_home.arrives > ends =>
+      truck.order = :go_home_by_mill(delivery)
+    some(:fetch(_) | :deliver(_)) | none => return []
+    some(:go_home(_) | :go_home_by_mill(_) | :wait(_)) => {}
+  }
+
+  [id]
 }
 
 // Takes a truck out of service, as when it breaks down or has no relief driver, and withdraws its

@@ -53,6 +53,13 @@ pub fn setup() -> Setup {
   }
 }
 
+// The same map, but every road bears a loaded truck.
+pub fn firm_roads() -> Setup {
+  var layout = setup()
+  layout.roads[RoadId(1)] = road(mill, town, 10, 10)
+  layout
+}
+
 // Returns a dispatcher with two trucks, whose shifts end in town at minute 600.
 pub fn start(layout: Setup = setup(), policy: Policy = Policy {}) -> Dispatcher {
   var dispatcher = Dispatcher(layout, policy, at(0))

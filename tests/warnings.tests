@@ -4,18 +4,12 @@
 import ../dispatcher { Dispatcher, Setup }
 import ../src/fleet { Shift }
 import ../src/roads { Kilograms, RoadId, Warning }
-import ./town { ask, gate, mill, road, setup, stand, start, town }
+import ./town { ask, firm_roads, gate, mill, road, setup, stand, start, town }
 import ./valley { ana, at, bia }
 
 const town_road = RoadId(1)
 const stand_road = RoadId(2)
 const usual_trip = "fetch: [2], load 30-50, [2], unload 90-100, [1], home at 110"
-
-fn firm_roads() -> Setup {
-  var layout = setup()
-  layout.roads[town_road] = road(mill, town, 10, 10)
-  layout
-}
 
 fn closes(minute: Int) -> Warning { Warning { starts: at(minute), condition: :closed } }
 
