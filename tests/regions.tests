@@ -104,6 +104,40 @@ fn Day.start_shift(edit self, i: Int, home: JunctionId, ends: Int) {
   @model.lorries[i] = Lorry { ..lorry, home, shift_ends: ends, order: none, bookings: [] }
 }
 
+// The new end is often within a minute of the return that the truck's order expects.
+fn Day.move_shift_end(edit self, i: Int) {
+  edit lorry = @model.lorries[i]
+  returns: Int? = match lorry.order {
+    some(:fetch(trip)) => minute_of(trip.delivery.to_home.arrives)
+    some(:deliver(delivery) | :go_home_by_mill(delivery)) => minute_of(delivery.to_home.arrives)
+    some(:go_home(_) | :wait(_)) | none => none
+  }
+
+  ends = (returns else @model.now) + pick(edit @rng, [-1, 0, 1, @rng.below(200) - 30])
+  if lorry.shift_ends is none {
+    expect @dispatcher.move_shift_end(lorry.id, at(ends)) fails :no_driver(_)
+    return
+  }
+
+  lorry.shift_ends = ends
+  is_late = returns is some(minute) and minute > ends
+  is_idle = lorry.order is some(:wait(_) | :go_home(_) | :go_home_by_mill(_))
+  to_call: List<TruckId> = if is_idle or is_late { [lorry.id] } else { [] }
+  expect @dispatcher.move_shift_end(lorry.id, at(ends)) == to_call
+
+  if is_idle {
+    @seen.add("called for its new end")
+  } else if is_late and lorry.order is some(:deliver(delivery)) {
+    lorry.order = :go_home_by_mill(delivery)
+    @seen.add("delivery cut short")
+  } else if is_late {
+    lorry.withdraw()
+    @seen.add("fetch cut short")
+  } else if returns == ends {
+    @seen.add("just keeps its trip")
+  }
+}
+
 fn is_timed_as(route: Route, visit: Visit, turn: Turn) -> Bool {
   route.arrives == at(turn.reaches)
     and visit
@@ -384,10 +418,11 @@ fn Day.take_a_step(edit self) {
   }
 }
 
-fn run_day(seed: Int, has_warnings: Bool = false) -> Set<Text> {
+fn run_day(seed: Int, has_warnings: Bool = false, moves_shifts: Bool = false) -> Set<Text> {
   var day = Day(seed)
   for _ in 0..150 {
     if has_warnings and day.rng.below(5) == 0 { day.change_a_warning() }
+    if moves_shifts and day.rng.below(5) == 0 { day.move_shift_end(day.rng.below(truck_count)) }
     day.take_a_step()
   }
 
@@ -398,6 +433,25 @@ test "every answer of a random day is the reference's" (seed: Int) { _ = run_day
 
 test "every answer of a random day with warnings is the reference's" (seed: Int) {
   _ = run_day(seed, has_warnings: true)
+}
+
+test "every answer of a random day with moved shifts is the reference's" (
+  seed: Int,
+  has_warnings: Bool,
+) {
+  _ = run_day(seed, has_warnings, moves_shifts: true)
+}
+
+test "a hundred fixed days with moved shifts agree with the reference, and reach each outcome" {
+  set_time_limit(120s)
+  var seen = Set<Text>()
+  for seed in 0..100 { seen.add_all(run_day(seed, moves_shifts: true)) }
+  expect seen.has_all(Set.of([
+    "called for its new end",
+    "delivery cut short",
+    "fetch cut short",
+    "just keeps its trip",
+  ]))
 }
 
 test "a hundred fixed days with warnings agree with the reference, and the warnings matter" {
