@@ -59,6 +59,28 @@ fn radios_on_many_threads_share_out_the_last_loads() {
     }
 }
 
+#[test]
+fn shifts_moved_on_many_threads_free_only_the_loads_of_trips_that_are_cut_short() {
+    let setup = region::setup();
+    let dispatcher = Mutex::new(start(&setup, 20, clock(6000)));
+
+    let radio = |id: TruckId| {
+        let order = dispatcher.lock().unwrap().next_order(id, MILL_GATE, clock(0)).unwrap();
+        assert!(matches!(order, Order::Fetch(_)));
+        let (ends, to_call) = if id.0 < 5 { (0, vec![id]) } else { (7000, vec![]) };
+        assert_eq!(dispatcher.lock().unwrap().move_shift_end(id, clock(ends)).unwrap(), to_call);
+    };
+    thread::scope(|scope| {
+        for id in (0..20).map(TruckId) {
+            scope.spawn(move || radio(id));
+        }
+    });
+
+    let dispatcher = dispatcher.into_inner().unwrap();
+    let promised = setup.stands.keys().map(|id| dispatcher.loads(*id).unwrap().promised);
+    assert_eq!(promised.reduce(|a, b| a + b), Some(15));
+}
+
 /// A grid of 10,000 junctions, with 200 stands. The mill is in one corner.
 fn large_region() -> Setup {
     const SIDE: i64 = 100;
@@ -74,7 +96,7 @@ fn large_region() -> Setup {
 }
 
 #[test]
-fn a_large_region_gives_every_truck_a_trip() {
+fn a_large_region_gives_every_truck_a_trip_that_lasts_while_its_shift_allows() {
     let mut dispatcher = start(&large_region(), 500, clock(6000));
     let began = Instant::now();
     for id in 0..500 {
@@ -82,6 +104,13 @@ fn a_large_region_gives_every_truck_a_trip() {
         assert!(matches!(order, Order::Fetch(_)));
     }
     println!("{:?} for each order", began.elapsed() / 500);
+
+    let began = Instant::now();
+    for id in (0..500).map(TruckId) {
+        assert_eq!(dispatcher.move_shift_end(id, clock(7000)).unwrap(), []);
+        assert_eq!(dispatcher.move_shift_end(id, clock(0)).unwrap(), [id]);
+    }
+    println!("{:?} for each move of a shift's end", began.elapsed() / 1000);
 }
 
 #[test]
