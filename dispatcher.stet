@@ -19,8 +19,8 @@ import ./src/predictions { allows_for_queues, keeps_place }
 import ./src/queues { LoaderStatus }
 import ./src/roads { Condition, JunctionId, Kilograms, Network, Road, RoadId, Warning }
 import ./src/rules {
-  are_last_in_line, calls_enough, is_home_in_time, is_on_map, is_sound_order, keeps_others,
-  loads_at, promises, sets_loads, sets_warning, takes_quickest_roads,
+  are_last_in_line, calls_enough, is_home_in_time, is_idle, is_on_map, is_sound_order, keeps_others,
+  loads_at, promises, sets_loads, sets_warning, takes_quickest_roads, without_trip,
 }
 import ./src/work { misses_no_work }
 
@@ -217,6 +217,24 @@ export fn Dispatcher.start_shift(edit self, id: TruckId, shift: Shift) fails Pro
 // is withdrawn, and a delivery becomes a way home by the mill.
 export fn Dispatcher.move_shift_end(edit self, id: TruckId, ends: Moment) -> List<TruckId>
     fails Problem {
+  claim never panics
+  claim succeeds == ((old @trucks).get(id)?.shift is not none)
+  claim if succeeds and (old @trucks).get(id) is some(before) and before.shift is some(was) {
+    moved = Truck { ..before, shift: Shift { home: was.home, ends } }
+    must_ask = is_idle(before) or not is_home_in_time(moved)
+    @trucks.get(id) == (if is_home_in_time(moved) { moved } else { without_trip(moved) })
+      and if must_ask { result.size == 1 and result[0] == id } else { result.is_empty() }
+  }
+
+  // A driver who stays on loses nothing. The order and the ticket hold the load and the place.
+  claim if (old @trucks).get(id) is some(before)
+      and before.shift is some(was)
+      and ends >= was.ends {
+    @trucks.get(id)?.order == before.order and @trucks.get(id)?.ticket == before.ticket
+  }
+
+  claim keeps_others(old @trucks, @trucks, id)
+
   edit truck = @trucks.get(id) else fail :unknown_truck(id)
   shift = truck.shift else fail :no_driver(id)
   truck.shift = Shift { ..shift, ends }

@@ -199,6 +199,17 @@ pub spec fn is_home_in_time(truck: Truck) -> Bool {
   }
 }
 
+// The truck is waiting, or has been sent home.
+pub spec fn is_idle(truck: Truck) -> Bool {
+  truck.order is some(:wait(_) | :go_home(_) | :go_home_by_mill(_))
+}
+
+// The truck has lost its trip. If that was a delivery, it's still expected at the mill as before.
+pub spec fn without_trip(truck: Truck) -> Truck {
+  :deliver(delivery) = truck.order else return Truck { ..truck, order: none }
+  Truck { ..truck, order: :go_home_by_mill(delivery) }
+}
+
 pub spec fn promises(trucks: Fleet, stand: StandId) -> Int {
   trucks.values().count(truck => truck.order is some(:fetch(trip)) and trip.stand == stand)
 }
