@@ -47,3 +47,43 @@ README.md or NOTES.md allows each of these, but each could hurt. The map is TICK
 - *So does a misdated one.* The town's road bears 30 t, and loaded A asks at the mill with the time 1480. B asks there at 40, and is sent home.
 - *A restart forgets that a trip is under way.* A's shift ends at 125, and it reaches the stand at 35. It keeps its trip, but after a restart it needs the margin again, and goes home empty.
 - *An age class can run out unseen.* The yard has 3,000 t of one age and none of the other, which is 190/250 away. A truck with a 12-hour shift fetches the surplus age.
+
+## 2027-01-09, of commit 03daaf1
+This second review looked where the first didn't: ties on the road, uneven recipes, wood that can't reach the mill, reports that are repeated or out of order, and the crate itself. I called it from Rust. The bugs above are still open, and the times, trucks and TICKET.md's map are as described there.
+
+I also ran 2,000 random regions for 33 hours each, with every truck and machine on time, and with warnings in half of them. No stand ran short of a promised load, and every turn that was predicted at a gate was exact. The crate stood up to extreme ids and policies, eight threads, 100,000 junctions, 5,000 trucks and 255 cranes. Its memory didn't grow over 1.5 million orders. No order broke the sample service's checks of SPEC.md's safety rules, and nothing panicked.
+
+### Bugs, worst first
+**4. An age class with a small share runs out, though it's well within `mix_time_limit`.**
+- Input: the sample service with 28 trucks and no incidents, for 48 hours. Use `with_distant(AgeClass(9), 90)` of hosts/rust/tests/two_days.rs, with 3,000 loads at each stand, and a recipe of 45, 45 and 10.
+- Right answer: about a tenth of the loads are 9-year wood, since SPEC.md has the mix balanced, and the fleet has time to spare. With `mix_time_per_point` at 200, the same trucks never leave the mill short.
+- What it did: 17 of 437 loads are 9-year wood. The mill lacks an age for 1,216 minutes, while the yard fills with the others. README.md's only advice is to raise `mix_time_limit`, and at 100,000 the figures are just the same.
+- A small case: the recipe is 50, 45 and 5, and the yard has 1,575 t, 1,425 t and none. The first two ages are 30/40 from the mill, and the third is 100/130. A truck at the mill fetches the first age, with either limit. The trip for the missing age is 160 minutes longer, where README.md speaks of nearly 6 hours.
+
+**5. Of trucks that travel together, each is told at a junction that it's last, so the leader is sent home.**
+- Input: put a junction halfway to the stand, 15/20 from each end. A's shift ends at 125. A and then B ask at the mill at 0, and A is to load at 30. A asks at the halfway junction at 15, on time and before B.
+- Right answer: A keeps its trip, and is home at 110. Nothing has changed, and NOTES.md puts the truck that asks first ahead. That's what happens on the same road without the junction.
+- What it did: A is sent home empty. So it is if it just repeats its request at the mill at 0, after B's.
+- With five trucks and long shifts, all five are told at the junction that they load from 110 to 130, at the one loader. At the gate they get 30, 50, 70, 90 and 110 again. Two loaded trucks bound for the mill do the like.
+- It doesn't take an exact tie. Let B set out at 1, and both run two minutes late. A asks at the junction at 17, which B hasn't reached, and is sent home. It would have been first at the loader, and home at 112.
+
+**6. Loads that are cut off by a closed road keep the other trucks from fetching that age.**
+- Input: the recipe is 80 young and 20 mature. One young stand and two mature ones are each 30/40 from the mill, by their own roads. Six trucks are loaded at one mature stand, and its road closes, so they ask and wait with `NoWayHome`. A seventh truck asks at the mill, and again after each delivery. Each time, the yard has just been reported to have 1,000 t of young wood and no mature.
+- Right answer: it fetches from the open mature stand, as it does without the six. The mill has none of that age, it's no further off, and the library knows that their loads can't come.
+- What it did: it fetches young wood on all five trips that I followed. It still does so the next day, after `end_shift` has taken the six out of service.
+
+### More gaps for the owner to decide
+**Drivers who are stranded or late**
+- *A safe way out is swapped for one with no margin.* The stand has two ways to the mill: two roads of 15/20, and one of 32/42. The two short roads are to close at 92, so A's trip at 0 comes back by the long one. At the first junction it's under way, and its way back is changed to the short roads, to save two minutes. Loaded at 50, it reaches the middle three minutes late, and waits with `NoWayHome`.
+- *Later trips can cut off a driver who's on time.* The town's road bears 30 t, and is to close at 95. A is loaded at 20, to be home at 80. Four trucks whose home is the mill are sent at 25 to a stand 5/5 away, with four loaders. A reaches the mill at 60, behind them, and waits with `NoWayHome`. No call had named it. On the random days, later trips made a driver up to 46 minutes late.
+- *A crane that stops can't be reported.* Two trucks join the mill's queue at 40, and neither is unloaded. At 300 the second is told that its turn is now, and a new trip is planned with no wait at the mill.
+
+**Reports**
+- *A truck under a working loader is named when the other loader breaks.* A's shift ends at 95, and it's loading from 0 to 20. Loader 1 of 2 goes `Down` at 18, which names A. It asks, and is sent home empty. The comment on `next_order` says to let it finish first, but README.md only says that a named truck has to ask.
+- *Loadings that are reported out of order hide a truck.* Three trucks queue at 0. The loading that ended at 40 is reported, and then the one that ended at 20, each with its true time. A fourth truck at 41 is told that it loads at once, though the third has the loader until 60.
+- *A loading that's reported again after the unloading is believed.* The empty truck reaches the stand, and is told to deliver. The stand's count loses a second load.
+- *Every road report names every waiting truck.* On the large map, 100 trucks wait at home with `NoTime`. Reporting 100 distant closures, and calling the named trucks after each, takes 10,000 orders and 59 s. They all still wait.
+
+**Setting up**
+- *A road can't be added.* A new stand at the end of a new spur is refused, so the service has to make a new dispatcher, which forgets every promise and every place in a queue.
+- *A full yard stops nothing.* A truck is sent for wood with four billion tonnes in the yard.
