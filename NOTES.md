@@ -1,7 +1,7 @@
 # Notes
 
 ## Open questions
-- **What if a shift's end is moved to before the expected return of the truck's trip?** The ticket says that the truck keeps its order and needn't be called, but that would break rule 3, so the rule wins. The truck is named. An order to fetch is withdrawn, with its promised load and its place at the stand. A delivery becomes a way home by the mill, and keeps its place there. Should a fetch keep its load and place until the truck asks, as after a closure? That would need rule 3 to allow a late trip to stand meanwhile.
+None.
 
 ## Rules that must always hold
 1. A truck is never sent along a road known to be closed, or too weak for its load.
@@ -35,5 +35,5 @@
 - A barred truck has to be at the road's far end by the warning's time. A new trip also needs the shift margin to spare there, on every stretch. A trip under way, a delivery and a way home don't.
 - Each stretch takes the quickest roads that keep the warnings. If none do, the reason is `no_road` or `no_way_home`, even if only the margin is lacking. If those that do are too slow for the shift, it's `no_time`.
 - A warning, a lifting and a road report name the same trucks: those that are waiting, and those whose orders can't be driven at their expected times, with no margin. Their orders and promises stand until they ask.
-- A shift's end may be moved to any time, any number of times, if the truck has a driver. The truck keeps its order, its promised load and its place in any queue, unless rule 3 forbids it. A trip under way doesn't need the margin again.
+- A shift's end may be moved to any time, any number of times, if the truck has a driver. The truck keeps its order, its promised load and its place in any queue, unless rule 3 forbids it. Then a fetch loses its load and place at once. A trip under way doesn't need the margin again.
 - Moving the end names that truck if it's waiting or has been sent home, straight or by the mill, whichever way the end moves, and even if it stays the same.
