@@ -3,7 +3,7 @@
 
 import ../dispatcher { Dispatcher, Setup }
 import ../src/fleet { Shift }
-import ../src/roads { Kilograms, RoadId, Warning }
+import ../src/roads { JunctionId, Kilograms, RoadId, Warning }
 import ./town { ask, firm_roads, gate, mill, road, setup, stand, start, town }
 import ./valley { ana, at, bia }
 
@@ -176,4 +176,31 @@ test "a loaded truck goes straight home if unloading would leave it cut off" {
     each((120, "deliver: [], unload 100-110, [1], home at 120"), (119, "go home: [1], home at 110"))
   var dispatcher = with_ana_loaded(town_road, closes(minute))
   expect ask(edit dispatcher, ana, mill, 100) == expected
+}
+
+const middle = JunctionId(3)
+
+// Roads 3 and 4 meet in the middle. They're two minutes quicker than road 2, but close at 92.
+fn with_short_cut_closing() -> Dispatcher {
+  var layout = firm_roads()
+  layout.roads[stand_road] = road(mill, gate, 32, 42)
+  layout.roads[RoadId(3)] = road(mill, middle, 15, 20)
+  layout.roads[RoadId(4)] = road(middle, gate, 15, 20)
+  var dispatcher = warned(RoadId(3), closes(92), layout)
+  expect dispatcher.report_warning(RoadId(4), closes(92)) == []
+  dispatcher
+}
+
+test "a safe way back is only swapped for a risky one when the shift has no time for it" {
+  safe_way = "[2], unload 92-102, [1], home at 112"
+  var dispatcher = with_short_cut_closing()
+  expect ask(edit dispatcher, ana, mill, 0) == "fetch: [3, 4], load 30-50, {safe_way}"
+  expect ask(edit dispatcher, ana, middle, 15) == "fetch: [4], load 30-50, {safe_way}"
+  expect ask(edit dispatcher, ana, gate, 30) == "fetch: [], load 30-50, {safe_way}"
+  _ = dispatcher.report_loaded(ana, stand, 70_000, at(50))
+
+  (ends, way) =
+    each((600, safe_way), (112, safe_way), (111, "[4, 3], unload 90-100, [1], home at 110"))
+  expect dispatcher.move_shift_end(ana, at(ends)) == []
+  expect ask(edit dispatcher, ana, gate, 50) == "deliver: {way}"
 }
