@@ -22,7 +22,7 @@ import ./src/rules {
   are_last_in_line, calls_enough, is_home_in_time, is_idle, is_on_map, is_sound_order, keeps_others,
   loads_at, promises, sets_loads, sets_warning, takes_quickest_roads, without_trip,
 }
-import ./src/work { misses_no_work }
+import ./src/work { misses_no_work, risks_no_margin }
 
 // The junctions are those that the roads end at.
 pub data Setup { roads: Map<RoadId, Road>, mill: Mill, recipe: Recipe, stands: Map<StandId, Stand> }
@@ -282,6 +282,7 @@ export fn Dispatcher.next_order(edit self, id: TruckId, at: JunctionId, now: Mom
       and takes_quickest_roads(@forest, @policy, before, on_duty, result, at)
       and allows_for_queues(@forest, old @trucks, asked, result)
       and misses_no_work(@forest, old @trucks, @policy, asked, result)
+      and risks_no_margin(@forest, old @trucks, @policy, asked, result)
       and idles_rightly(@forest, old @trucks, @policy, asked, result)
       and goes_home_soonest(@forest, old @trucks, asked, result)
       and keeps_way_home(@forest, old @trucks, asked, result)

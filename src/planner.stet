@@ -18,7 +18,7 @@ import ./rules {
   is_allowed, is_quickest_delivery, is_sound_order, is_way_by_mill, takes_quickest_roads,
 }
 import ./traffic { Traffic }
-import ./work { has_no_work, is_possible_trip, misses_no_work }
+import ./work { has_no_work, is_possible_trip, misses_no_work, risks_no_margin }
 
 // A truck at a junction, asking where to go.
 pub data Request { id: TruckId, truck: read Truck, shift: Shift, at: JunctionId, now: Moment }
@@ -68,6 +68,7 @@ pub fn choose_order(
   claim request.allows(forest, policy, result)
   claim allows_for_queues(forest, trucks, request, result)
   claim misses_no_work(forest, trucks, policy, request, result)
+  claim risks_no_margin(forest, trucks, policy, request, result)
   claim idles_rightly(forest, trucks, policy, request, result)
   claim goes_home_soonest(forest, trucks, request, result)
   claim keeps_way_home(forest, trucks, request, result)
@@ -99,6 +100,7 @@ pub fn choose_order(
 fn Planner.find_work(self) -> Order fails Obstacle {
   claim if succeeds { @request.allows(@forest, @policy, result) }
   claim if succeeds { misses_no_work(@forest, @trucks, @policy, @request, result) }
+  claim if succeeds { risks_no_margin(@forest, @trucks, @policy, @request, result) }
   claim if succeeds { result is :fetch(_) | :deliver(_) }
   claim if succeeds {
     @request.truck.stays_in_queue(result) == keeps_place(@forest, @request, result)

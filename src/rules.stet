@@ -164,6 +164,22 @@ pub spec fn is_way_by_stand(
     and is_way_by_mill(forest, truck, shift, trip.delivery, gate, trip.loading.ends, margin)
 }
 
+// Both stretches clear each warning with the margin to spare.
+pub spec fn is_safe_delivery(
+  network: Network,
+  truck: Truck,
+  delivery: Delivery,
+  margin: Span,
+) -> Bool {
+  keeps_warnings(network, delivery.to_mill, when_loaded(truck), margin)
+    and keeps_warnings(network, delivery.to_home, when_empty(truck), margin)
+}
+
+pub spec fn is_safe_trip(network: Network, truck: Truck, trip: Trip, margin: Span) -> Bool {
+  keeps_warnings(network, trip.to_stand, when_empty(truck), margin)
+    and is_safe_delivery(network, truck, trip.delivery, margin)
+}
+
 // The order runs without a gap from here and now to the driver's home, on roads that bear the truck
 // as it will then be loaded, and keeps every warning. If it's a trip, it ends within the shift.
 pub spec fn is_sound_order(

@@ -7,7 +7,10 @@ import ./orders { Delivery, Order, Trip }
 import ./planner { Request }
 import ./policy { Policy }
 import ./predictions { at_mill_gate, queues_at_mill, queues_at_stand }
-import ./rules { is_under_way, is_way_by_mill, is_way_by_stand, loads_at, margin_for, promises }
+import ./rules {
+  is_safe_delivery, is_safe_trip, is_under_way, is_way_by_mill, is_way_by_stand, loads_at,
+  margin_for, promises,
+}
 
 pub spec fn has_wood(forest: Forest, trucks: Fleet, request: Request, stand: StandId) -> Bool {
   is_under_way(request.truck, stand) or promises(trucks, stand) < loads_at(forest, stand)
@@ -82,5 +85,31 @@ pub spec fn misses_no_work(
     :fetch(trip) => is_possible_trip(forest, trucks, policy, request, trip)
     :deliver(delivery) => is_possible_delivery(forest, trucks, request, delivery)
     :go_home(_) | :go_home_by_mill(_) | :wait(_) => has_no_work(forest, trucks, policy, request)
+  }
+}
+
+// A trip or a delivery only uses up the margin before a warning if every other way to make it
+// within the shift would too.
+pub spec fn risks_no_margin(
+  forest: Forest,
+  trucks: Fleet,
+  policy: Policy,
+  request: Request,
+  order: Order,
+) -> Bool {
+  (network, truck, margin) = (forest.network, request.truck, policy.shift_margin)
+  match order {
+    :fetch(trip) => is_safe_trip(network, truck, trip, margin) or every other: Trip {
+      if other.stand == trip.stand and is_possible_trip(forest, trucks, policy, request, other) {
+        not is_safe_trip(network, truck, other, margin)
+      }
+    }
+    :deliver(delivery) => is_safe_delivery(network, truck, delivery, margin)
+      or every other: Delivery {
+        if is_possible_delivery(forest, trucks, request, other) {
+          not is_safe_delivery(network, truck, other, margin)
+        }
+      }
+    :go_home(_) | :go_home_by_mill(_) | :wait(_) => true
   }
 }

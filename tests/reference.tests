@@ -186,17 +186,25 @@ pub fn Reference.delivery(self, lorry: Lorry, from: JunctionId, leaves: Int, spa
 }
 
 // Plans a trip, whether or not the shift has time for it.
-pub fn Reference.trip(self, lorry: Lorry, here: JunctionId, id: StandId) -> Plan fails Obstacle {
+fn Reference.trip(self, lorry: Lorry, here: JunctionId, id: StandId, spare: Int) -> Plan
+    fails Obstacle {
   stand = @world.stands[id]
   to_others = @lorries.count(other => other.id != lorry.id and other.stand() == id)
   if to_others >= stand.loads_left { fail :no_wood }
   if @usable_from(:stand(id)).is_empty() { fail :no_loader }
 
-  spare = if lorry.stand() == id { 0 } else { minutes(@policy.shift_margin) }
   reaches = @drive(lorry, false, here, stand.junction, @now, spare) else fail :no_road
   turn = @turn(lorry, :stand(id), reaches, here == stand.junction, minutes(stand.loading_time))
   back = @delivery(lorry, stand.junction, turn.ends, spare)
   Plan { turns: [turn, back.turns[0]], returns: back.returns }
+}
+
+// Work that's under way keeps the margin before each warning, if the shift has time for that.
+fn Reference.safest(self, lorry: Lorry, plan_with: fn(Int) -> Plan fails Obstacle) -> Plan
+    fails Obstacle {
+  risky = plan_with(0)
+  safe = plan_with(minutes(@policy.shift_margin)) catch _ { return risky }
+  if lorry.shift_ends is some(ends) and safe.returns <= ends { safe } else { risky }
 }
 
 // The earliest end of a shift that allows the plan.
@@ -210,10 +218,20 @@ pub fn Reference.options(self, lorry: Lorry, here: JunctionId) -> (List<Plan>, L
   var plans = List<Plan>(), obstacles = List<Obstacle>()
   if lorry.load is none {
     for id, _ in @world.stands {
-      plans.push(@trip(lorry, here, id)) catch obstacle { obstacles.push(obstacle) }
+      plans.push(
+        if lorry.stand() == id {
+          @safest(lorry, spare => @trip(lorry, here, id, spare))
+        } else {
+          @trip(lorry, here, id, minutes(@policy.shift_margin))
+        }
+      ) catch obstacle {
+        obstacles.push(obstacle)
+      }
     }
   } else {
-    plans.push(@delivery(lorry, here, @now)) catch obstacle { obstacles.push(obstacle) }
+    plans.push(@safest(lorry, spare => @delivery(lorry, here, @now, spare))) catch obstacle {
+      obstacles.push(obstacle)
+    }
   }
 
   (plans, obstacles)
