@@ -16,6 +16,7 @@ None.
 10. A driver who has a way home is never told to wait until a warning takes it away.
 11. A driver who agrees to stay on loses no trip, promised load or place in a queue by it.
 12. Moving one driver's shift changes no other truck's order or shift.
+13. No trip or delivery uses up the margin before a warning, if it could keep that margin and still have its driver home within the shift.
 
 ## Other rules
 - Roads run both ways, and a truck can turn around at any junction.
@@ -32,8 +33,8 @@ None.
 - A loading or an unloading frees the working machine with the earliest last report. So of several machines, one whose report is dated tomorrow counts until then as having only just come free.
 - The service's clock may step back.
 - A road has one warning at most, which stands until it's replaced or lifted, also after its time. Warnings and road reports never change each other, and a truck obeys both.
-- A barred truck has to be at the road's far end by the warning's time. A new trip also needs the shift margin to spare there, on every stretch. A trip under way, a delivery and a way home don't.
-- Each stretch takes the quickest roads that keep the warnings. If none do, the reason is `no_road` or `no_way_home`, even if only the margin is lacking. If those that do are too slow for the shift, it's `no_time`.
+- A barred truck has to be at the road's far end by the warning's time. A new trip also needs the shift margin to spare there, on every stretch. A trip under way or a delivery keeps that margin if all of its stretches can, within the shift, and otherwise keeps none. A way home needs none.
+- Each stretch takes the quickest roads that keep the warnings, with its order's margin. If none do, the reason is `no_road` or `no_way_home`, even if only a new trip's margin is lacking. If those that do are too slow for the shift, it's `no_time`. A trip under way is compared with other stands by the roads that it would take.
 - A warning, a lifting and a road report name the same trucks: those that are waiting, and those whose orders can't be driven at their expected times, with no margin. Their orders and promises stand until they ask.
 - A shift's end may be moved to any time, any number of times, if the truck has a driver. The truck keeps its order, its promised load and its place in any queue, unless rule 3 forbids it. Then a fetch loses its load and place at once. A trip under way doesn't need the margin again.
 - Moving the end names that truck if it's waiting or has been sent home, straight or by the mill, whichever way the end moves, and even if it stays the same.

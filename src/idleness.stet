@@ -8,7 +8,7 @@ import ./planner { Request }
 import ./policy { Policy }
 import ./predictions { usable }
 import ./roads { Route, Span }
-import ./rules { as_it_is, is_allowed, is_quickest }
+import ./rules { as_it_is, is_allowed, is_quickest, margin_for }
 import ./work { can_drive_delivery, can_drive_trip, has_wood }
 
 // What stops a trip to this stand, given that something does.
@@ -22,8 +22,9 @@ pub spec fn obstacle_at(
   stand = forest.stands.get(id) else return :no_wood
   if not has_wood(forest, trucks, request, id) { return :no_wood }
   if usable(stand.site.station, request.now).size == 0 { return :no_loader }
+  margin = margin_for(policy, request.truck, id)
   has_roads = any trip: Trip {
-    trip.stand == id and can_drive_trip(forest, trucks, policy, request, trip)
+    trip.stand == id and can_drive_trip(forest, trucks, request, trip, margin)
   }
 
   if has_roads { :no_time } else { :no_road }

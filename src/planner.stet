@@ -15,10 +15,11 @@ import ./predictions { after_all, allows_for_queues, keeps_place, queues_at_mill
 import ./queues { Arrival, Place, Station }
 import ./roads { Departure, JunctionId, Route, Span, Ways }
 import ./rules {
-  is_allowed, is_quickest_delivery, is_sound_order, is_way_by_mill, takes_quickest_roads,
+  is_allowed, is_quickest_delivery, is_quickest_trip, is_sound_order, is_way_by_mill, margin_for,
+  takes_quickest_roads,
 }
 import ./traffic { Traffic }
-import ./work { has_no_work, is_possible_trip, misses_no_work, risks_no_margin }
+import ./work { can_drive_trip, has_no_work, is_possible_trip, misses_no_work, risks_no_margin }
 
 // A truck at a junction, asking where to go.
 pub data Request { id: TruckId, truck: read Truck, shift: Shift, at: JunctionId, now: Moment }
@@ -110,15 +111,20 @@ fn Planner.find_work(self) -> Order fails Obstacle {
   claim if fails Obstacle(reason) { is_reason(@forest, @trucks, @policy, @request, reason) }
 
   if @request.truck.cargo is none { return :fetch(@best_trip()) }
-  delivery = @plan_from_here()
+  :deliver(@deliver_in_time(@policy.shift_margin) catch _ { @deliver_in_time(0s) })
+}
+
+// A delivery that ends within the shift, and clears each warning with `margin` to spare.
+fn Planner.deliver_in_time(self, margin: Span) -> Delivery fails Obstacle {
+  delivery = @plan_from_here(margin)
   if delivery.to_home.arrives > @request.shift.ends { fail :no_time }
-  :deliver(delivery)
+  delivery
 }
 
 // How the load that's on board would be delivered.
-fn Planner.plan_from_here(self) -> Delivery fails Obstacle {
+fn Planner.plan_from_here(self, margin: Span) -> Delivery fails Obstacle {
   at_gate = @request.truck.place_at_mill() else Place.joining(@request.now)
-  @plan_delivery(@request.at, Departure { leaves: @request.now, margin: 0s }, at_gate)
+  @plan_delivery(@request.at, Departure { leaves: @request.now, margin }, at_gate)
 }
 
 // A trip that keeps every rule. `queueing` is this truck's wait at the stand and the waits that it
@@ -129,7 +135,12 @@ spec fn Planner.may_assign(self, trip: Trip) -> Bool {
   is_possible_trip(@forest, @trucks, @policy, @request, trip)
 }
 
-// The trip takes the quickest roads, and none at all to a stand that the truck is at.
+spec fn Planner.ends_in_time(self, trip: Trip) -> Bool {
+  trip.delivery.to_home.arrives + margin_for(@policy, @request.truck, trip.stand)
+    <= @request.shift.ends
+}
+
+// The trip takes the quickest roads that are safe, and none at all to a stand that the truck is at.
 spec fn Planner.is_direct(self, trip: Trip) -> Bool {
   trip.to_stand.legs.is_empty() == (@forest.stands.get(trip.stand)?.site.junction == @request.at)
     and takes_quickest_roads(
@@ -140,6 +151,7 @@ spec fn Planner.is_direct(self, trip: Trip) -> Bool {
       :fetch(trip),
       @request.at,
     )
+    and risks_no_margin(@forest, @trucks, @policy, @request, :fetch(trip))
 }
 
 fn Planner.best_trip(self) -> Trip fails Obstacle {
@@ -209,12 +221,49 @@ fn Planner.consider(self, id: StandId, stand: Harvest) -> Candidate fails Obstac
     every trip: Trip { trip.stand != id or not @may_assign(trip) }
   }
 
-  now = @request.now
   is_under_way = @request.truck.is_bound_for(id)
   if not is_under_way and promised_loads(@trucks, id) >= stand.loads_left { fail :no_wood }
-  if not stand.site.station.can_serve(now) { fail :no_loader }
+  if not stand.site.station.can_serve(@request.now) { fail :no_loader }
 
-  margin = if is_under_way { 0s } else { @policy.shift_margin }
+  @plan_trip(id, stand, @policy.shift_margin) catch obstacle {
+    if not is_under_way { fail obstacle }
+    @plan_trip(id, stand, 0s)
+  }
+}
+
+// Plans a trip that clears each warning with `margin` to spare, and ends within the shift. A new
+// one has to leave the policy's margin there too.
+fn Planner.plan_trip(self, id: StandId, stand: Harvest, margin: Span) -> Candidate fails Obstacle {
+  proved require @request.truck.cargo is none and identical(@forest.stands.get(id), stand)
+  proved require usable(stand.site.station, @request.now).size > 0
+  claim if succeeds {
+    result.trip.stand == id
+      and can_drive_trip(@forest, @trucks, @request, result.trip, margin)
+      and @ends_in_time(result.trip)
+      and is_quickest_trip(
+        @forest, @request.truck, @request.shift, result.trip, @request.at, margin,
+      )
+      and result.trip.to_stand.legs.is_empty() == (stand.site.junction == @request.at)
+  }
+
+  claim if fails Obstacle(reason) {
+    has_roads = any trip: Trip {
+      trip.stand == id and can_drive_trip(@forest, @trucks, @request, trip, margin)
+    }
+
+    reason == if has_roads { :no_time } else { :no_road }
+  }
+
+  claim if fails {
+    every trip: Trip {
+      if trip.stand == id and can_drive_trip(@forest, @trucks, @request, trip, margin) {
+        not @ends_in_time(trip)
+      }
+    }
+  }
+
+  now = @request.now
+  is_under_way = @request.truck.is_bound_for(id)
   to_stand =
     @from_here.route_to(stand.site.junction, Departure { leaves: now, margin }) else fail :no_road
   place = place_after(to_stand, @request.truck.place_at_stand(id) else Place.joining(now))
@@ -223,7 +272,8 @@ fn Planner.consider(self, id: StandId, stand: Harvest) -> Candidate fails Obstac
   proof later_is_no_sooner(stand.site.station, @traffic.at_stand(id), place, now)
 
   delivery = @plan_delivery(stand.site.junction, Departure { leaves: loading.ends, margin }, none)
-  if delivery.to_home.arrives + margin > @request.shift.ends { fail :no_time }
+  spare = if is_under_way { 0s } else { @policy.shift_margin }
+  if delivery.to_home.arrives + spare > @request.shift.ends { fail :no_time }
 
   // The trucks behind one that's under way have allowed for it already. To charge it for them too
   // would turn away the front of a queue instead of the back.
@@ -315,7 +365,7 @@ fn Planner.stand_by(self, reason: Obstacle) -> Order {
   by_mill: Delivery? = if truck.cargo is none {
     none
   } else {
-    @plan_from_here() catch _ { none }
+    @plan_from_here(0s) catch _ { none }
   }
 
   if by_mill is some(delivery)

@@ -18,8 +18,8 @@ pub data Policy {
   // How much better another stand has to be before a truck is diverted to it.
   diversion_gain: Span = 15m,
   // The time that a new trip has to leave spare before the shift ends, and before each warning that
-  // bars it from a road. A trip that's under way may use it up, so that a small delay doesn't turn
-  // the truck around.
+  // bars it from a road. A trip that's under way, or a delivery, may use it up, so that a small
+  // delay doesn't turn the truck around. Before a warning it only does so if it has to.
   shift_margin: Span = 15m,
   // How long a truck with nothing to do waits before it asks again.
   ask_again_after: Span = 5m,

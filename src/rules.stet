@@ -333,7 +333,21 @@ pub spec fn is_quickest_delivery(
     and is_unbeaten(forest, delivery.to_home, when_empty(truck), margin, mill, shift.home)
 }
 
-// Each stretch of the order is as quick as any that the truck may drive.
+pub spec fn is_quickest_trip(
+  forest: Forest,
+  truck: Truck,
+  shift: Shift,
+  trip: Trip,
+  at: JunctionId,
+  margin: Span,
+) -> Bool {
+  forest.stands.get(trip.stand) is some(stand)
+    and is_unbeaten(forest, trip.to_stand, when_empty(truck), margin, at, stand.site.junction)
+    and is_quickest_delivery(forest, truck, shift, trip.delivery, stand.site.junction, margin)
+}
+
+// Each stretch of the order is as quick as any that the truck may drive. A trip or a delivery that
+// keeps the margin before each warning is only set against roads that keep it too.
 pub spec fn takes_quickest_roads(
   forest: Forest,
   policy: Policy,
@@ -342,15 +356,17 @@ pub spec fn takes_quickest_roads(
   order: Order,
   at: JunctionId,
 ) -> Bool {
+  margin = policy.shift_margin
   match order {
     :fetch(trip) => {
-      margin = margin_for(policy, truck, trip.stand)
-      forest.stands.get(trip.stand) is some(stand)
-        and is_unbeaten(forest, trip.to_stand, when_empty(truck), margin, at, stand.site.junction)
-        and is_quickest_delivery(forest, truck, shift, trip.delivery, stand.site.junction, margin)
+      kept = if is_safe_trip(forest.network, truck, trip, margin) { margin } else { 0s }
+      is_quickest_trip(forest, truck, shift, trip, at, kept)
     }
-    :deliver(delivery) | :go_home_by_mill(delivery) =>
-      is_quickest_delivery(forest, truck, shift, delivery, at, 0s)
+    :deliver(delivery) => {
+      kept = if is_safe_delivery(forest.network, truck, delivery, margin) { margin } else { 0s }
+      is_quickest_delivery(forest, truck, shift, delivery, at, kept)
+    }
+    :go_home_by_mill(delivery) => is_quickest_delivery(forest, truck, shift, delivery, at, 0s)
     :go_home(route) => is_unbeaten(forest, route, as_it_is(truck), 0s, at, shift.home)
     :wait(_) => true
   }

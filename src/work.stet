@@ -7,6 +7,7 @@ import ./orders { Delivery, Order, Trip }
 import ./planner { Request }
 import ./policy { Policy }
 import ./predictions { at_mill_gate, queues_at_mill, queues_at_stand }
+import ./roads { Span }
 import ./rules {
   is_safe_delivery, is_safe_trip, is_under_way, is_way_by_mill, is_way_by_stand, loads_at,
   margin_for, promises,
@@ -16,17 +17,17 @@ pub spec fn has_wood(forest: Forest, trucks: Fleet, request: Request, stand: Sta
   is_under_way(request.truck, stand) or promises(trucks, stand) < loads_at(forest, stand)
 }
 
-// A trip by any roads at all that waits its turn in both queues, however late it ends. If it's new,
-// it keeps the warnings with the margin to spare.
+// A trip by any roads at all that waits its turn in both queues, however late it ends. It keeps
+// the warnings with `margin` to spare.
 pub spec fn can_drive_trip(
   forest: Forest,
   trucks: Fleet,
-  policy: Policy,
   request: Request,
   trip: Trip,
+  margin: Span,
 ) -> Bool {
   Request { truck, shift, at, now, .. } = request
-  is_way_by_stand(forest, truck, shift, trip, at, now, margin_for(policy, truck, trip.stand))
+  is_way_by_stand(forest, truck, shift, trip, at, now, margin)
     and queues_at_stand(forest, trucks, request, trip)
     and queues_at_mill(forest, trucks, request, none, trip.delivery)
 }
@@ -53,7 +54,7 @@ pub spec fn is_possible_trip(
   margin = margin_for(policy, request.truck, trip.stand)
   request.truck.cargo is none
     and has_wood(forest, trucks, request, trip.stand)
-    and can_drive_trip(forest, trucks, policy, request, trip)
+    and can_drive_trip(forest, trucks, request, trip, margin)
     and trip.delivery.to_home.arrives + margin <= request.shift.ends
 }
 

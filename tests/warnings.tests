@@ -191,6 +191,20 @@ fn with_short_cut_closing() -> Dispatcher {
   dispatcher
 }
 
+test "a trip under way takes the risky way back if the safe one would outlast the shift" {
+  (ends, way) = each(
+    (112, "[2], unload 92-102, [1], home at 112"),
+    (111, "[4, 3], unload 90-100, [1], home at 110"),
+  )
+  var dispatcher = with_short_cut_closing()
+  _ = ask(edit dispatcher, ana, mill, 0)
+
+  // She's a minute early, and then on time again.
+  _ = ask(edit dispatcher, ana, middle, 14)
+  expect dispatcher.move_shift_end(ana, at(ends)) == []
+  expect ask(edit dispatcher, ana, gate, 30) == "fetch: [], load 30-50, {way}"
+}
+
 test "a safe way back is only swapped for a risky one when the shift has no time for it" {
   safe_way = "[2], unload 92-102, [1], home at 112"
   var dispatcher = with_short_cut_closing()
