@@ -1,5 +1,7 @@
+import ../dispatcher { Dispatcher }
 import ../src/fleet { TruckId }
 import ../src/forest { AgeClass, Stand, StandId }
+import ../src/mix { Percent }
 import ../src/policy { Policy }
 import ../src/roads { JunctionId, RoadId }
 import ./town
@@ -110,4 +112,35 @@ test "an age class has to be in the recipe" {
   stand.age_class = AgeClass(9)
   expect dispatcher.add_stand(StandId(9), stand, at(0)) fails :unknown_age_class(_)
   expect dispatcher.report_yard(Map.of_pairs([(AgeClass(9), u32(1))])) fails :unknown_age_class(_)
+}
+
+const rare = AgeClass(3)
+
+// Each age has one stand, on its own road from the mill. The young and the mature are 30/40 away,
+// by roads 2 and 3, and the rare is at the end of road 4.
+fn with_rare_age(
+  shares: [Percent; 3],
+  rare_road: (Size, Size),
+  policy: Policy = Policy {},
+) -> Dispatcher {
+  var layout = town.firm_roads()
+  for (n, age_class, (out, back)) in [(3, mature, (30, 40)), (4, rare, rare_road)] {
+    junction = JunctionId(n)
+    layout.roads[RoadId(n)] = town.road(town.mill, junction, out, back)
+    layout.stands[StandId(n)] = Stand { ..layout.stands[town.stand], junction, age_class }
+  }
+
+  layout.recipe = Map.of_pairs([(young, shares[0]), (mature, shares[1]), (rare, shares[2])])
+  town.start(layout, policy)
+}
+
+test "an age with a small share that has run out is fetched from up to six hours further off" {
+  (out, back, expected) = each(
+    (100, 130, "fetch: [4], load 100-120, [4], unload 250-260, [1], home at 270"),
+    (180, 230, "fetch: [4], load 180-200, [4], unload 430-440, [1], home at 450"),
+    (200, 250, "fetch: [2], load 30-50, [2], unload 90-100, [1], home at 110"),
+  )
+  var dispatcher = with_rare_age([50, 45, 5], (out, back))
+  dispatcher.report_yard(stock(1575, 1425))
+  expect town.ask(edit dispatcher, ana, town.mill, 0) == expected
 }

@@ -138,6 +138,28 @@ fn the_default_limit_on_the_mix_starves_no_age_class_that_is_up_to_90_minutes_fu
     assert_eq!(harmed, []);
 }
 
+/// A dry run of 28 trucks for this recipe of 5, 7 and 9-year wood, with the last further out.
+fn run_with_distant_nines(shares: [i64; 3], further: i64) -> Tally {
+    let mut setup = with_distant(AgeClass(9), further);
+    setup.recipe = [5, 7, 9].map(AgeClass).into_iter().zip(shares).collect();
+    setup.stands.values_mut().for_each(|stand| stand.loads_left = 3000);
+    Service::new(setup, &Policy::default(), 28).unwrap().run(48, &[]).unwrap()
+}
+
+#[test]
+fn an_age_class_with_a_tenth_of_the_recipe_is_fetched_from_90_minutes_further_out() {
+    let tally = run_with_distant_nines([45, 45, 10], 90);
+    assert!(tally.loads_by_age[&AgeClass(9)] * 100 >= delivered(&tally) * 7, "{tally:?}");
+    assert!(tally.starved_minutes < 120, "{tally:?}");
+}
+
+#[test]
+fn in_dry_weather_the_mill_gets_415_loads_and_never_lacks_an_age() {
+    let tally = run(Policy::default(), &[]);
+    assert!(delivered(&tally) >= 415, "{tally:?}");
+    assert_eq!(tally.starved_minutes, 0);
+}
+
 #[test]
 fn ignoring_the_queues_or_the_mix_does_worse() {
     let blind_to_queues = run(Policy { queue_weight: 0, ..Policy::default() }, &[]);
