@@ -1,3 +1,4 @@
+import random
 import ../dispatcher { Dispatcher }
 import ../src/fleet { TruckId }
 import ../src/forest { AgeClass, Stand, StandId }
@@ -143,4 +144,25 @@ test "an age with a small share that has run out is fetched from up to six hours
   var dispatcher = with_rare_age([50, 45, 5], (out, back))
   dispatcher.report_yard(stock(1575, 1425))
   expect town.ask(edit dispatcher, ana, town.mill, 0) == expected
+}
+
+test "whatever the shares, an age that has run out is worth twice the limit, unless the yard is low" (
+  seed: Int,
+) {
+  var rng = random.new(seed)
+  rare_share = 1 + rng.below([5, 98][rng.below(2)])
+  young_share = 1 + rng.below(99 - rare_share)
+
+  // Both of the other ages are in surplus, perhaps by very little.
+  young_tonnes = young_share * 100 + 1 + rng.below(rare_share * 100 - 1)
+  limit = [180, 1 + rng.below(230)][rng.below(2)]
+  longer = [limit * 2, limit * 2 + 1, 1 + rng.below(470)][rng.below(3)]
+  is_low = rng.below(5) == 0
+
+  policy = Policy { mix_time_limit: limit * 1m, low_yard: if is_low { 10_001 } else { 10_000 } }
+  shares: [Percent; 3] = [young_share, 100 - young_share - rare_share, rare_share]
+  var dispatcher = with_rare_age(shares, (30, 40 + longer), policy)
+  dispatcher.report_yard(stock(u32(young_tonnes), u32(10_000 - young_tonnes)))
+  :fetch(trip) = dispatcher.next_order(ana, town.mill, at(0)) else panic("no trip")
+  expect (trip.stand == StandId(4)) == (longer <= limit * 2 and not is_low)
 }

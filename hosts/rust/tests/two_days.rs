@@ -154,6 +154,20 @@ fn an_age_class_with_a_tenth_of_the_recipe_is_fetched_from_90_minutes_further_ou
 }
 
 #[test]
+fn however_small_its_share_an_age_class_is_fetched_in_time() {
+    let mut harmed = Vec::new();
+    for share in [1, 2, 3, 5, 7, 10] {
+        for further in [30, 60, 90] {
+            let starved = run_with_distant_nines([45, 55 - share, share], further).starved_minutes;
+            if starved > 0 {
+                harmed.push((share, further, starved));
+            }
+        }
+    }
+    assert_eq!(harmed, []);
+}
+
+#[test]
 fn in_dry_weather_the_mill_gets_415_loads_and_never_lacks_an_age() {
     let tally = run(Policy::default(), &[]);
     assert!(delivered(&tally) >= 415, "{tally:?}");
