@@ -28,6 +28,7 @@ None.
 - A loader whose repair is overdue isn't counted on until it's reported working. The mill's cranes never break down.
 - When a stand has too few loads for its promises, the trucks that would arrive last lose theirs. One that's overdue loses its promise before any that's already there.
 - A loading is accepted even if the truck wasn't sent there, or the stand was thought empty. Its count then stays at 0.
+- Of trips for ages that are running out, a truck gets the one whose cost is furthest within what its age is worth. If none is within that, the handicaps decide.
 - An unloading adds to the yard's stock until the next yard report replaces it. Trucks are sent however full the yard is.
 - A truck with no trip waits where it is. It goes home at once if time is what it lacks, and otherwise at the last moment. That's when one more wait would leave it no way home within the shift that clears each warning with the margin to spare.
 - A loading or an unloading frees the working machine with the earliest last report. So of several machines, one whose report is dated tomorrow counts until then as having only just come free.

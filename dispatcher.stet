@@ -273,7 +273,7 @@ export fn Dispatcher.end_shift(edit self, id: TruckId) fails Problem {
 export fn Dispatcher.next_order(edit self, id: TruckId, at: JunctionId, now: Moment) -> Order
     fails Problem {
   // The exceptions are for overflow, in the count of tickets and in sums of kilograms.
-  claim never panics except [Dispatcher.next_order, Yard.handicaps, mix.handicap, prelude.Slice.sum]
+  claim never panics except [Dispatcher.next_order, Yard.needs, mix.need, prelude.Slice.sum]
   claim succeeds == (@forest.network.has_junction(at) and (old @trucks).get(id)?.shift is not none)
   claim if succeeds and (old @trucks).get(id) is some(before) and before.shift is some(on_duty) {
     asked = Request { id, truck: before, shift: on_duty, at, now }

@@ -14,6 +14,9 @@ pub type Recipe = Map<AgeClass, Percent>
 
 const kilograms_per_tonne = 1000
 
+// An age class is running out once it has less than this percentage of its own share.
+const running_out_below = 90
+
 // `stock` is in kilograms. It's the last report, and what has been unloaded since.
 pub type Yard { pub readonly recipe: Recipe, pub readonly stock: Map<AgeClass, Int> = Map() }
 
@@ -32,15 +35,28 @@ pub fn Yard.is_low(self, policy: Policy) -> Bool {
   @stock.values().sum() < Int(policy.low_yard) * kilograms_per_tonne
 }
 
-// Returns the time to add to the cost of fetching each age class, which is negative for one that's
-// short. The other trucks' loads count already, or they would all go after the same shortage.
-pub fn Yard.handicaps(
+// How much an age class is wanted. `handicap` is the time to add to the cost of fetching it, which
+// is negative if it's short. If it's running out, it comes before the others, so long as it costs
+// at most `detour` more than the truck's quickest trip.
+pub data Need { handicap: Duration, detour: Duration? }
+
+// Where a trip that costs this much ranks among a truck's choices. The lowest is the best.
+pub fn Need.rank(self, cost: Duration, quickest: Duration) -> (Int, Duration) {
+  if @detour is some(detour) and cost - detour <= quickest {
+    (0, cost - detour)
+  } else {
+    (1, cost + @handicap)
+  }
+}
+
+// The other trucks' loads count already, or they would all go after the same shortage.
+pub fn Yard.needs(
   self,
   forest: Forest,
   trucks: Fleet,
   asking: TruckId,
   policy: Policy,
-) -> Map<AgeClass, Duration> {
+) -> Map<AgeClass, Need> {
   proved require every _, truck in trucks { has_its_stand(forest, truck) }
   claim every class, _ in @recipe { result.has(class) }
 
@@ -52,19 +68,24 @@ pub fn Yard.handicaps(
   }
 
   total = supply.values().sum()
-  var handicaps = Map<AgeClass, Duration>()
+  var needs = Map<AgeClass, Need>()
   for class, wanted in @recipe {
-    handicaps[class] = handicap(supply.get(class) else 0, total, wanted, policy)
+    needs[class] = need(supply.get(class) else 0, total, wanted, policy)
   }
 
-  handicaps
+  needs
 }
 
 // Shares are compared in hundredths of a percentage point, so that a single load counts in a large
 // yard.
-fn handicap(supply: Int, total: Int, wanted: Percent, policy: Policy) -> Duration {
+fn need(supply: Int, total: Int, wanted: Percent, policy: Policy) -> Need {
+  Policy { mix_time_per_point, mix_time_limit, .. } = policy
   share = if total == 0 { 0 } else { Int(i128(supply) * 10_000 / total) }
   surplus = share - wanted * 100
-  unlimited = policy.mix_time_per_point * surplus / 100
-  max(-policy.mix_time_limit, min(unlimited, policy.mix_time_limit))
+  handicap = max(-mix_time_limit, min(mix_time_per_point * surplus / 100, mix_time_limit))
+
+  // A small share can't be many points short, so this is measured against the share itself.
+  lacks = running_out_below * 100 - share * 100 / wanted
+  detour = min(mix_time_per_point * lacks / 100, mix_time_limit * 2)
+  Need { handicap, detour: if detour > 0s { detour } else { none } }
 }

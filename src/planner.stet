@@ -4,7 +4,7 @@ part proofs/planner
 
 import ./facts { has_its_stand, is_in_order }
 import ./fleet { Fleet, Shift, Truck, TruckId, promised_loads }
-import ./forest { Forest, Harvest, StandId }
+import ./forest { AgeClass, Forest, Harvest, StandId }
 import ./idleness {
   goes_home_soonest, idles_rightly, is_home_by, is_reason, keeps_way_home, obstacle_at,
 }
@@ -129,7 +129,7 @@ fn Planner.plan_from_here(self, margin: Span) -> Delivery fails Obstacle {
 
 // A trip that keeps every rule. `queueing` is this truck's wait at the stand and the waits that it
 // adds for others, and `working` is the rest of the time until it's unloaded.
-data Candidate { trip: Trip, working: Duration, queueing: Duration }
+data Candidate { trip: Trip, age_class: AgeClass, working: Duration, queueing: Duration }
 
 spec fn Planner.may_assign(self, trip: Trip) -> Bool {
   is_possible_trip(@forest, @trucks, @policy, @request, trip)
@@ -162,14 +162,17 @@ fn Planner.best_trip(self) -> Trip fails Obstacle {
     every trip: Trip { not @may_assign(trip) }
   }
 
-  handicaps = @yard.handicaps(@forest, @trucks, @request.id, @policy)
-  var best: (Trip, Duration)? = none, furthest = Obstacle.no_wood
+  var candidates = List<Candidate>(), furthest = Obstacle.no_wood
   for id, stand in @forest.stands {
-    invariant if best is none {
+    invariant every it in candidates {
+      @may_assign(it.trip) and @is_direct(it.trip) and @yard.recipe.has(it.age_class)
+    }
+
+    invariant if candidates.is_empty() {
       every trip: Trip { _rest.has(trip.stand) or not @may_assign(trip) }
     }
 
-    invariant if best is none {
+    invariant if candidates.is_empty() {
       every done, _ in @forest.stands {
         _rest.has(done)
           or Int(obstacle_at(@forest, @trucks, @policy, @request, done)) <= Int(furthest)
@@ -185,24 +188,28 @@ fn Planner.best_trip(self) -> Trip fails Obstacle {
       continue
     }
 
-    cost = @cost(
-      candidate,
-      handicaps.get(stand.age_class) else panic("a stand's class is in the recipe"),
-    )
-    if best is some((_, lowest)) and lowest <= cost { continue }
-    best = (candidate.trip, cost)
+    candidates.push(candidate)
   }
 
-  (best else fail furthest).0
+  candidates[@find_best(candidates) else fail furthest].trip
 }
 
-fn Planner.cost(self, candidate: Candidate, mix_handicap: Duration) -> Duration {
-  cost = if @yard.is_low(@policy) {
-    candidate.working + candidate.queueing
-  } else {
-    candidate.working + candidate.queueing * @policy.queue_weight + mix_handicap
-  }
+fn Planner.find_best(self, candidates: [Candidate]) -> Size? {
+  proved require every it in candidates { @yard.recipe.has(it.age_class) }
+  claim if result is some(index) { index < candidates.size } else { candidates.is_empty() }
 
+  if @yard.is_low(@policy) { return candidates.find_min_by(it => @cost(it, 1)) }
+
+  needs = @yard.needs(@forest, @trucks, @request.id, @policy)
+  quickest = try candidates.map(it => @cost(it, @policy.queue_weight)).min()
+  candidates.find_min_by(it => {
+    need = needs.get(it.age_class) else panic("a stand's class is in the recipe")
+    need.rank(@cost(it, @policy.queue_weight), quickest)
+  })
+}
+
+fn Planner.cost(self, candidate: Candidate, queue_weight: u8) -> Duration {
+  cost = candidate.working + candidate.queueing * queue_weight
   if @request.truck.is_bound_for(candidate.trip.stand) {
     cost - @policy.diversion_gain
   } else {
@@ -281,6 +288,7 @@ fn Planner.plan_trip(self, id: StandId, stand: Harvest, margin: Span) -> Candida
   own_wait = loading.starts - to_stand.arrives
   Candidate {
     trip: Trip { stand: id, to_stand, loading, delivery },
+    age_class: stand.age_class,
     working: delivery.unloading.ends - now - own_wait,
     queueing: own_wait + holds_up,
   }

@@ -7,10 +7,12 @@ pub data Policy {
   // higher weight spreads the trucks over more loaders.
   queue_weight: u8 = 2,
   // The driving that it's worth to fetch an age class, for each percentage point that it's short.
-  // One that's in surplus is avoided at the same rate.
+  // One that's in surplus is avoided at the same rate. One that's running out is worth this for
+  // each percent of its own share that it lacks, beyond the first ten.
   mix_time_per_point: Span = 20m,
   // The most that the mix counts for or against a stand, so that a shortage can't draw the whole
-  // fleet into one queue.
+  // fleet into one queue. No trip is longer for the mix than by twice this, which is what an age
+  // class is worth once it has run out.
   mix_time_limit: Span = 180m,
   // With less than this in the yard, the mill is at risk of stopping. Each truck then fetches
   // whichever wood it can deliver soonest, allowing for the trucks that it would hold up.

@@ -146,6 +146,13 @@ test "an age with a small share that has run out is fetched from up to six hours
   expect town.ask(edit dispatcher, ana, town.mill, 0) == expected
 }
 
+test "an age that has run out, but is too far off, doesn't upset the mix of the others" {
+  (young_tonnes, road) = each((u32(1550), 2), (u32(1600), 3))
+  var dispatcher = with_rare_age([50, 45, 5], (200, 250))
+  dispatcher.report_yard(stock(young_tonnes, 3000 - young_tonnes))
+  expect town.ask(edit dispatcher, ana, town.mill, 0).starts_with("fetch: [{road}]")
+}
+
 test "whatever the shares, an age that has run out is worth twice the limit, unless the yard is low" (
   seed: Int,
 ) {

@@ -245,7 +245,8 @@ pub fn Reference.way_by_mill(self, lorry: Lorry, here: JunctionId) -> Plan? {
   if plan.returns < straight { plan } else { none }
 }
 
-fn Reference.mix_handicap(self, lorry: Lorry, class: AgeClass) -> Duration {
+// An age's share of the wood that's in the yard or coming, in hundredths of a percentage point.
+fn Reference.share(self, lorry: Lorry, class: AgeClass) -> Int {
   var wood = @yard.map((age, kilograms) => (age, kilograms))
   for other in @lorries.filter(other => other.id != lorry.id) {
     if other.load is some(load) { wood.push(load) }
@@ -253,25 +254,46 @@ fn Reference.mix_handicap(self, lorry: Lorry, class: AgeClass) -> Duration {
   }
 
   of_class = wood.filter(pile => pile.0 == class).sum(pile => pile.1)
-  hundredths = of_class * 10_000 / max(wood.sum(pile => pile.1), 1) - @world.recipe[class] * 100
-  limit = @policy.mix_time_limit
-  (@policy.mix_time_per_point * hundredths / 100).clamp(-limit, limit)
+  of_class * 10_000 / max(wood.sum(pile => pile.1), 1)
 }
 
-pub fn Reference.cost(self, lorry: Lorry, plan: Plan) -> Duration {
+// What a trip costs, and what the mix makes of its wood.
+data Offer { plan: Plan, cost: Duration, handicap: Duration, worth: Duration }
+
+fn Reference.offer(self, lorry: Lorry, plan: Plan) -> Offer {
   loading = plan.turns[0]
-  :stand(id) = loading.booking.stop else return 0s
+  :stand(id) = loading.booking.stop else return Offer { plan, cost: 0s, handicap: 0s, worth: 0s }
   is_under_way = lorry.stand() == id
   waits = loading.starts - loading.reaches
   queueing = waits + if is_under_way { 0 } else { loading.holds_up }
 
   var cost = (plan.turns[1].ends - @now - waits) * 1m
+  if is_under_way { cost -= @policy.diversion_gain }
   if @yard.values().sum() < Int(@policy.low_yard) * 1000 {
-    cost += queueing * 1m
-  } else {
-    cost += queueing * @policy.queue_weight * 1m
-    cost += @mix_handicap(lorry, @world.stands[id].age_class)
+    return Offer { plan, cost: cost + queueing * 1m, handicap: 0s, worth: 0s }
   }
 
-  if is_under_way { cost - @policy.diversion_gain } else { cost }
+  class = @world.stands[id].age_class
+  (share, wanted) = (@share(lorry, class), @world.recipe[class])
+  (rate, limit) = (@policy.mix_time_per_point, @policy.mix_time_limit)
+  Offer {
+    plan,
+    cost: cost + queueing * @policy.queue_weight * 1m,
+    handicap: (rate * (share - wanted * 100) / 100).clamp(-limit, limit),
+    worth: (rate * (9000 - share * 100 / wanted) / 100).clamp(0s, limit * 2),
+  }
+}
+
+// The plans that the truck may be given, of those that fit. There are several only if they tie.
+pub fn Reference.best(self, lorry: Lorry, plans: [Plan]) -> List<Plan> {
+  offers = plans.map(plan => @offer(lorry, plan))
+  urgent =
+    offers.filter(it => it.worth > 0s and offers.all(other => it.cost <= other.cost + it.worth))
+  best = if urgent.is_empty() {
+    offers.filter(it => offers.all(other => it.cost + it.handicap <= other.cost + other.handicap))
+  } else {
+    urgent.filter(it => urgent.all(other => it.cost - it.worth <= other.cost - other.worth))
+  }
+
+  best.map(it => it.plan)
 }

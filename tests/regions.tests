@@ -224,7 +224,7 @@ fn Day.ask(edit self, i: Int, here: JunctionId) {
   } else {
     plan = fitting.first_where(plan => is_order_for(order, plan))
       else panic("{order} is none of {fitting}")
-    expect fitting.all(other => @model.cost(lorry, plan) <= @model.cost(lorry, other))
+    expect @model.best(lorry, fitting).has(plan)
     next.bookings = plan.turns.map(turn => turn.booking)
 
     if @model.needs_until(lorry, plan) == ends { @seen.add("just fits") }
