@@ -1,6 +1,6 @@
 import random
 import ../dispatcher { Dispatcher }
-import ../src/fleet { TruckId }
+import ../src/fleet { Shift, TruckId }
 import ../src/forest { AgeClass, Stand, StandId }
 import ../src/mix { Percent }
 import ../src/policy { Policy }
@@ -172,4 +172,56 @@ test "whatever the shares, an age that has run out is worth twice the limit, unl
   dispatcher.report_yard(stock(u32(young_tonnes), u32(10_000 - young_tonnes)))
   :fetch(trip) = dispatcher.next_order(ana, town.mill, at(0)) else panic("no trip")
   expect (trip.stand == StandId(4)) == (longer <= limit * 2 and not is_low)
+}
+
+const six = [TruckId(11), TruckId(12), TruckId(13), TruckId(14), TruckId(15), TruckId(16)]
+
+// The yard has only young wood, which is down road 2. There's mature wood down roads 3 and 4, and
+// six trucks have been loaded at the end of road 3.
+fn with_six_loaded() -> Dispatcher {
+  var layout = town.firm_roads()
+  for n in [3, 4] {
+    junction = JunctionId(n)
+    layout.roads[RoadId(n)] = town.road(town.mill, junction, 30, 40)
+    layout.stands[StandId(n)] = Stand { ..layout.stands[town.stand], junction, age_class: mature }
+  }
+
+  layout.recipe = Map.of_pairs([(young, 80), (mature, 20)])
+  var dispatcher = town.start(layout)
+  dispatcher.report_yard(stock(1000, 0))
+  for truck in six {
+    dispatcher.add_truck(truck, weights)
+    dispatcher.start_shift(truck, Shift { home: town.town, ends: at(600) })
+    _ = dispatcher.report_loaded(truck, StandId(3), 70_000, at(0))
+  }
+
+  dispatcher
+}
+
+test "loads behind a closed road only count toward the mix once they're on their way again" {
+  var dispatcher = with_six_loaded()
+  _ = dispatcher.report_road(RoadId(3), :closed)
+  for truck in six {
+    expect town.ask(edit dispatcher, truck, JunctionId(3), 0) == "wait: no_way_home"
+  }
+
+  (reopens, expected) = each(
+    (false, "fetch: [4], load 30-50, [4], unload 90-100, [1], home at 110"),
+    (true, "fetch: [2], load 30-50, [2], unload 100-110, [1], home at 120"),
+  )
+  if reopens {
+    expect dispatcher.report_road(RoadId(3), :open(74_000)) == six
+    for truck in six {
+      expect town.ask(edit dispatcher, truck, JunctionId(3), 0).starts_with("deliver")
+    }
+  }
+
+  expect town.ask(edit dispatcher, ana, town.mill, 0) == expected
+}
+
+test "loads on trucks with no driver don't count toward the mix" {
+  var dispatcher = with_six_loaded()
+  for truck in six { dispatcher.end_shift(truck) }
+  expect town.ask(edit dispatcher, ana, town.mill, 0)
+    == "fetch: [3], load 30-50, [3], unload 90-100, [1], home at 110"
 }
