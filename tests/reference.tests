@@ -58,6 +58,11 @@ pub fn Lorry.gross(self, is_loaded: Bool) -> Int {
   @weights.empty + if is_loaded { @wood() } else { 0 }
 }
 
+pub fn Lorry.is_stuck(self) -> Bool {
+  @shift_ends is none
+    or (@order is some(:wait(wait)) and [Obstacle.no_road, :no_way_home].has(wait.reason))
+}
+
 pub fn Lorry.withdraw(edit self) {
   @order = none
   @bookings = []
@@ -249,6 +254,7 @@ pub fn Reference.way_by_mill(self, lorry: Lorry, here: JunctionId) -> Plan? {
 fn Reference.share(self, lorry: Lorry, class: AgeClass) -> Int {
   var wood = @yard.map((age, kilograms) => (age, kilograms))
   for other in @lorries.filter(other => other.id != lorry.id) {
+    if other.is_stuck() { continue }
     if other.load is some(load) { wood.push(load) }
     if other.stand() is some(id) { wood.push((@world.stands[id].age_class, other.wood())) }
   }
