@@ -17,6 +17,7 @@ None.
 11. A driver who agrees to stay on loses no trip, promised load or place in a queue by it.
 12. Moving one driver's shift changes no other truck's order or shift.
 13. No trip or delivery uses up the margin before a warning, if it could keep that margin and still have its driver home within the shift.
+14. A load that has no driver, or is waiting for a road, never affects which age another truck fetches.
 
 ## Other rules
 - Roads run both ways, and a truck can turn around at any junction.
@@ -29,6 +30,7 @@ None.
 - When a stand has too few loads for its promises, the trucks that would arrive last lose theirs. One that's overdue loses its promise before any that's already there.
 - A loading is accepted even if the truck wasn't sent there, or the stand was thought empty. Its count then stays at 0.
 - Of trips for ages that are running out, a truck gets the one whose cost is furthest within what its age is worth. If none is within that, the handicaps decide.
+- A stuck load counts toward the mix again once its truck has a driver and isn't waiting with `no_road` or `no_way_home`. So it counts after a new shift starts, until the truck asks, and while it's being driven home.
 - An unloading adds to the yard's stock until the next yard report replaces it. Trucks are sent however full the yard is.
 - A truck with no trip waits where it is. It goes home at once if time is what it lacks, and otherwise at the last moment. That's when one more wait would leave it no way home within the shift that clears each warning with the margin to spare.
 - A loading or an unloading frees the working machine with the earliest last report. So of several machines, one whose report is dated tomorrow counts until then as having only just come free.

@@ -70,11 +70,17 @@ pub fn Truck.stays_in_queue(self, order: Order) -> Bool {
   }
 }
 
-// The kilograms of wood that the truck has on board or has been promised.
+// Whether the truck has no driver, or is waiting for a road.
+fn Truck.is_stuck(self) -> Bool {
+  @shift is none or (@order is some(:wait(wait)) and wait.reason is :no_road | :no_way_home)
+}
+
+// The kilograms of wood that the truck has on board or has been promised, unless it's stuck.
 pub fn Truck.wood_coming(self, forest: Forest) -> (AgeClass, Int)? {
   proved require has_its_stand(forest, self)
   claim never panics
 
+  if @is_stuck() { return none }
   kilograms = Int(@loaded_rig().weight) - @weights.empty
   if @cargo is some(cargo) { return (cargo.age_class, kilograms) }
   :fetch(trip) = @order else return none

@@ -219,6 +219,18 @@ test "loads behind a closed road only count toward the mix once they're on their
   expect town.ask(edit dispatcher, ana, town.mill, 0) == expected
 }
 
+test "a load that's waiting for a road doesn't count, and one that's only out of time does" {
+  (lacks_road, reason, road) = each((true, "no_road", 4), (false, "no_time", 2))
+  var dispatcher = with_six_loaded()
+  for truck in six {
+    dispatcher.start_shift(truck, Shift { home: JunctionId(3), ends: at(0) })
+    if lacks_road { _ = dispatcher.report_road(RoadId(3), :open(30_000)) }
+    expect town.ask(edit dispatcher, truck, JunctionId(3), 0) == "wait: {reason}"
+  }
+
+  expect town.ask(edit dispatcher, ana, town.mill, 0).starts_with("fetch: [{road}]")
+}
+
 test "loads on trucks with no driver don't count toward the mix" {
   var dispatcher = with_six_loaded()
   for truck in six { dispatcher.end_shift(truck) }
