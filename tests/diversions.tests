@@ -1,0 +1,66 @@
+// A truck between two stands, while the yard hovers at its low mark. Young wood is down road 2, and
+// mature wood lies the other way, over roads 11 to 18.
+//
+//   young --2: 20, 27-- mill --11: 15, 20-- … --18: 15, 20-- mature
+
+import ../dispatcher { Dispatcher }
+import ../src/forest { Stand }
+import ../src/orders { Trip }
+import ../src/roads { JunctionId, RoadId }
+import ./reference { minute_of }
+import ./town { firm_roads, gate, mill, road, stand, start }
+import ./valley { ana, at, far, mature, stock, young }
+
+data Drive { dispatcher: Dispatcher, junction: JunctionId = mill, minute: Int = 0 }
+
+fn Drive.new() -> Drive {
+  var layout = firm_roads(), end = mill
+  layout.roads[RoadId(2)] = road(mill, gate, 20, 27)
+  for n in 11..=18 {
+    layout.roads[RoadId(n)] = road(end, JunctionId(n), 15, 20)
+    end = JunctionId(n)
+  }
+
+  layout.stands[far] = Stand { ..layout.stands[stand], junction: end, age_class: mature }
+  layout.recipe = Map.of_pairs([(young, 50), (mature, 50)])
+  Drive { dispatcher: start(layout) }
+}
+
+// Ana asks, and drives to her next junction. The yard is low in every other half hour.
+fn Drive.go_on(edit self) -> Trip {
+  @dispatcher.report_yard(stock(if @minute / 30 % 2 == 0 { 510 } else { 490 }, 0))
+  :fetch(trip) = @dispatcher.next_order(ana, @junction, at(@minute)) else panic("no trip")
+  if trip.to_stand.legs.first() is some(leg) {
+    (@junction, @minute) = (leg.to, minute_of(leg.arrives))
+  }
+
+  trip
+}
+
+// Ana is sent for mature wood, and is turned around at 30.
+fn Drive.diverted() -> Drive {
+  var drive = Drive()
+  for expected in [far, far, stand] { expect drive.go_on().stand == expected }
+  drive
+}
+
+test "a diverted truck keeps its new stand until it's loaded" {
+  var drive = Drive.diverted()
+  for _ in 0..3 {
+    trip = drive.go_on()
+    expect (trip.stand, trip.loading.starts, trip.loading.ends) == (stand, at(80), at(100))
+  }
+
+  expect drive.junction == gate
+}
+
+test "a truck that's named by a breakdown is diverted once more, and then keeps that stand" {
+  var drive = Drive.diverted()
+  expect drive.dispatcher.report_loader(stand, 0, :down_until(at(400)), at(45)) == [ana]
+  for _ in 0..8 {
+    trip = drive.go_on()
+    expect (trip.stand, trip.loading.starts, trip.loading.ends) == (far, at(150), at(170))
+  }
+
+  expect drive.junction == JunctionId(18)
+}
