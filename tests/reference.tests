@@ -28,6 +28,8 @@ pub data Lorry {
   order: Order? = none,
   bookings: List<Booking> = [],
   last_asked: Int = 0,
+  // The stand that it was diverted to, until it has no trip there or is named.
+  must_keep: StandId? = none,
 }
 
 pub data Reference {
@@ -66,6 +68,7 @@ pub fn Lorry.is_stuck(self) -> Bool {
 pub fn Lorry.withdraw(edit self) {
   @order = none
   @bookings = []
+  @must_keep = none
 }
 
 fn is_too_weak(condition: Condition, gross: Int) -> Bool {

@@ -101,7 +101,8 @@ fn Day.new(seed: Int) -> Day {
 fn Day.start_shift(edit self, i: Int, home: JunctionId, ends: Int) {
   lorry = @model.lorries[i]
   @dispatcher.start_shift(lorry.id, Shift { home, ends: at(ends) })
-  @model.lorries[i] = Lorry { ..lorry, home, shift_ends: ends, order: none, bookings: [] }
+  @model.lorries[i] = Lorry { ..lorry, home, shift_ends: ends }
+  @model.lorries[i].withdraw()
 }
 
 // The new end is often within a minute of the return that the truck's order expects.
@@ -213,7 +214,7 @@ fn Day.ask(edit self, i: Int, here: JunctionId) {
   expect @can_drive(lorry, order)
   (plans, obstacles) = @model.options(lorry, here)
   fitting = plans.filter(plan => @model.needs_until(lorry, plan) <= ends)
-  var next = Lorry { ..lorry, order, bookings: [], last_asked: @model.now }
+  var next = Lorry { ..lorry, order, bookings: [], last_asked: @model.now, must_keep: none }
   if fitting.is_empty() and @model.way_by_mill(lorry, here) is some(plan) {
     expect order is :go_home_by_mill(delivery) and is_delivered_as(delivery, plan)
     next.bookings = plan.turns.map(turn => turn.booking)
@@ -224,8 +225,19 @@ fn Day.ask(edit self, i: Int, here: JunctionId) {
   } else {
     plan = fitting.first_where(plan => is_order_for(order, plan))
       else panic("{order} is none of {fitting}")
-    expect @model.best(lorry, fitting).has(plan)
+    best = @model.best(lorry, fitting)
+    if lorry.must_keep is some(id)
+        and fitting.first_where(it => it.turns[0].booking.stop == :stand(id)) is some(kept) {
+      expect plan == kept
+      if not best.has(plan) { @seen.add("isn't diverted again") }
+    } else {
+      expect best.has(plan)
+    }
+
     next.bookings = plan.turns.map(turn => turn.booking)
+    if lorry.stand() is some(id) and (next.stand() != id or lorry.must_keep == id) {
+      next.must_keep = next.stand()
+    }
 
     if @model.needs_until(lorry, plan) == ends { @seen.add("just fits") }
     if not Reference { ..@model, warnings: Map() }.options(lorry, here).0.has(plan) {
@@ -322,6 +334,14 @@ fn Day.trucks_where(self, test: fn(Lorry) -> Bool) -> List<TruckId> {
   @model.lorries.filter(test).map(lorry => lorry.id).sorted()
 }
 
+// A truck that's named is free to be diverted again.
+fn Day.expect_named(edit self, named: [TruckId], expected: [TruckId]) {
+  expect named == expected
+  for edit lorry in @model.lorries {
+    if expected.has(lorry.id) { lorry.must_keep = none }
+  }
+}
+
 fn Day.to_call_about_roads(self) -> List<TruckId> {
   @trucks_where(
     lorry => lorry.order is some(order) and (order is :wait(_) or not @can_drive(lorry, order))
@@ -331,7 +351,8 @@ fn Day.to_call_about_roads(self) -> List<TruckId> {
 fn Day.change_a_road(edit self) {
   (id, condition) = (RoadId(@rng.below(@model.world.roads.size)), any_condition(edit @rng))
   @model.world.roads[id].condition = condition
-  expect @dispatcher.report_road(id, condition) == @to_call_about_roads()
+  named = @dispatcher.report_road(id, condition)
+  @expect_named(named, @to_call_about_roads())
 }
 
 // Most warnings start while the orders that are out are still being driven.
@@ -339,7 +360,8 @@ fn Day.change_a_warning(edit self) {
   id = RoadId(@rng.below(@model.world.roads.size))
   if @rng.below(3) == 0 {
     _ = @model.warnings.swap_remove(id)
-    expect @dispatcher.lift_warning(id) == @to_call_about_roads()
+    named = @dispatcher.lift_warning(id)
+    @expect_named(named, @to_call_about_roads())
     return
   }
 
@@ -348,7 +370,7 @@ fn Day.change_a_warning(edit self) {
   called_before = @to_call_about_roads()
   @model.warnings[id] = warning
   to_call = @dispatcher.report_warning(id, warning)
-  expect to_call == @to_call_about_roads()
+  @expect_named(to_call, @to_call_about_roads())
   if to_call.size > called_before.size { @seen.add("caught by a warning") }
 }
 
@@ -362,7 +384,8 @@ fn Day.change_a_loader(edit self, stand: StandId) {
   if machine.status != status { machine = Machine { status, free_since: dated } }
 
   to_call = @trucks_where(lorry => (status != :working or is_late) and lorry.stand() == stand)
-  expect @dispatcher.report_loader(stand, loader, status, at(dated)) == to_call
+  named = @dispatcher.report_loader(stand, loader, status, at(dated))
+  @expect_named(named, to_call)
 }
 
 fn Day.count_the_yard(edit self) {
@@ -482,6 +505,7 @@ test "a hundred fixed days agree with the reference, and reach every kind of ans
     "just too long",
     "queues",
     "diverted",
+    "isn't diverted again",
     "keeps its place",
     "keeps its place on the way home",
     "loses its promise",
