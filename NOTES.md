@@ -1,7 +1,7 @@
 # Notes
 
 ## Open questions
-None.
+- **How long is a diverted truck free to change, once it has been named?** The ticket doesn't say. As built, it's free until it's next diverted, even if it asks and keeps its stand meanwhile. So each naming allows one more diversion. Should the freedom end with the truck's next request?
 
 ## Rules that must always hold
 1. A truck is never sent along a road known to be closed, or too weak for its load.
@@ -18,6 +18,7 @@ None.
 12. Moving one driver's shift changes no other truck's order or shift.
 13. No trip or delivery uses up the margin before a warning, if it could keep that margin and still have its driver home within the shift.
 14. A load that has no driver, or is waiting for a road, never affects which age another truck fetches.
+15. A diverted truck isn't diverted again before it's loaded, unless its trip became impossible, its order was withdrawn, or it was named.
 
 ## Other rules
 - Roads run both ways, and a truck can turn around at any junction.
@@ -31,6 +32,7 @@ None.
 - A loading is accepted even if the truck wasn't sent there, or the stand was thought empty. Its count then stays at 0.
 - Of trips for ages that are running out, a truck gets the one whose cost is furthest within what its age is worth. If none is within that, the handicaps decide.
 - A stuck load counts toward the mix again once its truck has a driver and isn't waiting with `no_road` or `no_way_home`. So it counts after a new shift starts, until the truck asks, and while it's being driven home.
+- Any change from one stand straight to another is a diversion, even if the first trip had become impossible. A trip that follows a wait, a way home or a withdrawn order isn't one.
 - An unloading adds to the yard's stock until the next yard report replaces it. Trucks are sent however full the yard is.
 - A truck with no trip waits where it is. It goes home at once if time is what it lacks, and otherwise at the last moment. That's when one more wait would leave it no way home within the shift that clears each warning with the margin to spare.
 - A loading or an unloading frees the working machine with the earliest last report. So of several machines, one whose report is dated tomorrow counts until then as having only just come free.

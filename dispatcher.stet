@@ -6,8 +6,8 @@ import ./src/facts {
   keeps_layout, keeps_other_stands, kilograms_of, loaders_at, sets_status,
 }
 import ./src/fleet {
-  Cargo, Fleet, Shift, Truck, TruckId, Weights, only_withdraws, promised_loads, trucks_to_call,
-  withdraw_excess,
+  Cargo, Fleet, Shift, Truck, TruckId, Weights, name_for_roads, name_where, only_frees,
+  only_withdraws, promised_loads, withdraw_excess,
 }
 import ./src/forest { AgeClass, Forest, Mill, Stand, StandId }
 import ./src/idleness { goes_home_soonest, idles_rightly, keeps_way_home }
@@ -20,9 +20,9 @@ import ./src/queues { LoaderStatus }
 import ./src/roads { Condition, JunctionId, Kilograms, Network, Road, RoadId, Warning }
 import ./src/rules {
   are_last_in_line, calls_enough, is_home_in_time, is_idle, is_on_map, is_sound_order, keeps_others,
-  loads_at, promises, sets_loads, sets_warning, takes_quickest_roads, without_trip,
+  loads_at, promises, sets_loads, sets_warning, stays_diverted, takes_quickest_roads, without_trip,
 }
-import ./src/work { misses_no_work, risks_no_margin }
+import ./src/work { keeps_its_stand, misses_no_work, risks_no_margin }
 
 // The junctions are those that the roads end at.
 pub data Setup { roads: Map<RoadId, Road>, mill: Mill, recipe: Recipe, stands: Map<StandId, Stand> }
@@ -95,6 +95,7 @@ pub type Dispatcher {
     every id, truck in old @trucks { @trucks.get(id)?.shift == truck.shift }
   }
   // Orders change only by being given or withdrawn, or when a shift is cut too short for them.
+  // The last four of these only free the trucks that they name to be diverted again.
   claim every method except [
     add_truck,
     start_shift,
@@ -104,6 +105,10 @@ pub type Dispatcher {
     report_loaded,
     report_unloaded,
     report_loads_left,
+    report_road,
+    report_warning,
+    lift_warning,
+    report_loader,
   ] { identical(@trucks, old @trucks) }
   // Nothing but a report makes it forget that a road is closed or weak.
   claim every method except [report_road] {
@@ -278,15 +283,17 @@ export fn Dispatcher.next_order(edit self, id: TruckId, at: JunctionId, now: Mom
   claim if succeeds and (old @trucks).get(id) is some(before) and before.shift is some(on_duty) {
     asked = Request { id, truck: before, shift: on_duty, at, now }
     new_ticket = if keeps_place(@forest, asked, result) { before.ticket } else { @last_ticket }
+    is_diverted = stays_diverted(before, result)
     is_sound_order(@forest, before, on_duty, result, at, now)
       and takes_quickest_roads(@forest, @policy, before, on_duty, result, at)
       and allows_for_queues(@forest, old @trucks, asked, result)
       and misses_no_work(@forest, old @trucks, @policy, asked, result)
       and risks_no_margin(@forest, old @trucks, @policy, asked, result)
+      and keeps_its_stand(@forest, old @trucks, @policy, asked, result)
       and idles_rightly(@forest, old @trucks, @policy, asked, result)
       and goes_home_soonest(@forest, old @trucks, asked, result)
       and keeps_way_home(@forest, old @trucks, asked, result)
-      and @trucks.get(id) == Truck { ..before, order: result, ticket: new_ticket }
+      and @trucks.get(id) == Truck { ..before, order: result, ticket: new_ticket, is_diverted }
   }
 
   claim if succeeds { @last_ticket > old @last_ticket }
@@ -299,7 +306,7 @@ export fn Dispatcher.next_order(edit self, id: TruckId, at: JunctionId, now: Mom
   order = choose_order(@forest, @trucks, @yard, @policy, Request { id, truck, shift, at, now })
   @last_ticket += 1
   ticket = if truck.stays_in_queue(order) { truck.ticket } else { @last_ticket }
-  @trucks[id] = Truck { ..truck, order, ticket }
+  @trucks[id] = Truck { ..truck, order, ticket, is_diverted: truck.is_diverted_by(order) }
   order
 }
 
@@ -403,13 +410,14 @@ export fn Dispatcher.report_road(edit self, id: RoadId, condition: Condition) ->
   }
 
   claim if succeeds { calls_enough(@forest.network, @trucks, result) }
+  claim if succeeds { only_frees(old @trucks, @trucks, result) }
   claim every other: RoadId {
     other == id or @forest.network.roads.get(other) == (old @forest.network.roads).get(other)
   }
 
   check_road(@forest.network, id)
   @forest.network.set_condition(id, condition)
-  trucks_to_call(@trucks, @forest.network)
+  name_for_roads(edit @trucks, @forest.network)
 }
 
 // Warns that a road is going to close or weaken, in place of any warning that it had. The warning
@@ -424,10 +432,11 @@ export fn Dispatcher.report_warning(edit self, id: RoadId, warning: Warning) -> 
   }
 
   claim if succeeds { calls_enough(@forest.network, @trucks, result) }
+  claim if succeeds { only_frees(old @trucks, @trucks, result) }
 
   check_road(@forest.network, id)
   @forest.network.set_warning(id, warning)
-  trucks_to_call(@trucks, @forest.network)
+  name_for_roads(edit @trucks, @forest.network)
 }
 
 // Lifts a road's warning, if it has one. That doesn't open a road that was reported closed. Returns
@@ -437,10 +446,11 @@ export fn Dispatcher.lift_warning(edit self, id: RoadId) -> List<TruckId> fails 
   claim succeeds == @forest.network.roads.has(id)
   claim if succeeds { sets_warning(old @forest.network, @forest.network, id, none) }
   claim if succeeds { calls_enough(@forest.network, @trucks, result) }
+  claim if succeeds { only_frees(old @trucks, @trucks, result) }
 
   check_road(@forest.network, id)
   @forest.network.lift_warning(id)
-  trucks_to_call(@trucks, @forest.network)
+  name_for_roads(edit @trucks, @forest.network)
 }
 
 // Reports a loader's breakdown or repair. After a breakdown, or a repair that's late, returns the
@@ -460,6 +470,7 @@ export fn Dispatcher.report_loader(
   }
 
   claim keeps_other_stands(old @forest, @forest, id)
+  claim if succeeds { only_frees(old @trucks, @trucks, result) }
   claim if succeeds
       and (status != :working
         or is_set_back(loaders_at(old @forest, id)[loader], loaders_at(@forest, id)[loader])) {
@@ -474,7 +485,7 @@ export fn Dispatcher.report_loader(
   stand.site.station.set_status(loader, status, now)
 
   if is_good_news { return [] }
-  @trucks.filter_map((truck_id, truck) => if truck.is_bound_for(id) { truck_id } else { none })
+  name_where(edit @trucks, truck => truck.is_bound_for(id))
 }
 
 // Reports a new count of the loads at a stand, including those that are promised. If there are now

@@ -26,6 +26,8 @@ pub data Truck {
   order: Order? = none,
   // Each order comes with the next ticket, but a truck keeps its own while it stays in a queue.
   ticket: Int = 0,
+  // Its order to fetch came of a diversion, and nothing has named it since. It keeps that stand.
+  is_diverted: Bool = false,
 }
 
 pub type Fleet = Map<TruckId, Truck>
@@ -70,6 +72,13 @@ pub fn Truck.stays_in_queue(self, order: Order) -> Bool {
   }
 }
 
+// Whether a new order diverts the truck, or keeps it on the trip that it was diverted to.
+pub fn Truck.is_diverted_by(self, order: Order) -> Bool {
+  @order is some(:fetch(before))
+    and order is :fetch(after)
+    and (@is_diverted or after.stand != before.stand)
+}
+
 // Whether the truck has no driver, or is waiting for a road.
 fn Truck.is_stuck(self) -> Bool {
   @shift is none or (@order is some(:wait(wait)) and wait.reason is :no_road | :no_way_home)
@@ -105,12 +114,38 @@ fn Truck.is_delivery_blocked(self, delivery: Delivery, network: Network) -> Bool
 
 // Returns the trucks to call after news of a road. One that's waiting may now have work, or a
 // longer way home.
-pub fn trucks_to_call(trucks: Fleet, network: Network) -> List<TruckId> {
-  claim calls_enough(network, trucks, result)
+pub fn name_for_roads(edit trucks: Fleet, network: Network) -> List<TruckId> {
+  claim calls_enough(network, trucks, result) and only_frees(old trucks, trucks, result)
 
-  trucks.filter_map((id, truck) => {
-    if truck.is_blocked(network) or truck.order is some(:wait(_)) { id } else { none }
-  })
+  name_where(edit trucks, truck => truck.is_blocked(network) or truck.order is some(:wait(_)))
+}
+
+// Returns the trucks that have to be called. Each is then free to be diverted again.
+pub fn name_where(edit trucks: Fleet, must_ask: pure fn(Truck) -> Bool) -> List<TruckId> {
+  claim only_frees(old trucks, trucks, result)
+  claim every id, truck in old trucks { result.has(id) or not must_ask(truck) }
+  claim every stand: StandId { promises(trucks, stand) == promises(old trucks, stand) }
+
+  named = trucks.filter_map((id, truck) => if must_ask(truck) { id } else { none })
+  for i, id in named {
+    invariant only_frees(old trucks, trucks, named[..i])
+    invariant every stand: StandId { promises(trucks, stand) == promises(old trucks, stand) }
+
+    trucks[id].is_diverted = false
+  }
+
+  named
+}
+
+// The listed trucks may be diverted again, and nothing else has changed.
+pub spec fn only_frees(before: Fleet, after: Fleet, listed: [TruckId]) -> Bool {
+  every id: TruckId {
+    if listed.has(id) {
+      before.get(id) is some(truck) and after.get(id) == Truck { ..truck, is_diverted: false }
+    } else {
+      after.get(id) == before.get(id)
+    }
+  }
 }
 
 pub fn promised_loads(trucks: Fleet, stand: StandId) -> Size {

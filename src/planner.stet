@@ -19,7 +19,9 @@ import ./rules {
   takes_quickest_roads,
 }
 import ./traffic { Traffic }
-import ./work { can_drive_trip, has_no_work, is_possible_trip, misses_no_work, risks_no_margin }
+import ./work {
+  can_drive_trip, has_no_work, is_possible_trip, keeps_its_stand, misses_no_work, risks_no_margin,
+}
 
 // A truck at a junction, asking where to go.
 pub data Request { id: TruckId, truck: read Truck, shift: Shift, at: JunctionId, now: Moment }
@@ -38,6 +40,7 @@ type Planner {
   empty_from_mill: Ways,
 }
   claim is_in_order(@forest, @yard) and every _, truck in @trucks { has_its_stand(@forest, truck) }
+  claim has_its_stand(@forest, @request.truck)
   claim @traffic.is_view_of(@trucks, @request.id, @request.now)
   claim @from_here.is_search_of(@forest.network, @request.at, @request.truck.rig())
   claim @loaded_to_mill.is_search_of(
@@ -66,10 +69,12 @@ pub fn choose_order(
 ) -> Order {
   proved require is_in_order(forest, yard)
   proved require every _, truck in trucks { has_its_stand(forest, truck) }
+  proved require has_its_stand(forest, request.truck)
   claim request.allows(forest, policy, result)
   claim allows_for_queues(forest, trucks, request, result)
   claim misses_no_work(forest, trucks, policy, request, result)
   claim risks_no_margin(forest, trucks, policy, request, result)
+  claim keeps_its_stand(forest, trucks, policy, request, result)
   claim idles_rightly(forest, trucks, policy, request, result)
   claim goes_home_soonest(forest, trucks, request, result)
   claim keeps_way_home(forest, trucks, request, result)
@@ -102,6 +107,7 @@ fn Planner.find_work(self) -> Order fails Obstacle {
   claim if succeeds { @request.allows(@forest, @policy, result) }
   claim if succeeds { misses_no_work(@forest, @trucks, @policy, @request, result) }
   claim if succeeds { risks_no_margin(@forest, @trucks, @policy, @request, result) }
+  claim if succeeds { keeps_its_stand(@forest, @trucks, @policy, @request, result) }
   claim if succeeds { result is :fetch(_) | :deliver(_) }
   claim if succeeds {
     @request.truck.stays_in_queue(result) == keeps_place(@forest, @request, result)
@@ -157,10 +163,16 @@ spec fn Planner.is_direct(self, trip: Trip) -> Bool {
 fn Planner.best_trip(self) -> Trip fails Obstacle {
   proved require @request.truck.cargo is none
   claim if succeeds { @may_assign(result) and @is_direct(result) }
+  claim if succeeds {
+    keeps_its_stand(@forest, @trucks, @policy, @request, :fetch(result))
+  }
+
   claim if fails Obstacle(reason) { is_reason(@forest, @trucks, @policy, @request, reason) }
   claim if fails {
     every trip: Trip { not @may_assign(trip) }
   }
+
+  if @kept_trip() is some(trip) { return trip }
 
   var candidates = List<Candidate>(), furthest = Obstacle.no_wood
   for id, stand in @forest.stands {
@@ -194,6 +206,17 @@ fn Planner.best_trip(self) -> Trip fails Obstacle {
   candidates[@find_best(candidates) else fail furthest].trip
 }
 
+// The trip that the truck was diverted to, if it can still be made.
+fn Planner.kept_trip(self) -> Trip? {
+  proved require @request.truck.cargo is none
+
+  if not @request.truck.is_diverted { return none }
+  :fetch(before) = @request.truck.order else return none
+  stand = @forest.stands.get(before.stand) else panic("stands are never removed")
+  candidate = @consider(before.stand, stand) catch _ { return none }
+  candidate.trip
+}
+
 fn Planner.find_best(self, candidates: [Candidate]) -> Size? {
   proved require every it in candidates { @yard.recipe.has(it.age_class) }
   claim if result is some(index) { index < candidates.size } else { candidates.is_empty() }
@@ -219,7 +242,10 @@ fn Planner.cost(self, candidate: Candidate, queue_weight: u8) -> Duration {
 
 fn Planner.consider(self, id: StandId, stand: Harvest) -> Candidate fails Obstacle {
   proved require @request.truck.cargo is none and identical(@forest.stands.get(id), stand)
-  claim if succeeds { @may_assign(result.trip) and @is_direct(result.trip) }
+  claim if succeeds {
+    result.trip.stand == id and @may_assign(result.trip) and @is_direct(result.trip)
+  }
+
   claim if fails Obstacle(reason) {
     reason == obstacle_at(@forest, @trucks, @policy, @request, id)
   }

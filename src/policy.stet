@@ -17,7 +17,8 @@ pub data Policy {
   // With less than this in the yard, the mill is at risk of stopping. Each truck then fetches
   // whichever wood it can deliver soonest, allowing for the trucks that it would hold up.
   low_yard: Tonnes = 500,
-  // How much better another stand has to be before a truck is diverted to it.
+  // How much better another stand has to be before a truck is diverted to it. The truck then keeps
+  // that one.
   diversion_gain: Span = 15m,
   // The time that a new trip has to leave spare before the shift ends, and before each warning that
   // bars it from a road. A trip that's under way, or a delivery, may use it up, so that a small

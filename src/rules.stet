@@ -105,6 +105,12 @@ pub spec fn is_under_way(truck: Truck, stand: StandId) -> Bool {
   truck.order is some(:fetch(trip)) and trip.stand == stand
 }
 
+// The order takes the truck from one stand to another, or keeps it on a trip that came of that.
+pub spec fn stays_diverted(truck: Truck, order: Order) -> Bool {
+  :fetch(trip) = order else return false
+  if is_under_way(truck, trip.stand) { truck.is_diverted } else { truck.order is some(:fetch(_)) }
+}
+
 // The time that a trip to this stand has to leave spare, before each warning and the shift's end.
 pub spec fn margin_for(policy: Policy, truck: Truck, stand: StandId) -> Span {
   if is_under_way(truck, stand) { 0s } else { policy.shift_margin }

@@ -114,3 +114,23 @@ pub spec fn risks_no_margin(
     :go_home(_) | :go_home_by_mill(_) | :wait(_) => true
   }
 }
+
+// A truck that has been diverted keeps its new stand, while any trip there is possible.
+pub spec fn keeps_its_stand(
+  forest: Forest,
+  trucks: Fleet,
+  policy: Policy,
+  request: Request,
+  order: Order,
+) -> Bool {
+  truck = request.truck
+  if not truck.is_diverted or (order is :fetch(trip) and is_under_way(truck, trip.stand)) {
+    return true
+  }
+
+  every other: Trip {
+    if is_under_way(truck, other.stand) {
+      not is_possible_trip(forest, trucks, policy, request, other)
+    }
+  }
+}

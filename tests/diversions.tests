@@ -4,11 +4,12 @@
 //   young --2: 20, 27-- mill --11: 15, 20-- … --18: 15, 20-- mature
 
 import ../dispatcher { Dispatcher }
+import ../src/fleet { Shift }
 import ../src/forest { Stand }
 import ../src/orders { Trip }
-import ../src/roads { JunctionId, RoadId }
+import ../src/roads { JunctionId, RoadId, Warning }
 import ./reference { minute_of }
-import ./town { firm_roads, gate, mill, road, stand, start }
+import ./town { firm_roads, gate, mill, road, stand, start, town }
 import ./valley { ana, at, far, mature, stock, young }
 
 data Drive { dispatcher: Dispatcher, junction: JunctionId = mill, minute: Int = 0 }
@@ -63,4 +64,53 @@ test "a truck that's named by a breakdown is diverted once more, and then keeps 
   }
 
   expect drive.junction == JunctionId(18)
+}
+
+type News = closure | warning | breakdown | recount | new_shift | short_shift
+
+test "a diverted truck is free to change once it's named, or its order is withdrawn" {
+  var drive = Drive.diverted()
+  _ = drive.go_on()
+  edit dispatcher = drive.dispatcher
+  closes = Warning { starts: at(0), condition: :closed }
+
+  // Each of these is put right before she asks, so her trip can still be made.
+  match each(News.all) {
+    :closure => {
+      expect dispatcher.report_road(RoadId(2), :closed) == [ana]
+      expect dispatcher.report_road(RoadId(2), :open(74_000)) == []
+    }
+    :warning => {
+      expect dispatcher.report_warning(RoadId(2), closes) == [ana]
+      expect dispatcher.lift_warning(RoadId(2)) == []
+    }
+    :breakdown => {
+      expect dispatcher.report_loader(stand, 0, :down, at(60)) == [ana]
+      expect dispatcher.report_loader(stand, 0, :working, at(60)) == []
+    }
+    :recount => {
+      expect dispatcher.report_loads_left(stand, 0) == [ana]
+      expect dispatcher.report_loads_left(stand, 50) == []
+    }
+    :new_shift => dispatcher.start_shift(ana, Shift { home: town, ends: at(600) })
+    :short_shift => {
+      expect dispatcher.move_shift_end(ana, at(0)) == [ana]
+      expect dispatcher.move_shift_end(ana, at(600)) == []
+    }
+  }
+
+  expect drive.go_on().stand == far
+}
+
+test "news that doesn't name a diverted truck doesn't free it" {
+  var drive = Drive.diverted()
+  _ = drive.go_on()
+  edit dispatcher = drive.dispatcher
+  expect dispatcher.report_road(RoadId(2), :open(70_000)) == []
+  expect dispatcher.report_warning(RoadId(2), Warning { starts: at(500), condition: :closed }) == []
+  expect dispatcher.lift_warning(RoadId(2)) == []
+  expect dispatcher.report_loader(far, 0, :down_until(at(61)), at(60)) == []
+  expect dispatcher.report_loads_left(stand, 1) == []
+  expect dispatcher.move_shift_end(ana, at(700)) == []
+  expect drive.go_on().stand == stand
 }
