@@ -2,11 +2,13 @@
 //
 //   town --1: 10, 10-- mill --2: 15, 20-- halfway --3: 15, 20-- stand
 
-import ../dispatcher { Setup }
+import random
+import ../dispatcher { Dispatcher, Setup }
+import ../src/queues { Visit }
 import ../src/roads { JunctionId, RoadId }
-import ../src/fleet { Shift }
+import ../src/fleet { Shift, TruckId }
 import ./town { ask, firm_roads, gate, mill, road, stand, start, town }
-import ./valley { ana, at, bia }
+import ./valley { ana, at, bia, weights }
 
 const halfway = JunctionId(3)
 
@@ -41,5 +43,60 @@ test "the first of two trucks to be sent to the mill is still first, whichever a
   for truck in each([ana, bia], [bia, ana]) {
     expect ask(edit dispatcher, truck, halfway, 70)
       == "deliver: [2], {if truck == ana { first } else { second }}"
+  }
+}
+
+// A truck, and the turns that it was first given.
+data Member { id: TruckId, loading: Visit, unloading: Visit }
+
+fn Member.ask(self, edit dispatcher: Dispatcher, junction: JunctionId, now: Moment) {
+  match dispatcher.next_order(@id, junction, now) {
+    :fetch(trip) => expect (trip.loading, trip.delivery.unloading) == (@loading, @unloading)
+    :deliver(delivery) => expect delivery.unloading == @unloading
+    :go_home(_) | :go_home_by_mill(_) | :wait(_) => panic("its trip still fits")
+  }
+}
+
+// The junction that the truck is passing, if it's on the road.
+fn Member.passes(self, now: Moment) -> JunctionId? {
+  if now == @loading.arrives - 30m { return mill }
+  if now == @loading.ends { return gate }
+  if now == @loading.arrives - 15m or now == @loading.ends + 20m { halfway } else { none }
+}
+
+test "trucks that set out together and run on time keep their turns, however they ask on the road" (
+  seed: Int,
+) {
+  var rng = random.new(seed), setup = layout()
+  setup.stands[stand].loaders = u8(1 + rng.below(3))
+  setup.mill.cranes = u8(1 + rng.below(2))
+  var dispatcher = start(setup), ids = List.filled_by(2 + rng.below(4), n => TruckId(10 + n))
+  for id in ids {
+    dispatcher.add_truck(id, weights)
+    dispatcher.start_shift(id, Shift { home: town, ends: at(600) })
+  }
+
+  rng.shuffle(edit ids)
+  convoy = ids.map(id => {
+    :fetch(trip) = dispatcher.next_order(id, mill, at(0)) else panic("no trip")
+    Member { id, loading: trip.loading, unloading: trip.delivery.unloading }
+  })
+
+  for minute in 0..200 by 5 {
+    now = at(minute)
+    for truck in convoy {
+      if now == truck.loading.ends { _ = dispatcher.report_loaded(truck.id, stand, 70_000, now) }
+      if now == truck.loading.arrives or now == truck.loading.ends {
+        truck.ask(edit dispatcher, gate, now)
+      }
+
+      if now == truck.unloading.arrives { truck.ask(edit dispatcher, mill, now) }
+      if now == truck.unloading.ends { dispatcher.report_unloaded(truck.id, now) }
+    }
+
+    for _ in 0..8 {
+      truck = convoy[rng.below(convoy.size)]
+      if truck.passes(now) is some(junction) { truck.ask(edit dispatcher, junction, now) }
+    }
   }
 }

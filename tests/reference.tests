@@ -30,17 +30,20 @@ pub data Lorry {
   last_asked: Int = 0,
   // The stand that it was diverted to, until it has no trip there or is named.
   must_keep: StandId? = none,
+  // How many orders had been given when it was sent on its trip, which settles ties on the road.
+  sent_after: Int? = none,
 }
 
 pub data Reference {
   world: Setup,
   policy: Policy,
   machines: Map<Stop, List<Machine>>,
-  // In the order that they were booked, which settles ties.
+  // In the order that they were booked, which settles ties at a gate.
   lorries: List<Lorry>,
   yard: Map<AgeClass, Int> = Map(),
   warnings: Map<RoadId, Warning> = Map(),
   now: Int = 0,
+  orders_given: Int = 0,
 }
 
 // The minutes of one stop. The truck `reaches` it now if it's already in the queue.
@@ -69,6 +72,7 @@ pub fn Lorry.withdraw(edit self) {
   @order = none
   @bookings = []
   @must_keep = none
+  @sent_after = none
 }
 
 fn is_too_weak(condition: Condition, gross: Int) -> Bool {
@@ -122,8 +126,13 @@ fn Reference.usable_from(self, stop: Stop) -> List<Int> {
   })
 }
 
+// Sorts a line. Trucks at the gate that tie are left as they're listed.
+pub fn Reference.rank(self, is_there: Bool, minute: Int, sent_after: Int?) -> (Bool, Int, Int) {
+  (not is_there, minute, if is_there { 0 } else { sent_after else @orders_given })
+}
+
 // A truck is in line from `minute`, and is known not to have started before `waiting_at`.
-data Arrival { is_asking: Bool, is_there: Bool, minute: Int, waiting_at: Int }
+data Arrival { is_asking: Bool, is_there: Bool, minute: Int, waiting_at: Int, sent_after: Int? }
 
 // Returns the minute when each truck in the line starts to be served.
 fn Reference.watch(self, stop: Stop, takes: Int, line: [Arrival]) -> List<Int> {
@@ -155,7 +164,14 @@ fn Reference.turn(
   held = lorry.bookings.find_where(held => held.stop == stop and held.is_there and is_there)
   arrives = if held is some(i) { lorry.bookings[i].arrives } else { reaches }
 
-  asking = Arrival { is_asking: true, is_there, minute: arrives, waiting_at: max(arrives, @now) }
+  asking = Arrival {
+    is_asking: true,
+    is_there,
+    minute: arrives,
+    waiting_at: max(arrives, @now),
+    sent_after: lorry.sent_after,
+  }
+
   var line = List<Arrival>()
   for other in @lorries {
     if other.id == lorry.id {
@@ -163,12 +179,18 @@ fn Reference.turn(
     } else if other.bookings.first_where(booking => booking.stop == stop) is some(booking) {
       minute = if booking.is_there { booking.arrives } else { max(booking.arrives, @now) }
       waiting_at = if booking.is_there { other.last_asked } else { minute }
-      line.push(Arrival { is_asking: false, is_there: booking.is_there, minute, waiting_at })
+      line.push(Arrival {
+        is_asking: false,
+        is_there: booking.is_there,
+        minute,
+        waiting_at,
+        sent_after: other.sent_after,
+      })
     }
   }
 
   if held is none { line.push(asking) }
-  line.sort_by(arrival => (not arrival.is_there, arrival.minute))
+  line.sort_by(arrival => @rank(arrival.is_there, arrival.minute, arrival.sent_after))
 
   all_starts = @watch(stop, takes, line)
   starts = all_starts[line.find_where(arrival => arrival.is_asking) else panic("it's in line")]
@@ -230,7 +252,7 @@ pub fn Reference.options(self, lorry: Lorry, here: JunctionId) -> (List<Plan>, L
         if lorry.stand() == id {
           @safest(lorry, spare => @trip(lorry, here, id, spare))
         } else {
-          @trip(lorry, here, id, minutes(@policy.shift_margin))
+          @trip(Lorry { ..lorry, sent_after: none }, here, id, minutes(@policy.shift_margin))
         }
       ) catch obstacle {
         obstacles.push(obstacle)

@@ -250,6 +250,13 @@ fn Day.ask(edit self, i: Int, here: JunctionId) {
     }
   }
 
+  if next.bookings.is_empty() {
+    next.sent_after = none
+  } else if lorry.sent_after is none or next.stand() != lorry.stand() {
+    next.sent_after = @model.orders_given
+  }
+
+  @model.orders_given += 1
   if next.bookings.first() is some(first) and first.is_there and lorry.bookings.first() == first {
     @model.lorries[i] = next
     @seen.add(
@@ -299,7 +306,9 @@ fn Day.free_a_machine(edit self, stop: Stop, dated: Int) {
 fn Day.recount(edit self, stand: StandId, loads: u32) -> List<TruckId> {
   @model.world.stands[stand].loads_left = loads
   var line = @model.lorries.filter(lorry => lorry.stand() == stand)
-  line.sort_by(lorry => (not lorry.bookings[0].is_there, lorry.bookings[0].arrives))
+  line.sort_by(
+    lorry => @model.rank(lorry.bookings[0].is_there, lorry.bookings[0].arrives, lorry.sent_after)
+  )
   losers = line.reversed().first_items(max(line.size - loads, 0)).map(lorry => lorry.id)
   for edit lorry in @model.lorries {
     if losers.has(lorry.id) { lorry.withdraw() }
@@ -325,6 +334,7 @@ fn Day.load_or_unload(edit self, i: Int, any_stand_id: StandId) {
   stand = @model.world.stands[id]
   gross = u32(Int(lorry.weights.full) + pick(edit @rng, [0, 0, 1, -20_000]))
   @model.lorries[i].load = (stand.age_class, Int(gross) - lorry.weights.empty)
+  @model.lorries[i].sent_after = lorry.sent_after
   @free_a_machine(:stand(id), dated)
   losers = @recount(id, u32(max(Int(stand.loads_left) - 1, 0)))
   expect @dispatcher.report_loaded(lorry.id, id, gross, at(dated)) == losers
