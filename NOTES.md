@@ -2,6 +2,7 @@
 
 ## Open questions
 - **How long is a diverted truck free to change, once it has been named?** The ticket doesn't say. As built, it's free until it's next diverted, even if it asks and keeps its stand meanwhile. So each naming allows one more diversion. Should the freedom end with the truck's next request?
+- **When is a truck "sent" to the mill, for a tie on the road?** As built, it's when it was sent to its stand, since that order already gives it a turn at the mill. Otherwise a leader would drop behind its followers on being loaded. So if two trucks are loaded before either asks, the one that set out first is ahead, even if it asks second. Should the first to ask for its delivery be ahead instead?
 
 ## Rules that must always hold
 1. A truck is never sent along a road known to be closed, or too weak for its load.
@@ -24,6 +25,7 @@
 - Roads run both ways, and a truck can turn around at any junction.
 - A trip is planned for the truck's full weight. Once it's loaded, its reported weight is used.
 - Trucks are served in the order that they arrive, and a truck that asks again from a queue keeps its place, also when a delivery becomes a way home by the mill, or the reverse. Of those that join a queue at the same moment, the one that asked first is ahead.
+- Of trucks on the road that are due at a queue at the same moment, the one that was sent first is ahead, and is the last to lose its promise. A truck is sent anew when it's diverted, is loaded at a stand that it wasn't sent to, or gets work after a wait, a way straight home or a withdrawn order.
 - A truck that asks from a queue hasn't been started on, so every later order allows it a machine's full time from then.
 - Only trucks with orders count in a queue, so one that has just been loaded isn't expected at the mill until it asks.
 - A truck that's overdue is expected at any moment, but after every truck that's at the gate. It keeps its promised load until it asks again, is loaded, or its shift is started afresh, ended, or cut too short for the trip.

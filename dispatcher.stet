@@ -15,8 +15,8 @@ import ./src/mix { Recipe, Tonnes, Yard }
 import ./src/orders { Order }
 import ./src/planner { Request, choose_order }
 import ./src/policy { Policy }
-import ./src/predictions { allows_for_queues, keeps_place }
-import ./src/queues { LoaderStatus }
+import ./src/predictions { allows_for_queues, keeps_place, next_road_ticket, ticket_for }
+import ./src/queues { LoaderStatus, no_ticket }
 import ./src/roads { Condition, JunctionId, Kilograms, Network, Road, RoadId, Warning }
 import ./src/rules {
   are_last_in_line, calls_enough, is_home_in_time, is_idle, is_on_map, is_sound_order, keeps_others,
@@ -76,6 +76,11 @@ pub type Dispatcher {
     if fails { identical(self, old self) }
   }
   claim every _, truck in @trucks { is_home_in_time(truck) and truck.ticket <= @last_ticket }
+  // A truck that's sent later loses a tie on the road to every one that was sent before.
+  claim every _, truck in @trucks {
+    truck.road_ticket <= @last_ticket
+      or (truck.road_ticket == no_ticket and truck.order is none | some(:go_home(_) | :wait(_)))
+  }
   claim every method except [add_stand, report_loaded, report_loads_left] {
     every stand: StandId { loads_at(@forest, stand) == loads_at(old @forest, stand) }
   }
@@ -214,6 +219,7 @@ export fn Dispatcher.start_shift(edit self, id: TruckId, shift: Shift) fails Pro
   edit truck = @trucks.get(id) else fail :unknown_truck(id)
   truck.shift = shift
   truck.order = none
+  truck.road_ticket = no_ticket
 }
 
 // Moves the end of a truck's shift, later or earlier. It keeps its order, its promised load and its
@@ -283,6 +289,7 @@ export fn Dispatcher.next_order(edit self, id: TruckId, at: JunctionId, now: Mom
   claim if succeeds and (old @trucks).get(id) is some(before) and before.shift is some(on_duty) {
     asked = Request { id, truck: before, shift: on_duty, at, now }
     new_ticket = if keeps_place(@forest, asked, result) { before.ticket } else { @last_ticket }
+    road_ticket = next_road_ticket(before, result, @last_ticket)
     is_diverted = stays_diverted(before, result)
     is_sound_order(@forest, before, on_duty, result, at, now)
       and takes_quickest_roads(@forest, @policy, before, on_duty, result, at)
@@ -293,7 +300,8 @@ export fn Dispatcher.next_order(edit self, id: TruckId, at: JunctionId, now: Mom
       and idles_rightly(@forest, old @trucks, @policy, asked, result)
       and goes_home_soonest(@forest, old @trucks, asked, result)
       and keeps_way_home(@forest, old @trucks, asked, result)
-      and @trucks.get(id) == Truck { ..before, order: result, ticket: new_ticket, is_diverted }
+      and @trucks.get(id)
+        == Truck { ..before, order: result, ticket: new_ticket, road_ticket, is_diverted }
   }
 
   claim if succeeds { @last_ticket > old @last_ticket }
@@ -306,7 +314,15 @@ export fn Dispatcher.next_order(edit self, id: TruckId, at: JunctionId, now: Mom
   order = choose_order(@forest, @trucks, @yard, @policy, Request { id, truck, shift, at, now })
   @last_ticket += 1
   ticket = if truck.stays_in_queue(order) { truck.ticket } else { @last_ticket }
-  @trucks[id] = Truck { ..truck, order, ticket, is_diverted: truck.is_diverted_by(order) }
+  road_ticket = truck.road_ticket_after(order, @last_ticket)
+  @trucks[id] = Truck {
+    ..truck,
+    order,
+    ticket,
+    road_ticket,
+    is_diverted: truck.is_diverted_by(order),
+  }
+
   order
 }
 
@@ -332,6 +348,10 @@ export fn Dispatcher.report_loaded(
 
   claim if succeeds {
     @trucks.get(id)?.cargo?.age_class == @forest.stands.get(from)?.age_class
+  }
+
+  claim if succeeds and (old @trucks).get(id) is some(before) {
+    @trucks.get(id)?.road_ticket == ticket_for(before, from)
   }
 
   claim if succeeds {
@@ -363,7 +383,8 @@ export fn Dispatcher.report_loaded(
   if truck.cargo is not none { fail :already_loaded(id) }
   if gross <= truck.weights.empty { fail :too_light(id) }
 
-  @trucks[id] = Truck { ..truck, cargo: Cargo { age_class: stand.age_class, gross }, order: none }
+  cargo = Cargo { age_class: stand.age_class, gross }
+  @trucks[id] = Truck { ..truck, cargo, order: none, road_ticket: truck.road_ticket_by(from) }
   stand.site.station.finish_truck(now)
 
   // A stand's count is an estimate, so a truck may be loaded where none was thought to be left.

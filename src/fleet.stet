@@ -3,7 +3,7 @@
 import ./facts { has_its_stand }
 import ./forest { AgeClass, Forest, StandId }
 import ./orders { Delivery, Order }
-import ./queues { Place }
+import ./queues { Place, no_ticket }
 import ./roads { JunctionId, Kilograms, Network, Rig }
 import ./rules { are_last_in_line, calls_enough, promises, rank_at }
 
@@ -26,6 +26,9 @@ pub data Truck {
   order: Order? = none,
   // Each order comes with the next ticket, but a truck keeps its own while it stays in a queue.
   ticket: Int = 0,
+  // The ticket of the order that sent it on its trip, which it keeps as far as the mill. This one
+  // settles ties on the road.
+  road_ticket: Int = no_ticket,
   // Its order to fetch came of a diversion, and nothing has named it since. It keeps that stand.
   is_diverted: Bool = false,
 }
@@ -46,6 +49,22 @@ pub fn Truck.rig(self) -> Rig {
 // A promise is nothing more than an order to fetch, so replacing the order frees the load.
 pub fn Truck.is_bound_for(self, stand: StandId) -> Bool {
   @order is some(:fetch(trip)) and trip.stand == stand
+}
+
+// The road ticket that the truck holds for a trip by this stand.
+pub fn Truck.road_ticket_by(self, stand: StandId) -> Int {
+  if @is_bound_for(stand) { @road_ticket } else { no_ticket }
+}
+
+// The truck's road ticket after an order that comes with the ticket `next`.
+pub fn Truck.road_ticket_after(self, order: Order, next: Int) -> Int {
+  held = match order {
+    :fetch(trip) => @road_ticket_by(trip.stand)
+    :deliver(_) | :go_home_by_mill(_) => @road_ticket
+    :go_home(_) | :wait(_) => return no_ticket
+  }
+
+  if held == no_ticket { next } else { held }
 }
 
 // The truck's place, if it has joined the queue at this stand.
@@ -209,7 +228,9 @@ fn last_in_line(trucks: Fleet, stand: StandId) -> TruckId? {
     :fetch(trip) = truck.order else continue
     if trip.stand != stand { continue }
 
-    rank = (not trip.to_stand.legs.is_empty(), trip.loading.arrives, truck.ticket)
+    is_on_road = not trip.to_stand.legs.is_empty()
+    rank =
+      (is_on_road, trip.loading.arrives, if is_on_road { truck.road_ticket } else { truck.ticket })
     if last is some((_, latest)) and latest > rank { continue }
     last = (id, rank)
   }

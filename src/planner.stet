@@ -130,7 +130,12 @@ fn Planner.deliver_in_time(self, margin: Span) -> Delivery fails Obstacle {
 // How the load that's on board would be delivered.
 fn Planner.plan_from_here(self, margin: Span) -> Delivery fails Obstacle {
   at_gate = @request.truck.place_at_mill() else Place.joining(@request.now)
-  @plan_delivery(@request.at, Departure { leaves: @request.now, margin }, at_gate)
+  @plan_delivery(
+    @request.at,
+    Departure { leaves: @request.now, margin },
+    at_gate,
+    @request.truck.road_ticket,
+  )
 }
 
 // A trip that keeps every rule. `queueing` is this truck's wait at the stand and the waits that it
@@ -299,12 +304,14 @@ fn Planner.plan_trip(self, id: StandId, stand: Harvest, margin: Span) -> Candida
   is_under_way = @request.truck.is_bound_for(id)
   to_stand =
     @from_here.route_to(stand.site.junction, Departure { leaves: now, margin }) else fail :no_road
-  place = place_after(to_stand, @request.truck.place_at_stand(id) else Place.joining(now))
+  ticket = @request.truck.road_ticket_by(id)
+  place = place_after(to_stand, @request.truck.place_at_stand(id) else Place.joining(now), ticket)
   forecast = stand.site.station.forecast(@traffic.at_stand(id), place, now)
   loading = forecast.visit
   proof later_is_no_sooner(stand.site.station, @traffic.at_stand(id), place, now)
 
-  delivery = @plan_delivery(stand.site.junction, Departure { leaves: loading.ends, margin }, none)
+  delivery =
+    @plan_delivery(stand.site.junction, Departure { leaves: loading.ends, margin }, none, ticket)
   spare = if is_under_way { 0s } else { @policy.shift_margin }
   if delivery.to_home.arrives + spare > @request.shift.ends { fail :no_time }
 
@@ -320,18 +327,23 @@ fn Planner.plan_trip(self, id: StandId, stand: Harvest, margin: Span) -> Candida
   }
 }
 
-// `at_gate` is the place that the truck has if it's there already.
-fn place_after(route: Route, at_gate: Place?) -> Place {
+// `at_gate` is the place that the truck has if it's there already, and `ticket` is its road ticket.
+fn place_after(route: Route, at_gate: Place?, ticket: Int) -> Place {
   if route.legs.is_empty() and at_gate is some(place) {
     place
   } else {
-    Place.newcomer(route.arrives)
+    Place.on_road(route.arrives, ticket)
   }
 }
 
 // Plans the way home by the mill, whether or not the shift has time for it.
-fn Planner.plan_delivery(self, from: JunctionId, departure: Departure, at_gate: Place?) -> Delivery
-    fails Obstacle {
+fn Planner.plan_delivery(
+  self,
+  from: JunctionId,
+  departure: Departure,
+  at_gate: Place?,
+  ticket: Int,
+) -> Delivery fails Obstacle {
   spec leaves = departure.leaves
   spec margin = departure.margin
   proved require at_gate is none or leaves == @request.now
@@ -346,6 +358,7 @@ fn Planner.plan_delivery(self, from: JunctionId, departure: Departure, at_gate: 
       @trucks,
       @request,
       if from == @forest.mill.junction { at_gate } else { none },
+      ticket,
       result,
     )
   }
@@ -365,6 +378,7 @@ fn Planner.plan_delivery(self, from: JunctionId, departure: Departure, at_gate: 
           @trucks,
           @request,
           if from == @forest.mill.junction { at_gate } else { none },
+          ticket,
           other,
         ) {
       succeeds and result.to_home.arrives <= other.to_home.arrives
@@ -372,7 +386,7 @@ fn Planner.plan_delivery(self, from: JunctionId, departure: Departure, at_gate: 
   }
 
   to_mill = @loaded_to_mill.route_from(from, departure) else fail :no_road
-  place = place_after(to_mill, at_gate)
+  place = place_after(to_mill, at_gate, ticket)
   unloading = @forest.mill.station.forecast(@traffic.at_mill, place, @request.now).visit
   proof later_is_no_sooner(@forest.mill.station, @traffic.at_mill, place, @request.now)
   to_home = @empty_from_mill.route_to(@request.shift.home, Departure {

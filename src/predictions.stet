@@ -5,8 +5,9 @@ import ./fleet { Fleet, Truck, TruckId }
 import ./forest { Forest, Site, StandId }
 import ./orders { Delivery, Order, Trip }
 import ./planner { Request }
-import ./queues { Arrival, Machine, Place, Station, Visit }
+import ./queues { Arrival, Machine, Place, Station, Visit, no_ticket }
 import ./roads { JunctionId, Route, Span }
+import ./rules { is_under_way }
 
 // When a machine can next be counted on, if it can.
 pub spec fn usable_from(machine: Machine, now: Moment) -> Moment? {
@@ -62,7 +63,10 @@ pub spec fn turn(station: Station, line: [Arrival], place: Place, now: Moment) -
 // A truck that isn't there yet can't have arrived before now.
 spec fn on_its_way(truck: Truck, visit: Visit, now: Moment) -> Arrival {
   arrives = if visit.arrives > now { visit.arrives } else { now }
-  Arrival { place: Place { is_on_road: true, arrives, ticket: truck.ticket }, not_before: arrives }
+  Arrival {
+    place: Place { is_on_road: true, arrives, ticket: truck.road_ticket },
+    not_before: arrives,
+  }
 }
 
 // A route with no legs ends when the truck asked for it, and no machine had started on it then.
@@ -122,15 +126,21 @@ pub spec fn line_at_mill(trucks: Fleet, asking: TruckId, now: Moment) -> [Arriva
   others_at_mill(trucks.entry_list(), asking, now).sorted()
 }
 
-// A truck that isn't at the gate is behind all that are, and all that arrive no later.
-pub spec fn place_for(at_gate: Place?, arrives: Moment) -> Place {
-  at_gate else Place { is_on_road: true, arrives, ticket: Int.max_value() }
+// A truck that isn't at the gate is behind all that are, all that arrive sooner, and those that
+// arrive with it but have a lower ticket.
+pub spec fn place_for(at_gate: Place?, arrives: Moment, ticket: Int) -> Place {
+  at_gate else Place { is_on_road: true, arrives, ticket }
+}
+
+// A trip that's under way keeps its ticket, and a new one has none yet.
+pub spec fn ticket_for(truck: Truck, stand: StandId) -> Int {
+  if is_under_way(truck, stand) { truck.road_ticket } else { no_ticket }
 }
 
 // A truck at the gate keeps the place that it holds, or else joins the back of the queue.
 spec fn place_at(request: Request, gate: JunctionId, held: Place?) -> Place? {
   if request.at != gate { return none }
-  held else Place { is_on_road: false, arrives: request.now, ticket: Int.max_value() }
+  held else Place { is_on_road: false, arrives: request.now, ticket: no_ticket }
 }
 
 spec fn held_at_stand(request: Request, stand: StandId, gate: JunctionId) -> Place? {
@@ -166,10 +176,11 @@ pub spec fn queues_at_mill(
   trucks: Fleet,
   request: Request,
   at_gate: Place?,
+  ticket: Int,
   delivery: Delivery,
 ) -> Bool {
   line = line_at_mill(trucks, request.id, request.now)
-  place = place_for(at_gate, delivery.to_mill.arrives)
+  place = place_for(at_gate, delivery.to_mill.arrives, ticket)
   is_turn(forest.mill.station, line, place, delivery.unloading, request.now)
 }
 
@@ -177,7 +188,8 @@ pub spec fn queues_at_stand(forest: Forest, trucks: Fleet, request: Request, tri
   stand = forest.stands.get(trip.stand) else return false
   line = line_at_stand(trucks, request.id, trip.stand, request.now)
   held = held_at_stand(request, trip.stand, stand.site.junction)
-  place = place_for(place_at(request, stand.site.junction, held), trip.to_stand.arrives)
+  at_gate = place_at(request, stand.site.junction, held)
+  place = place_for(at_gate, trip.to_stand.arrives, ticket_for(request.truck, trip.stand))
   is_turn(stand.site.station, line, place, trip.loading, request.now)
 }
 
@@ -190,9 +202,22 @@ pub spec fn allows_for_queues(
 ) -> Bool {
   match order {
     :fetch(trip) => queues_at_stand(forest, trucks, request, trip)
-      and queues_at_mill(forest, trucks, request, none, trip.delivery)
-    :deliver(delivery) | :go_home_by_mill(delivery) =>
-      queues_at_mill(forest, trucks, request, at_mill_gate(forest, request), delivery)
+      and queues_at_mill(
+        forest,
+        trucks,
+        request,
+        none,
+        ticket_for(request.truck, trip.stand),
+        trip.delivery,
+      )
+    :deliver(delivery) | :go_home_by_mill(delivery) => queues_at_mill(
+      forest,
+      trucks,
+      request,
+      at_mill_gate(forest, request),
+      request.truck.road_ticket,
+      delivery,
+    )
     :go_home(_) | :wait(_) => true
   }
 }
@@ -204,5 +229,15 @@ pub spec fn keeps_place(forest: Forest, request: Request, order: Order) -> Bool 
       and held_at_stand(request, trip.stand, stand.site.junction) is not none
     :deliver(_) | :go_home_by_mill(_) => held_at_mill(request, forest.mill.junction) is not none
     :go_home(_) | :wait(_) => false
+  }
+}
+
+// A truck that carries on to the same stops keeps its road ticket, and one that sets out gets
+// `next`.
+pub spec fn next_road_ticket(truck: Truck, order: Order, next: Int) -> Int {
+  match order {
+    :fetch(trip) => if is_under_way(truck, trip.stand) { truck.road_ticket } else { next }
+    :deliver(_) | :go_home_by_mill(_) => min(truck.road_ticket, next)
+    :go_home(_) | :wait(_) => no_ticket
   }
 }

@@ -20,13 +20,17 @@ pub data Place { is_on_road: Bool, arrives: Moment, ticket: Int }
 
 Place is Ordered
 
-// The place of a truck that's setting out. It has no ticket yet, and so loses any tie.
-pub fn Place.newcomer(arrives: Moment) -> Place {
-  Place { is_on_road: true, arrives, ticket: Int.max_value() }
+// A truck that hasn't been given a ticket yet loses any tie.
+pub const no_ticket = Int.max_value()
+
+pub fn Place.on_road(arrives: Moment, ticket: Int) -> Place {
+  Place { is_on_road: true, arrives, ticket }
 }
 
 // The place of a truck that has just reached the gate.
-pub fn Place.joining(now: Moment) -> Place { Place { ..Place.newcomer(now), is_on_road: false } }
+pub fn Place.joining(now: Moment) -> Place {
+  Place { is_on_road: false, arrives: now, ticket: no_ticket }
+}
 
 // A truck in a station's line. Its turn doesn't start until `not_before`, which is when it's
 // expected or, once it's there, when it last asked from the queue.

@@ -7,7 +7,7 @@ fn arrival(minute: Int) -> Arrival { Arrival { place: place(minute), not_before:
 // Returns the minute when a truck's turn would start.
 fn Station.turn(self, others: [Int], arrives: Int, now: Int = 0) -> Int? {
   if not @can_serve(at(now)) { return none }
-  forecast = @forecast(others.map(arrival), Place.newcomer(at(arrives)), at(now))
+  forecast = @forecast(others.map(arrival), Place.on_road(at(arrives), no_ticket), at(now))
   (forecast.visit.starts - at(0)) / 1m
 }
 

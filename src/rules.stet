@@ -292,11 +292,9 @@ pub spec fn keeps_others(before: Fleet, after: Fleet, id: TruckId) -> Bool {
 // road.
 pub spec fn rank_at(truck: Truck, stand: StandId) -> (Bool, Moment, Int)? {
   :fetch(trip) = truck.order else return none
-  if trip.stand == stand {
-    (trip.to_stand.legs.size > 0, trip.loading.arrives, truck.ticket)
-  } else {
-    none
-  }
+  if trip.stand != stand { return none }
+  if trip.to_stand.legs.size > 0 { return (true, trip.loading.arrives, truck.road_ticket) }
+  (false, trip.loading.arrives, truck.ticket)
 }
 
 // Each listed truck had a promise at the stand, and none that was behind it has kept one.

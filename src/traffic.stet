@@ -64,5 +64,5 @@ fn arrival(truck: Truck, route: Route, visit: Visit, now: Moment) -> Arrival {
 // A truck that's overdue isn't in the queue until it says so, but it may turn up at any moment.
 fn on_the_way(truck: Truck, visit: Visit, now: Moment) -> Arrival {
   arrives = max(visit.arrives, now)
-  Arrival { place: Place { is_on_road: true, arrives, ticket: truck.ticket }, not_before: arrives }
+  Arrival { place: Place.on_road(arrives, truck.road_ticket), not_before: arrives }
 }

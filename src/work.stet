@@ -6,7 +6,7 @@ import ./forest { Forest, StandId }
 import ./orders { Delivery, Order, Trip }
 import ./planner { Request }
 import ./policy { Policy }
-import ./predictions { at_mill_gate, queues_at_mill, queues_at_stand }
+import ./predictions { at_mill_gate, queues_at_mill, queues_at_stand, ticket_for }
 import ./roads { Span }
 import ./rules {
   is_safe_delivery, is_safe_trip, is_under_way, is_way_by_mill, is_way_by_stand, loads_at,
@@ -29,7 +29,14 @@ pub spec fn can_drive_trip(
   Request { truck, shift, at, now, .. } = request
   is_way_by_stand(forest, truck, shift, trip, at, now, margin)
     and queues_at_stand(forest, trucks, request, trip)
-    and queues_at_mill(forest, trucks, request, none, trip.delivery)
+    and queues_at_mill(
+      forest,
+      trucks,
+      request,
+      none,
+      ticket_for(request.truck, trip.stand),
+      trip.delivery,
+    )
 }
 
 // The same for the load that's on board, which needs no margin.
@@ -40,7 +47,14 @@ pub spec fn can_drive_delivery(
   delivery: Delivery,
 ) -> Bool {
   is_way_by_mill(forest, request.truck, request.shift, delivery, request.at, request.now, 0s)
-    and queues_at_mill(forest, trucks, request, at_mill_gate(forest, request), delivery)
+    and queues_at_mill(
+      forest,
+      trucks,
+      request,
+      at_mill_gate(forest, request),
+      request.truck.road_ticket,
+      delivery,
+    )
 }
 
 // A trip that keeps every rule. If it's new, it leaves the margin to spare in the shift too.

@@ -46,6 +46,26 @@ test "the first of two trucks to be sent to the mill is still first, whichever a
   }
 }
 
+test "a truck at the gate comes before one that was sent first and is due at the same moment" {
+  var dispatcher = start(layout())
+  for truck in [ana, bia] { _ = ask(edit dispatcher, truck, mill, 0) }
+  expect ask(edit dispatcher, bia, gate, 30).starts_with("fetch: [], load 30-50")
+  expect ask(edit dispatcher, ana, gate, 30).starts_with("fetch: [], load 50-70")
+}
+
+test "a leader that runs late is set against the time that its follower last gave" {
+  var dispatcher = start(layout())
+  for minute, truck in [ana, bia] { _ = ask(edit dispatcher, truck, mill, minute) }
+  (minute, turn) = each((16, "31-51"), (17, "51-71"))
+  expect ask(edit dispatcher, ana, halfway, minute).starts_with("fetch: [3], load {turn}")
+}
+
+test "the truck that was sent last loses its promise, whichever asked last" {
+  var dispatcher = start(layout())
+  for truck in [ana, bia, ana] { _ = ask(edit dispatcher, truck, mill, 0) }
+  expect dispatcher.report_loads_left(stand, 1) == [bia]
+}
+
 // A truck, and the turns that it was first given.
 data Member { id: TruckId, loading: Visit, unloading: Visit }
 
