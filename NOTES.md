@@ -43,5 +43,5 @@
 - A barred truck has to be at the road's far end by the warning's time. A new trip also needs the shift margin to spare there, on every stretch. A trip under way or a delivery keeps that margin if all of its stretches can, within the shift, and otherwise keeps none. A way home needs none.
 - Each stretch takes the quickest roads that keep the warnings, with its order's margin. If none do, the reason is `no_road` or `no_way_home`, even if only a new trip's margin is lacking. If those that do are too slow for the shift, it's `no_time`. A trip under way is compared with other stands by the roads that it would take.
 - A warning, a lifting and a road report name the same trucks: those that are waiting, and those whose orders can't be driven at their expected times, with no margin. Their orders and promises stand until they ask.
-- A shift's end may be moved to any time, any number of times, if the truck has a driver. The truck keeps its order, its promised load and its place in any queue, unless rule 3 forbids it. Then a fetch loses its load and place at once. A trip under way doesn't need the margin again.
+- A shift's end may be moved to any time, any number of times, if the truck has a driver. The truck keeps its order, its promised load and its place in any queue, unless rule 3 forbids it. Then a fetch loses its load and place at once. A trip under way doesn't need the margin before the new end.
 - Moving the end names that truck if it's waiting or has been sent home, straight or by the mill, whichever way the end moves, and even if it stays the same.

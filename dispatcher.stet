@@ -213,6 +213,7 @@ export fn Dispatcher.start_shift(edit self, id: TruckId, shift: Shift) fails Pro
     @trucks.get(id)?.shift == shift and @trucks.get(id)?.order is none
   }
 
+  claim if succeeds { @trucks.get(id)?.road_ticket == no_ticket }
   claim keeps_others(old @trucks, @trucks, id)
 
   check_junction(@forest.network, shift.home)
