@@ -1,9 +1,5 @@
 # Notes
 
-## Open questions
-- **How long is a diverted truck free to change, once it has been named?** The ticket doesn't say. As built, it's free until it's next diverted, even if it asks and keeps its stand meanwhile. So each naming allows one more diversion. Should the freedom end with the truck's next request?
-- **When is a truck "sent" to the mill, for a tie on the road?** As built, it's when it was sent to its stand, since that order already gives it a turn at the mill. Otherwise a leader would drop behind its followers on being loaded. So if two trucks are loaded before either asks, the one that set out first is ahead, even if it asks second. Should the first to ask for its delivery be ahead instead?
-
 ## Rules that must always hold
 1. A truck is never sent along a road known to be closed, or too weak for its load.
 2. The loads promised from a stand never exceed those left there.
@@ -25,7 +21,7 @@
 - Roads run both ways, and a truck can turn around at any junction.
 - A trip is planned for the truck's full weight. Once it's loaded, its reported weight is used.
 - Trucks are served in the order that they arrive, and a truck that asks again from a queue keeps its place, also when a delivery becomes a way home by the mill, or the reverse. Of those that join a queue at the same moment, the one that asked first is ahead.
-- Of trucks on the road that are due at a queue at the same moment, the one that was sent first is ahead, and is the last to lose its promise. A truck is sent anew when it's diverted, is loaded at a stand that it wasn't sent to, or gets work after a wait, a way straight home or a withdrawn order.
+- Of trucks on the road that are due at a queue at the same moment, the one that was sent first is ahead, and is the last to lose its promise. An order to fetch sends a truck to the mill too, so of two that are loaded before either asks, the one that set out first is ahead, even if it asks second. A truck is sent anew when it's diverted, is loaded at a stand that it wasn't sent to, or gets work after a wait, a way straight home or a withdrawn order.
 - A truck that asks from a queue hasn't been started on, so every later order allows it a machine's full time from then.
 - Only trucks with orders count in a queue, so one that has just been loaded isn't expected at the mill until it asks.
 - A truck that's overdue is expected at any moment, but after every truck that's at the gate. It keeps its promised load until it asks again, is loaded, or its shift is started afresh, ended, or cut too short for the trip.
@@ -34,7 +30,7 @@
 - A loading is accepted even if the truck wasn't sent there, or the stand was thought empty. Its count then stays at 0.
 - Of trips for ages that are running out, a truck gets the one whose cost is furthest within what its age is worth. If none is within that, the handicaps decide.
 - A stuck load counts toward the mix again once its truck has a driver and isn't waiting with `no_road` or `no_way_home`. So it counts after a new shift starts, until the truck asks, and while it's being driven home.
-- Any change from one stand straight to another is a diversion, even if the first trip had become impossible. A trip that follows a wait, a way home or a withdrawn order isn't one.
+- Any change from one stand straight to another is a diversion, even if the first trip had become impossible. A trip that follows a wait, a way home or a withdrawn order isn't one. A diverted truck that's named stays free until it's next diverted, even if it asks and keeps its stand meanwhile.
 - An unloading adds to the yard's stock until the next yard report replaces it. Trucks are sent however full the yard is.
 - A truck with no trip waits where it is. It goes home at once if time is what it lacks, and otherwise at the last moment. That's when one more wait would leave it no way home within the shift that clears each warning with the margin to spare.
 - A loading or an unloading frees the working machine with the earliest last report. So of several machines, one whose report is dated tomorrow counts until then as having only just come free.
