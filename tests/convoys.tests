@@ -4,16 +4,16 @@
 
 import random
 import ../dispatcher { Dispatcher, Setup }
+import ../src/fleet { TruckId }
 import ../src/queues { Visit }
 import ../src/roads { JunctionId, RoadId }
-import ../src/fleet { Shift, TruckId }
-import ./town { ask, firm_roads, gate, mill, road, stand, start, town }
-import ./valley { ana, at, bia, weights }
+import ./helpers/common { ana, ask, at, bia, mill, put_on_shift, road, shift_until, start }
+import ./helpers/town_map { gate, stand, town_map }
 
 const halfway = JunctionId(3)
 
 fn layout() -> Setup {
-  var setup = firm_roads()
+  var setup = town_map()
   setup.roads[RoadId(2)] = road(mill, halfway, 15, 20)
   setup.roads[RoadId(3)] = road(halfway, gate, 15, 20)
   setup
@@ -23,7 +23,7 @@ test "the first of two trucks to be sent to a stand is still first when they ask
   first = "load 30-50, [3, 2], unload 90-100, [1], home at 110"
   second = "load 50-70, [3, 2], unload 110-120, [1], home at 130"
   var dispatcher = start(layout())
-  dispatcher.start_shift(ana, Shift { home: town, ends: at(125) })
+  dispatcher.start_shift(ana, shift_until(125))
   expect ask(edit dispatcher, ana, mill, 0) == "fetch: [2, 3], {first}"
   expect ask(edit dispatcher, bia, mill, 0) == "fetch: [2, 3], {second}"
 
@@ -91,10 +91,7 @@ test "trucks that set out together and run on time keep their turns, however the
   setup.stands[stand].loaders = u8(1 + rng.below(3))
   setup.mill.cranes = u8(1 + rng.below(2))
   var dispatcher = start(setup), ids = List.filled_by(2 + rng.below(4), n => TruckId(10 + n))
-  for id in ids {
-    dispatcher.add_truck(id, weights)
-    dispatcher.start_shift(id, Shift { home: town, ends: at(600) })
-  }
+  for id in ids { put_on_shift(edit dispatcher, id) }
 
   rng.shuffle(edit ids)
   convoy = ids.map(id => {

@@ -4,25 +4,27 @@
 //   young --2: 20, 27-- mill --11: 15, 20-- … --18: 15, 20-- mature
 
 import ../dispatcher { Dispatcher }
-import ../src/fleet { Shift }
-import ../src/forest { Stand }
+import ../src/forest { StandId }
 import ../src/orders { Trip }
 import ../src/roads { JunctionId, RoadId, Warning }
-import ./reference { minute_of }
-import ./town { firm_roads, gate, mill, road, stand, start, town }
-import ./valley { ana, at, far, mature, stock, young }
+import ./helpers/common {
+  ana, at, mature, mill, minute_of, road, shift_until, stand_at, start, stock, young,
+}
+import ./helpers/town_map { gate, stand, town_map }
+
+const far = StandId(2)
 
 data Drive { dispatcher: Dispatcher, junction: JunctionId = mill, minute: Int = 0 }
 
 fn Drive.new() -> Drive {
-  var layout = firm_roads(), end = mill
+  var layout = town_map(), end = mill
   layout.roads[RoadId(2)] = road(mill, gate, 20, 27)
   for n in 11..=18 {
     layout.roads[RoadId(n)] = road(end, JunctionId(n), 15, 20)
     end = JunctionId(n)
   }
 
-  layout.stands[far] = Stand { ..layout.stands[stand], junction: end, age_class: mature }
+  layout.stands[far] = stand_at(end, mature)
   layout.recipe = Map.of_pairs([(young, 50), (mature, 50)])
   Drive { dispatcher: start(layout) }
 }
@@ -92,7 +94,7 @@ test "a diverted truck is free to change once it's named, or its order is withdr
       expect dispatcher.report_loads_left(stand, 0) == [ana]
       expect dispatcher.report_loads_left(stand, 50) == []
     }
-    :new_shift => dispatcher.start_shift(ana, Shift { home: town, ends: at(600) })
+    :new_shift => dispatcher.start_shift(ana, shift_until(600))
     :short_shift => {
       expect dispatcher.move_shift_end(ana, at(0)) == [ana]
       expect dispatcher.move_shift_end(ana, at(600)) == []

@@ -6,7 +6,8 @@ import ../dispatcher { Dispatcher }
 import ../src/fleet { TruckId }
 import ../src/queues { Visit }
 import ../src/roads { JunctionId }
-import ./valley { at, fork, mill, near, near_gate, setup, shift_until, start, weights }
+import ./helpers/common { at, mill, shift_until, weights }
+import ./helpers/valley_map { fork, near, near_gate, start_without_mix, valley_map }
 
 const machine_count = 3
 const truck_count = 8
@@ -25,12 +26,12 @@ data Gate {
 }
 
 fn Gate.new(is_mill: Bool) -> Gate {
-  var layout = setup(1000, 0)
+  var layout = valley_map(1000, 0)
   layout.stands[near].loaders = machine_count
   layout.mill.cranes = machine_count
   layout.mill.unloading_time = takes
 
-  var dispatcher = start(layout)
+  var dispatcher = start_without_mix(layout)
   for n in 4..=truck_count { dispatcher.add_truck(TruckId(n), weights) }
   for n in 1..=truck_count {
     dispatcher.start_shift(TruckId(n), shift_until(100_000))

@@ -7,7 +7,8 @@ import ../src/forest { StandId }
 import ../src/orders { Order }
 import ../src/policy { Policy }
 import ../src/roads { Condition, JunctionId, RoadId }
-import ./valley { ana, at, bia, caio, depot, mill, setup, shift_until, start, stock }
+import ./helpers/common { ana, ask, at, bia, caio, mill, road, shift_until, start, stock, town }
+import ./helpers/valley_map { valley_map }
 
 type TruckNumber = Int where 1 <= it <= 3
 type StandNumber = Int where 1 <= it <= 2
@@ -67,7 +68,7 @@ const worst_loading = 3 * 20m
 const worst_unloading = 3 * 10m
 
 fn Model.worst_delivery(self, from: JunctionId) -> Duration? {
-  (try @drive_time(from, mill, true)) + worst_unloading + (try @drive_time(mill, depot, false))
+  (try @drive_time(from, mill, true)) + worst_unloading + (try @drive_time(mill, town, false))
 }
 
 fn Model.surely_has_work(self, driver: Driver, here: JunctionId) -> Bool {
@@ -87,7 +88,7 @@ fn Model.surely_has_work(self, driver: Driver, here: JunctionId) -> Bool {
 
 fn Model.judge(self, order: Order, driver: Driver, here: JunctionId) {
   now = at(@minute)
-  to_home = @drive_time(here, depot, driver.is_loaded)
+  to_home = @drive_time(here, town, driver.is_loaded)
   match order {
     :fetch(trip) => {
       gate = @world.stands[trip.stand].junction
@@ -102,7 +103,7 @@ fn Model.judge(self, order: Order, driver: Driver, here: JunctionId) {
     }
     :go_home(route) => {
       expect not @surely_has_work(driver, here)
-      expect here != depot and to_home == route.arrives - now
+      expect here != town and to_home == route.arrives - now
     }
     :go_home_by_mill(delivery) => {
       expect not @surely_has_work(driver, here)
@@ -112,7 +113,7 @@ fn Model.judge(self, order: Order, driver: Driver, here: JunctionId) {
     :wait(wait) => {
       expect not @surely_has_work(driver, here)
       expect (wait.reason == :no_way_home) == (to_home is none)
-      if here != depot and to_home is some(time) {
+      if here != town and to_home is some(time) {
         expect wait.ask_again_at + time <= driver.shift_ends
       }
     }
@@ -173,10 +174,12 @@ fn Model.take_step(edit self, edit dispatcher: Dispatcher, step: Step) {
 test "a truck gets work when there surely is some, and is otherwise sent home in time" (
   steps: List<(Step, TruckNumber, PlaceNumber)>,
 ) {
-  var world = setup(2, 2)
+  var world = valley_map(2, 2)
   for _, edit road in world.roads { road.loaded_time += 7m }
 
-  var dispatcher = start(world, Policy {})
+  var dispatcher = start(world)
+  dispatcher.report_yard(stock(1000, 1000))
+
   var model = Model {
     world,
     drivers: Map.of([ana, bia, caio], truck => (truck, Driver { shift_ends: at(600) })),

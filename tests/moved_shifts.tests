@@ -1,21 +1,20 @@
-// Moving the end of a shift, on town.tests' map.
+// Moving the end of a shift, on the town map.
 
 import ../dispatcher { Dispatcher, Loads, Setup }
-import ../src/fleet { Shift, TruckId }
-import ./town { ask, firm_roads, gate, mill, setup, stand, start, town }
-import ./valley { ana, at, bia }
+import ../src/fleet { TruckId }
+import ./helpers/common { ana, ask, at, bia, mill, shift_until, start, town }
+import ./helpers/town_map { gate, stand, town_map, usual_trip, weak_town_map }
 
-const usual_trip = "fetch: [2], load 30-50, [2], unload 90-100, [1], home at 110"
 const first_at_loader = "fetch: [], load 0-20, [2], unload 60-70, [1], home at 80"
 
-fn with_ana_until(minute: Int, layout: Setup = firm_roads()) -> Dispatcher {
+fn with_ana_until(minute: Int, layout: Setup = town_map()) -> Dispatcher {
   var dispatcher = start(layout)
-  dispatcher.start_shift(ana, Shift { home: town, ends: at(minute) })
+  dispatcher.start_shift(ana, shift_until(minute))
   dispatcher
 }
 
 fn with_last_load_promised_to_ana() -> Dispatcher {
-  var layout = firm_roads()
+  var layout = town_map()
   layout.stands[stand].loads_left = 1
   var dispatcher = start(layout)
   expect ask(edit dispatcher, ana, mill, 0) == usual_trip
@@ -23,7 +22,7 @@ fn with_last_load_promised_to_ana() -> Dispatcher {
 }
 
 fn with_both_at_loader() -> Dispatcher {
-  var dispatcher = start(firm_roads())
+  var dispatcher = start(town_map())
   expect ask(edit dispatcher, ana, gate, 0) == first_at_loader
   expect ask(edit dispatcher, bia, gate, 0)
     == "fetch: [], load 20-40, [2], unload 80-90, [1], home at 100"
@@ -31,8 +30,8 @@ fn with_both_at_loader() -> Dispatcher {
 }
 
 // The road to town only bears empty trucks.
-fn with_both_loaded(ana_until: Int) -> Dispatcher {
-  var dispatcher = with_ana_until(ana_until, setup())
+fn with_two_loads_and_ana_until(minute: Int) -> Dispatcher {
+  var dispatcher = with_ana_until(minute, weak_town_map())
   _ = dispatcher.report_loaded(ana, stand, 70_000, at(30))
   _ = dispatcher.report_loaded(bia, stand, 70_000, at(50))
   dispatcher
@@ -53,7 +52,7 @@ test "a truck keeps its place at the loader when its driver stays on" {
 
 test "a truck loses its place at the loader when its shift is started afresh" {
   var dispatcher = with_both_at_loader()
-  dispatcher.start_shift(ana, Shift { home: town, ends: at(700) })
+  dispatcher.start_shift(ana, shift_until(700))
 
   // Bia's order still has her at the mill at 80, so Ana is behind her there too.
   expect ask(edit dispatcher, ana, gate, 0)
@@ -61,7 +60,7 @@ test "a truck loses its place at the loader when its shift is started afresh" {
 }
 
 test "a trip that's under way doesn't need the margin again" {
-  var dispatcher = start(firm_roads())
+  var dispatcher = start(town_map())
   expect ask(edit dispatcher, ana, mill, 0) == usual_trip
   expect dispatcher.move_shift_end(ana, at(115)) == []
   expect ask(edit dispatcher, ana, gate, 30)
@@ -90,7 +89,7 @@ test "a waiting truck is named each time that its end is moved" {
 }
 
 test "a truck that was going home by the mill is named, and delivers from the same place" {
-  var dispatcher = with_both_loaded(105)
+  var dispatcher = with_two_loads_and_ana_until(105)
   expect ask(edit dispatcher, ana, mill, 90)
     == "go home by the mill: [], unload 90-100, [1], home at 110"
   expect ask(edit dispatcher, bia, mill, 90) == "deliver: [], unload 100-110, [1], home at 120"
@@ -99,13 +98,13 @@ test "a truck that was going home by the mill is named, and delivers from the sa
 }
 
 test "a truck with no order isn't named, and its first is planned for the new end" {
-  var dispatcher = start(firm_roads())
+  var dispatcher = start(town_map())
   expect dispatcher.move_shift_end(ana, at(124)) == []
   expect ask(edit dispatcher, ana, mill, 0) == "go home: [1], home at 10"
 }
 
 test "an end can't be moved for an unknown truck, or one with no driver" {
-  var dispatcher = start(firm_roads())
+  var dispatcher = start(town_map())
   expect dispatcher.move_shift_end(TruckId(9), at(700)) fails :unknown_truck(_)
   dispatcher.end_shift(ana)
   expect dispatcher.move_shift_end(ana, at(700)) fails :no_driver(_)
@@ -121,7 +120,7 @@ test "a truck whose trip would end after the shift is named, and its load is fre
 }
 
 test "a truck whose delivery would end after the shift is named, and keeps its place at the mill" {
-  var dispatcher = with_both_loaded(600)
+  var dispatcher = with_two_loads_and_ana_until(600)
   expect ask(edit dispatcher, ana, mill, 90) == "deliver: [], unload 90-100, [1], home at 110"
   expect ask(edit dispatcher, bia, mill, 90) == "deliver: [], unload 100-110, [1], home at 120"
   expect dispatcher.move_shift_end(ana, at(110)) == []
@@ -132,7 +131,7 @@ test "a truck whose delivery would end after the shift is named, and keeps its p
 }
 
 test "a truck whose delivery would end after the shift goes straight home if that's sooner" {
-  var dispatcher = start(firm_roads())
+  var dispatcher = start(town_map())
   _ = dispatcher.report_loaded(ana, stand, 70_000, at(50))
   expect ask(edit dispatcher, ana, gate, 50) == "deliver: [2], unload 90-100, [1], home at 110"
   expect dispatcher.move_shift_end(ana, at(109)) == [ana]

@@ -3,9 +3,8 @@
 import ../dispatcher { Dispatcher }
 import ../src/fleet { TruckId }
 import ../src/roads { JunctionId, RoadId }
-import ./valley {
-  ana, at, bia, caio, depot, fork, mill, near, near_gate, setup, shift_until, start,
-}
+import ./helpers/common { ana, at, bia, caio, mill, minute_of, shift_until, town }
+import ./helpers/valley_map { fork, near, near_gate, start_without_mix, valley_map }
 
 // Asks for an order, and returns the minute when the truck's turn would start at its next stop.
 fn turn(edit dispatcher: Dispatcher, truck: TruckId, junction: JunctionId, minute: Int) -> Int? {
@@ -15,21 +14,21 @@ fn turn(edit dispatcher: Dispatcher, truck: TruckId, junction: JunctionId, minut
     :go_home(_) | :go_home_by_mill(_) | :wait(_) => return none
   }
 
-  (starts - at(0)) / 1m
+  minute_of(starts)
 }
 
 // The near stand is the only one with wood, and the mill has a crane for every truck.
 fn with_loaders(loaders: u8) -> Dispatcher {
-  var layout = setup(10, 0)
+  var layout = valley_map(10, 0)
   layout.stands[near].loaders = loaders
   layout.mill.cranes = 3
-  start(layout)
+  start_without_mix(layout)
 }
 
 fn with_loaded_trucks(cranes: u8 = 1) -> Dispatcher {
-  var layout = setup()
+  var layout = valley_map()
   layout.mill.cranes = cranes
-  var dispatcher = start(layout)
+  var dispatcher = start_without_mix(layout)
   for truck in [ana, bia, caio] { _ = dispatcher.report_loaded(truck, near, 70_000, at(0)) }
   dispatcher
 }
@@ -63,17 +62,17 @@ test "each loader breaks down and is repaired by itself" {
 
 test "a stand's queue goes by who arrives first, and not by who was added or asked first" {
   var dispatcher = with_loaders(1)
-  expect turn(edit dispatcher, ana, depot, 0) == 40
+  expect turn(edit dispatcher, ana, town, 0) == 40
   expect turn(edit dispatcher, bia, fork, 0) == 10
   expect turn(edit dispatcher, caio, fork, 5) == 30
-  expect turn(edit dispatcher, caio, depot, 5) == 60
+  expect turn(edit dispatcher, caio, town, 5) == 60
 }
 
 test "the mill's queue goes by who arrives first, and not by who was added or asked first" {
   var dispatcher = with_loaded_trucks()
   expect turn(edit dispatcher, ana, near_gate, 0) == 30
-  expect turn(edit dispatcher, bia, depot, 0) == 10
-  expect turn(edit dispatcher, caio, depot, 5) == 20
+  expect turn(edit dispatcher, bia, town, 0) == 10
+  expect turn(edit dispatcher, caio, town, 5) == 20
   expect turn(edit dispatcher, caio, near_gate, 5) == 40
 }
 
@@ -102,9 +101,9 @@ test "the truck at the front of a queue isn't sent home for one that came with i
 }
 
 test "a truck that leaves a queue loses its place, however short the road" {
-  var layout = setup(10, 0)
+  var layout = valley_map(10, 0)
   layout.roads[RoadId(2)].empty_time = 0s
-  var dispatcher = start(layout)
+  var dispatcher = start_without_mix(layout)
   expect turn(edit dispatcher, ana, near_gate, 0) == 0
   expect turn(edit dispatcher, bia, near_gate, 1) == 20
   expect turn(edit dispatcher, ana, fork, 2) == 21

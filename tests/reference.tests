@@ -9,9 +9,7 @@ import ../src/orders { Obstacle, Order }
 import ../src/policy { Policy }
 import ../src/queues { LoaderStatus }
 import ../src/roads { Condition, JunctionId, RoadId, Warning }
-
-pub fn minutes(time: Duration) -> Int { time / 1m }
-pub fn minute_of(time: Moment) -> Int { minutes(time - Moment.epoch()) }
+import ./helpers/common { minute_of, minutes }
 
 pub type Stop = stand(StandId) | mill
 pub data Machine { status: LoaderStatus, free_since: Int }

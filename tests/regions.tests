@@ -10,8 +10,8 @@ import ../src/orders { Delivery, Obstacle, Order, Wait }
 import ../src/policy { Policy }
 import ../src/queues { LoaderStatus, Visit }
 import ../src/roads { Condition, JunctionId, Road, RoadId, Route, Warning }
-import ./reference { Lorry, Machine, Plan, Reference, Stop, Turn, minute_of, minutes }
-import ./valley { at }
+import ./helpers/common { at, minute_of, minutes }
+import ./reference { Lorry, Machine, Plan, Reference, Stop, Turn }
 
 const junction_count = 5
 const truck_count = 6

@@ -2,29 +2,30 @@ import ../dispatcher { Dispatcher }
 import ../src/fleet { Shift, TruckId }
 import ../src/policy { Policy }
 import ../src/roads { JunctionId, RoadId }
-import ./valley { ana, ask, at, depot, fork, mill, near, setup, shift_until, start, weights }
+import ./helpers/common { ana, at, mill, shift_until, town, weights }
+import ./helpers/valley_map { ask_way, fork, near, start_without_mix, valley_map }
 
 test "a truck with no work waits until it has to leave for home" {
-  var dispatcher = start(setup(0, 0))
+  var dispatcher = start_without_mix(valley_map(0, 0))
   expect dispatcher.next_order(ana, fork, at(565)) is :wait(wait) and wait.ask_again_at == at(570)
-  expect ask(edit dispatcher, ana, fork, 570) == "home by [1, 0]"
-  expect ask(edit dispatcher, ana, depot, 600) == "wait: no_wood"
+  expect ask_way(edit dispatcher, ana, fork, 570) == "home by [1, 0]"
+  expect ask_way(edit dispatcher, ana, town, 600) == "wait: no_wood"
 }
 
 test "a driver who is already late is still brought home" {
-  var dispatcher = start()
-  expect ask(edit dispatcher, ana, fork, 700) == "home by [1, 0]"
+  var dispatcher = start_without_mix()
+  expect ask_way(edit dispatcher, ana, fork, 700) == "home by [1, 0]"
 }
 
 test "a truck that's cut off from home stays where it is" {
-  var layout = setup()
+  var layout = valley_map()
   layout.roads[RoadId(0)].condition = :closed
-  var dispatcher = start(layout)
-  expect ask(edit dispatcher, ana, mill, 0) == "wait: no_way_home"
+  var dispatcher = start_without_mix(layout)
+  expect ask_way(edit dispatcher, ana, mill, 0) == "wait: no_way_home"
 }
 
 test "calls about trucks and junctions that don't exist are refused" {
-  var dispatcher = start()
+  var dispatcher = start_without_mix()
   (stranger, nowhere) = (TruckId(9), JunctionId(9))
   expect dispatcher.add_truck(ana, weights) fails :duplicate_truck(_)
   expect dispatcher.start_shift(stranger, shift_until(60)) fails :unknown_truck(_)
@@ -42,7 +43,7 @@ test "calls about trucks and junctions that don't exist are refused" {
 }
 
 test "the mill and the stands have to be on the map" {
-  var layout = setup()
+  var layout = valley_map()
   if each(true, false) {
     layout.mill.junction = JunctionId(9)
   } else {

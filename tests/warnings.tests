@@ -1,15 +1,12 @@
-// Warnings that a road is going to close or weaken. The map is town.tests', but every road bears a
-// loaded truck.
+// Warnings that a road is going to close or weaken, on the town map.
 
 import ../dispatcher { Dispatcher, Setup }
-import ../src/fleet { Shift }
 import ../src/roads { JunctionId, Kilograms, RoadId, Warning }
-import ./town { ask, firm_roads, gate, mill, road, setup, stand, start, town }
-import ./valley { ana, at, bia }
+import ./helpers/common { ana, ask, at, bia, mill, road, shift_until, start }
+import ./helpers/town_map { gate, stand, town_map, usual_trip }
 
 const town_road = RoadId(1)
 const stand_road = RoadId(2)
-const usual_trip = "fetch: [2], load 30-50, [2], unload 90-100, [1], home at 110"
 
 fn closes(minute: Int) -> Warning { Warning { starts: at(minute), condition: :closed } }
 
@@ -19,25 +16,25 @@ fn bears(weight: Kilograms, minute: Int) -> Warning {
 
 // Road 3 is a longer way between the mill and the stand.
 fn two_roads() -> Setup {
-  var layout = firm_roads()
+  var layout = town_map()
   layout.roads[RoadId(3)] = road(mill, gate, 50, 70)
   layout
 }
 
-fn warned(id: RoadId, warning: Warning, layout: Setup = firm_roads()) -> Dispatcher {
+fn warned(id: RoadId, warning: Warning, layout: Setup = town_map()) -> Dispatcher {
   var dispatcher = start(layout)
   expect dispatcher.report_warning(id, warning) == []
   dispatcher
 }
 
-fn with_ana_loaded(id: RoadId, warning: Warning) -> Dispatcher {
+fn with_ana_loaded_and_warned(id: RoadId, warning: Warning) -> Dispatcher {
   var dispatcher = warned(id, warning)
   _ = dispatcher.report_loaded(ana, stand, 70_000, at(50))
   dispatcher
 }
 
 fn with_ana_sent() -> Dispatcher {
-  var dispatcher = start(firm_roads())
+  var dispatcher = start(town_map())
   expect ask(edit dispatcher, ana, mill, 0) == usual_trip
   dispatcher
 }
@@ -73,7 +70,7 @@ test "warnings, liftings and road reports name the same trucks, until those ask"
 }
 
 test "an unknown road is refused, and a lifting where there's no warning isn't" {
-  var dispatcher = start(firm_roads())
+  var dispatcher = start(town_map())
   expect dispatcher.report_warning(RoadId(9), closes(0)) fails :unknown_road(RoadId(9))
   expect dispatcher.lift_warning(RoadId(9)) fails :unknown_road(RoadId(9))
   expect dispatcher.lift_warning(town_road) == []
@@ -122,17 +119,17 @@ test "each stretch takes the quickest roads that keep the warning" {
 
 test "a truck goes home if the warning leaves only ways that are too slow for the shift" {
   var dispatcher = warned(stand_road, bears(40_000, 0), two_roads())
-  dispatcher.start_shift(ana, Shift { home: town, ends: at(154) })
+  dispatcher.start_shift(ana, shift_until(154))
   expect ask(edit dispatcher, ana, mill, 0) == "go home: [1], home at 10"
 }
 
 test "a delivery may use up the margin" {
-  var dispatcher = with_ana_loaded(stand_road, closes(90))
+  var dispatcher = with_ana_loaded_and_warned(stand_road, closes(90))
   expect ask(edit dispatcher, ana, gate, 50) == "deliver: [2], unload 90-100, [1], home at 110"
 }
 
 test "a truck that's too late for its only road waits until the warning is lifted" {
-  var dispatcher = with_ana_loaded(stand_road, closes(90))
+  var dispatcher = with_ana_loaded_and_warned(stand_road, closes(90))
   expect ask(edit dispatcher, ana, gate, 51) == "wait: no_way_home"
   expect dispatcher.lift_warning(stand_road) == [ana]
   expect ask(edit dispatcher, ana, gate, 52) == "deliver: [2], unload 92-102, [1], home at 112"
@@ -167,14 +164,14 @@ test "a truck waits past a warning only if the way that's left gets it home with
   (ends, expected) = each((105, "wait: no_wood"), (104, "go home: [2, 1], home at 80"))
   var dispatcher = warned(stand_road, closes(70), two_roads())
   _ = dispatcher.report_loads_left(stand, 0)
-  dispatcher.start_shift(ana, Shift { home: town, ends: at(ends) })
+  dispatcher.start_shift(ana, shift_until(ends))
   expect ask(edit dispatcher, ana, gate, 40) == expected
 }
 
 test "a loaded truck goes straight home if unloading would leave it cut off" {
   (minute, expected) =
     each((120, "deliver: [], unload 100-110, [1], home at 120"), (119, "go home: [1], home at 110"))
-  var dispatcher = with_ana_loaded(town_road, closes(minute))
+  var dispatcher = with_ana_loaded_and_warned(town_road, closes(minute))
   expect ask(edit dispatcher, ana, mill, 100) == expected
 }
 
@@ -182,7 +179,7 @@ const middle = JunctionId(3)
 
 // Roads 3 and 4 meet in the middle. They're two minutes quicker than road 2, but close at 92.
 fn with_short_cut_closing() -> Dispatcher {
-  var layout = firm_roads()
+  var layout = town_map()
   layout.roads[stand_road] = road(mill, gate, 32, 42)
   layout.roads[RoadId(3)] = road(mill, middle, 15, 20)
   layout.roads[RoadId(4)] = road(middle, gate, 15, 20)

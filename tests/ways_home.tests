@@ -1,12 +1,11 @@
 // How a loaded truck gets its driver home, once it can't deliver within the shift.
 
 import ../dispatcher { Dispatcher, Setup }
-import ../src/fleet { Shift }
 import ../src/roads { RoadId }
-import ./town { ask, gate, mill, road, setup, stand, start, town }
-import ./valley { ana, at, bia }
+import ./helpers/common { ana, ask, at, bia, mill, road, shift_until, start, town }
+import ./helpers/town_map { gate, stand, weak_town_map }
 
-fn with_ana_loaded(layout: Setup = setup()) -> Dispatcher {
+fn with_ana_loaded_late(layout: Setup = weak_town_map()) -> Dispatcher {
   var dispatcher = start(layout)
   _ = dispatcher.report_loaded(ana, stand, 70_000, at(500))
   dispatcher
@@ -14,16 +13,16 @@ fn with_ana_loaded(layout: Setup = setup()) -> Dispatcher {
 
 // Road 3 bears a loaded truck from the stand to town.
 fn with_bypass(minutes: Size) -> Dispatcher {
-  var layout = setup()
+  var layout = weak_town_map()
   layout.roads[RoadId(3)] = road(gate, town, minutes, minutes)
-  with_ana_loaded(layout)
+  with_ana_loaded_late(layout)
 }
 
 // Bia's shift ends at minute 900.
-fn with_both_loaded() -> Dispatcher {
-  var dispatcher = with_ana_loaded()
+fn with_both_loaded_late() -> Dispatcher {
+  var dispatcher = with_ana_loaded_late()
   _ = dispatcher.report_loaded(bia, stand, 70_000, at(520))
-  dispatcher.start_shift(bia, Shift { home: town, ends: at(900) })
+  dispatcher.start_shift(bia, shift_until(900))
   dispatcher
 }
 
@@ -32,13 +31,13 @@ test "a truck that's a minute too late to deliver unloads, and isn't stranded at
     (580, "deliver: [], unload 580-590, [1], home at 600"),
     (581, "go home by the mill: [], unload 581-591, [1], home at 601"),
   )
-  var dispatcher = with_ana_loaded()
+  var dispatcher = with_ana_loaded_late()
   expect ask(edit dispatcher, ana, mill, minute) == expected
 }
 
 test "a truck goes home by the mill from the stand, until either road is cut" {
   cut = each(RoadId(1), RoadId(2))
-  var dispatcher = with_ana_loaded()
+  var dispatcher = with_ana_loaded_late()
   expect ask(edit dispatcher, ana, gate, 541)
     == "go home by the mill: [2], unload 581-591, [1], home at 601"
   expect dispatcher.report_road(RoadId(1), :open(20_000)) == []
@@ -63,7 +62,7 @@ test "a truck goes straight home unless the mill is sooner" {
 }
 
 test "a truck keeps its place at the mill when its delivery becomes a way home" {
-  var dispatcher = with_both_loaded()
+  var dispatcher = with_both_loaded_late()
   expect ask(edit dispatcher, ana, mill, 580) == "deliver: [], unload 580-590, [1], home at 600"
   expect ask(edit dispatcher, bia, mill, 580) == "deliver: [], unload 590-600, [1], home at 610"
   expect ask(edit dispatcher, ana, mill, 581)
@@ -72,7 +71,7 @@ test "a truck keeps its place at the mill when its delivery becomes a way home" 
 }
 
 test "a truck keeps its place at the mill when its way home becomes a delivery" {
-  var dispatcher = with_both_loaded()
+  var dispatcher = with_both_loaded_late()
   _ = dispatcher.next_order(bia, mill, at(575))
   expect ask(edit dispatcher, ana, mill, 576)
     == "go home by the mill: [], unload 585-595, [1], home at 605"
