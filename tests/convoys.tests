@@ -46,6 +46,23 @@ test "the first of two trucks to be sent to the mill is still first, whichever a
   }
 }
 
+test "of two trucks that are loaded together, the one that set out first is ahead at the mill" {
+  var setup = town_map()
+  setup.stands[stand].loaders = 2
+  var dispatcher = start(setup)
+  for (junction, minute) in [(mill, 0), (gate, 30)] {
+    for truck in [ana, bia] { _ = ask(edit dispatcher, truck, junction, minute) }
+  }
+
+  for truck in [bia, ana] { _ = dispatcher.report_loaded(truck, stand, 70_000, at(50)) }
+
+  // Ana isn't expected at the mill until she asks.
+  first = "deliver: [2], unload 90-100, [1], home at 110"
+  expect ask(edit dispatcher, bia, gate, 50) == first
+  expect ask(edit dispatcher, ana, gate, 50) == first
+  expect ask(edit dispatcher, bia, gate, 50) == "deliver: [2], unload 100-110, [1], home at 120"
+}
+
 test "a truck at the gate comes before one that was sent first and is due at the same moment" {
   var dispatcher = start(layout())
   for truck in [ana, bia] { _ = ask(edit dispatcher, truck, mill, 0) }

@@ -10,7 +10,7 @@ import ../src/roads { JunctionId, RoadId, Warning }
 import ./helpers/common {
   ana, at, mature, mill, minute_of, road, shift_until, stand_at, start, stock, young,
 }
-import ./helpers/town_map { gate, stand, town_map }
+import ./helpers/town_map { add_spur, gate, stand, town_map }
 
 const far = StandId(2)
 
@@ -115,4 +115,24 @@ test "news that doesn't name a diverted truck doesn't free it" {
   expect dispatcher.report_loads_left(stand, 1) == []
   expect dispatcher.move_shift_end(ana, at(700)) == []
   expect drive.go_on().stand == stand
+}
+
+test "a diverted truck that's named stays free until it's next diverted" {
+  (is_named, ages) = each(
+    (true, [young, mature, mature, young, young]),
+    (false, [young, mature, mature, mature, mature]),
+  )
+  var layout = town_map()
+  add_spur(edit layout, 3, mature)
+  layout.recipe = Map.of_pairs([(young, 50), (mature, 50)])
+  var dispatcher = start(layout)
+  for i, in_yard in [mature, young, young, mature, young] {
+    dispatcher.report_yard(Map.of_pairs([(in_yard, u32(1000))]))
+    if i == 2 and is_named {
+      expect dispatcher.report_loader(StandId(3), 0, :down_until(at(10)), at(0)) == [ana]
+    }
+
+    :fetch(trip) = dispatcher.next_order(ana, mill, at(0)) else panic("no trip")
+    expect layout.stands[trip.stand].age_class == ages[i]
+  }
 }

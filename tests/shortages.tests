@@ -7,7 +7,9 @@ import ../src/forest { AgeClass, StandId }
 import ../src/mix { Percent }
 import ../src/policy { Policy }
 import ../src/roads { JunctionId, RoadId }
-import ./helpers/common { ana, ask, at, mature, mill, put_on_shift, start, stock, young }
+import ./helpers/common {
+  ana, ask, at, mature, mill, put_on_shift, shift_until, start, stock, young,
+}
 import ./helpers/town_map { add_spur, town_map, usual_trip, weak_town_map }
 
 test "an age class that has run out is fetched from four hours further off, unless the caller says" {
@@ -50,6 +52,37 @@ test "an age with a small share that has run out is fetched from up to six hours
   expect ask(edit dispatcher, ana, mill, 0) == expected
 }
 
+const mature_trip = "fetch: [3], load 30-50, [3], unload 90-100, [1], home at 110"
+
+fn stock_of_three(tonnes: [u32; 3]) -> Map<AgeClass, u32> {
+  Map.of_pairs([(young, tonnes[0]), (mature, tonnes[1]), (rare, tonnes[2])])
+}
+
+test "an age with 80% of its share is worth a trip that's 200 minutes longer, and no more" {
+  (back, expected) =
+    each((240, "fetch: [4], load 30-50, [4], unload 290-300, [1], home at 310"), (241, mature_trip))
+  var dispatcher = with_rare_age([50, 45, 5], (30, back))
+  dispatcher.report_yard(stock_of_three([5100, 4500, 400]))
+  expect ask(edit dispatcher, ana, mill, 0) == expected
+}
+
+test "an age that has run out is worth a trip that's 360 minutes longer, and no more" {
+  (back, expected) =
+    each((400, "fetch: [4], load 30-50, [4], unload 450-460, [1], home at 470"), (401, mature_trip))
+  var dispatcher = with_rare_age([50, 45, 5], (30, back))
+  dispatcher.report_yard(stock_of_three([5300, 4700, 0]))
+  expect ask(edit dispatcher, ana, mill, 0) == expected
+}
+
+test "of two ages that are running out, a truck fetches the one that's furthest within its worth" {
+  // The mature wood is worth 200 minutes, and the rare 360.
+  (back, expected) =
+    each((199, "fetch: [4], load 30-50, [4], unload 249-259, [1], home at 269"), (201, mature_trip))
+  var dispatcher = with_rare_age([50, 45, 5], (30, back))
+  dispatcher.report_yard(stock_of_three([6400, 3600, 0]))
+  expect ask(edit dispatcher, ana, mill, 0) == expected
+}
+
 test "an age that has run out, but is too far off, doesn't upset the mix of the others" {
   (young_tonnes, road) = each((u32(1550), 2), (u32(1600), 3))
   var dispatcher = with_rare_age([50, 45, 5], (200, 250))
@@ -80,11 +113,11 @@ test "whatever the shares, an age that has run out is worth twice the limit, unl
 
 const six = [TruckId(11), TruckId(12), TruckId(13), TruckId(14), TruckId(15), TruckId(16)]
 
-// The yard has only young wood, which is down road 2. There's mature wood down roads 3 and 4, and
-// six trucks have been loaded at the end of road 3.
-fn with_six_loaded() -> Dispatcher {
+// The yard has only young wood, which is down road 2. There's mature wood down the other
+// roads, and six trucks have been loaded at the end of road 3.
+fn with_six_loaded(mature_stands: [Int] = [3, 4]) -> Dispatcher {
   var layout = town_map()
-  for number in [3, 4] { add_spur(edit layout, number, mature) }
+  for number in mature_stands { add_spur(edit layout, number, mature) }
   layout.recipe = Map.of_pairs([(young, 80), (mature, 20)])
   var dispatcher = start(layout)
   dispatcher.report_yard(stock(1000, 0))
@@ -132,6 +165,20 @@ test "a load that's waiting for a road doesn't count, and one that's only out of
 test "loads on trucks with no driver don't count toward the mix" {
   var dispatcher = with_six_loaded()
   for truck in six { dispatcher.end_shift(truck) }
+  expect ask(edit dispatcher, ana, mill, 0) == mature_trip
+}
+
+test "a load counts toward the mix again once its truck has a driver, even one with no time" {
+  (has_drivers, are_sent_home, road) = each((true, false, 2), (true, true, 2), (false, false, 3))
+  var dispatcher = with_six_loaded(mature_stands: [3])
+  for truck in six {
+    dispatcher.end_shift(truck)
+    if has_drivers { dispatcher.start_shift(truck, shift_until(55)) }
+    if are_sent_home {
+      expect ask(edit dispatcher, truck, JunctionId(3), 0) == "go home: [3, 1], home at 50"
+    }
+  }
+
   expect ask(edit dispatcher, ana, mill, 0)
-    == "fetch: [3], load 30-50, [3], unload 90-100, [1], home at 110"
+    == "fetch: [{road}], load 30-50, [{road}], unload 90-100, [1], home at 110"
 }
