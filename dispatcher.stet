@@ -15,12 +15,13 @@ import ./src/mix { Recipe, Tonnes, Yard }
 import ./src/orders { Order }
 import ./src/planner { Request, choose_order }
 import ./src/policy { Policy }
-import ./src/predictions { allows_for_queues, keeps_place, next_road_ticket, ticket_for }
-import ./src/queues { LoaderStatus, no_ticket }
+import ./src/predictions { allows_for_queues, has_its_tickets, next_tickets }
+import ./src/queues { LoaderStatus }
 import ./src/roads { Condition, JunctionId, Kilograms, Network, Road, RoadId, Warning }
 import ./src/rules {
-  are_last_in_line, calls_enough, is_home_in_time, is_idle, is_on_map, is_sound_order, keeps_others,
-  loads_at, promises, sets_loads, sets_warning, stays_diverted, takes_quickest_roads, without_trip,
+  are_last_in_line, calls_enough, is_home_in_time, is_idle, is_on_map, is_sound_order, is_under_way,
+  keeps_others, loads_at, promises, sets_loads, sets_warning, stays_diverted, takes_quickest_roads,
+  without_trip,
 }
 import ./src/work { keeps_its_stand, misses_no_work, risks_no_margin }
 
@@ -75,11 +76,15 @@ pub type Dispatcher {
   claim every method {
     if fails { identical(self, old self) }
   }
-  claim every _, truck in @trucks { is_home_in_time(truck) and truck.ticket <= @last_ticket }
-  // A truck that's sent later loses a tie on the road to every one that was sent before.
+  claim every _, truck in @trucks { is_home_in_time(truck) }
+  claim every _, truck in @trucks { has_its_tickets(truck) }
+  // A truck that's sent later loses a tie to every one that was sent before.
   claim every _, truck in @trucks {
-    truck.road_ticket <= @last_ticket
-      or (truck.road_ticket == no_ticket and truck.order is none | some(:go_home(_) | :wait(_)))
+    if truck.tickets is some(held) { held.road <= @last_ticket and held.gate <= @last_ticket }
+  }
+  // A diversion doesn't outlive its order.
+  claim every _, truck in @trucks {
+    if truck.is_diverted { truck.order is some(:fetch(_)) }
   }
   claim every method except [add_stand, report_loaded, report_loads_left] {
     every stand: StandId { loads_at(@forest, stand) == loads_at(old @forest, stand) }
@@ -213,14 +218,13 @@ export fn Dispatcher.start_shift(edit self, id: TruckId, shift: Shift) fails Pro
     @trucks.get(id)?.shift == shift and @trucks.get(id)?.order is none
   }
 
-  claim if succeeds { @trucks.get(id)?.road_ticket == no_ticket }
+  claim if succeeds { @trucks.get(id)?.tickets is none }
   claim keeps_others(old @trucks, @trucks, id)
 
   check_junction(@forest.network, shift.home)
   edit truck = @trucks.get(id) else fail :unknown_truck(id)
   truck.shift = shift
-  truck.order = none
-  truck.road_ticket = no_ticket
+  truck.drop_order()
 }
 
 // Moves the end of a truck's shift, later or earlier. It keeps its order, its promised load and its
@@ -238,11 +242,11 @@ export fn Dispatcher.move_shift_end(edit self, id: TruckId, ends: Moment) -> Lis
       and if must_ask { result.size == 1 and result[0] == id } else { result.is_empty() }
   }
 
-  // A driver who stays on loses nothing. The order and the ticket hold the load and the place.
+  // A driver who stays on loses nothing. The order and the tickets hold the load and the place.
   claim if (old @trucks).get(id) is some(before)
       and before.shift is some(was)
       and ends >= was.ends {
-    @trucks.get(id)?.order == before.order and @trucks.get(id)?.ticket == before.ticket
+    @trucks.get(id)?.order == before.order and @trucks.get(id)?.tickets == before.tickets
   }
 
   claim keeps_others(old @trucks, @trucks, id)
@@ -252,7 +256,7 @@ export fn Dispatcher.move_shift_end(edit self, id: TruckId, ends: Moment) -> Lis
   truck.shift = Shift { ..shift, ends }
 
   match truck.order {
-    some(:fetch(trip)) if trip.delivery.to_home.arrives > ends => truck.order = none
+    some(:fetch(trip)) if trip.delivery.to_home.arrives > ends => truck.drop_order()
     // A way home may be late, and keeps the truck's place at the mill.
     some(:deliver(delivery)) if delivery.to_home.arrives > ends =>
       truck.order = :go_home_by_mill(delivery)
@@ -273,7 +277,7 @@ export fn Dispatcher.end_shift(edit self, id: TruckId) fails Problem {
 
   edit truck = @trucks.get(id) else fail :unknown_truck(id)
   truck.shift = none
-  truck.order = none
+  truck.drop_order()
 }
 
 // Reports that a truck is at a junction, and returns an order that replaces its last one. Ask at
@@ -288,9 +292,8 @@ export fn Dispatcher.next_order(edit self, id: TruckId, at: JunctionId, now: Mom
   claim never panics except [Dispatcher.next_order, Yard.needs, mix.need, prelude.Slice.sum]
   claim succeeds == (@forest.network.has_junction(at) and (old @trucks).get(id)?.shift is not none)
   claim if succeeds and (old @trucks).get(id) is some(before) and before.shift is some(on_duty) {
-    asked = Request { id, truck: before, shift: on_duty, at, now }
-    new_ticket = if keeps_place(@forest, asked, result) { before.ticket } else { @last_ticket }
-    road_ticket = next_road_ticket(before, result, @last_ticket)
+    asked = Request { id, truck: before, shift: on_duty, at, now, ticket: @last_ticket }
+    tickets = next_tickets(@forest, asked, result)
     is_diverted = stays_diverted(before, result)
     is_sound_order(@forest, before, on_duty, result, at, now)
       and takes_quickest_roads(@forest, @policy, before, on_duty, result, at)
@@ -301,8 +304,7 @@ export fn Dispatcher.next_order(edit self, id: TruckId, at: JunctionId, now: Mom
       and idles_rightly(@forest, old @trucks, @policy, asked, result)
       and goes_home_soonest(@forest, old @trucks, asked, result)
       and keeps_way_home(@forest, old @trucks, asked, result)
-      and @trucks.get(id)
-        == Truck { ..before, order: result, ticket: new_ticket, road_ticket, is_diverted }
+      and @trucks.get(id) == Truck { ..before, order: result, tickets, is_diverted }
   }
 
   claim if succeeds { @last_ticket > old @last_ticket }
@@ -312,18 +314,11 @@ export fn Dispatcher.next_order(edit self, id: TruckId, at: JunctionId, now: Mom
   truck = @trucks.get(id) else fail :unknown_truck(id)
   shift = truck.shift else fail :no_driver(id)
 
-  order = choose_order(@forest, @trucks, @yard, @policy, Request { id, truck, shift, at, now })
-  @last_ticket += 1
-  ticket = if truck.stays_in_queue(order) { truck.ticket } else { @last_ticket }
-  road_ticket = truck.road_ticket_after(order, @last_ticket)
-  @trucks[id] = Truck {
-    ..truck,
-    order,
-    ticket,
-    road_ticket,
-    is_diverted: truck.is_diverted_by(order),
-  }
-
+  ticket = @last_ticket + 1
+  request = Request { id, truck, shift, at, now, ticket }
+  order = choose_order(@forest, @trucks, @yard, @policy, request)
+  @trucks[id].take_order(order, ticket)
+  @last_ticket = ticket
   order
 }
 
@@ -352,7 +347,7 @@ export fn Dispatcher.report_loaded(
   }
 
   claim if succeeds and (old @trucks).get(id) is some(before) {
-    @trucks.get(id)?.road_ticket == ticket_for(before, from)
+    @trucks.get(id)?.tickets == if is_under_way(before, from) { before.tickets } else { none }
   }
 
   claim if succeeds {
@@ -384,8 +379,7 @@ export fn Dispatcher.report_loaded(
   if truck.cargo is not none { fail :already_loaded(id) }
   if gross <= truck.weights.empty { fail :too_light(id) }
 
-  cargo = Cargo { age_class: stand.age_class, gross }
-  @trucks[id] = Truck { ..truck, cargo, order: none, road_ticket: truck.road_ticket_by(from) }
+  @trucks[id].take_load(Cargo { age_class: stand.age_class, gross }, from)
   stand.site.station.finish_truck(now)
 
   // A stand's count is an estimate, so a truck may be loaded where none was thought to be left.
@@ -416,7 +410,7 @@ export fn Dispatcher.report_unloaded(edit self, id: TruckId, now: Moment) fails 
 
   @yard.receive(cargo.age_class, cargo.gross - truck.weights.empty)
   truck.cargo = none
-  truck.order = none
+  truck.drop_order()
   @forest.mill.station.finish_truck(now)
 }
 

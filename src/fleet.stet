@@ -3,9 +3,10 @@
 import ./facts { has_its_stand }
 import ./forest { AgeClass, Forest, StandId }
 import ./orders { Delivery, Order }
-import ./queues { Place, no_ticket }
-import ./roads { JunctionId, Kilograms, Network, Rig }
-import ./rules { are_last_in_line, calls_enough, promises, rank_at }
+import ./predictions { has_its_tickets }
+import ./queues { Place, Ticket, Visit }
+import ./roads { JunctionId, Kilograms, Network, Rig, Route }
+import ./rules { are_last_in_line, calls_enough, promises, without_order }
 
 pub type TruckId = distinct Int
 
@@ -19,16 +20,20 @@ pub data Shift { home: JunctionId, ends: Moment }
 // `gross` is the whole truck's weight, which may be above its `full` one.
 pub data Cargo { age_class: AgeClass, gross: Kilograms }
 
+// What settles a truck's ties while it's on a trip.
+pub data Tickets {
+  // From the order that sent it on the trip. It keeps this one as far as the mill.
+  road: Ticket,
+  // From the order with which it joined the queue that it's in, or else from its last order.
+  gate: Ticket,
+}
+
 pub data Truck {
   weights: Weights,
   shift: Shift? = none,
   cargo: Cargo? = none,
   order: Order? = none,
-  // Each order comes with the next ticket, but a truck keeps its own while it stays in a queue.
-  ticket: Int = 0,
-  // The ticket of the order that sent it on its trip, which it keeps as far as the mill. This one
-  // settles ties on the road.
-  road_ticket: Int = no_ticket,
+  tickets: Tickets? = none,
   // Its order to fetch came of a diversion, and nothing has named it since. It keeps that stand.
   is_diverted: Bool = false,
 }
@@ -51,48 +56,84 @@ pub fn Truck.is_bound_for(self, stand: StandId) -> Bool {
   @order is some(:fetch(trip)) and trip.stand == stand
 }
 
-// The road ticket that the truck holds for a trip by this stand.
-pub fn Truck.road_ticket_by(self, stand: StandId) -> Int {
-  if @is_bound_for(stand) { @road_ticket } else { no_ticket }
+// The tickets that the truck holds for a trip by this stand.
+pub fn Truck.tickets_by(self, stand: StandId) -> Tickets? {
+  if @is_bound_for(stand) { @tickets } else { none }
 }
 
-// The truck's road ticket after an order that comes with the ticket `next`.
-pub fn Truck.road_ticket_after(self, order: Order, next: Int) -> Int {
-  held = match order {
-    :fetch(trip) => @road_ticket_by(trip.stand)
-    :deliver(_) | :go_home_by_mill(_) => @road_ticket
-    :go_home(_) | :wait(_) => return no_ticket
-  }
-
-  if held == no_ticket { next } else { held }
-}
-
-// The truck's place, if it has joined the queue at this stand.
+// The truck's place in this stand's line, if its order takes it there.
 pub fn Truck.place_at_stand(self, stand: StandId) -> Place? {
   :fetch(trip) = @order else return none
-  if trip.stand != stand or not trip.to_stand.legs.is_empty() { return none }
-  Place { is_on_road: false, arrives: trip.loading.arrives, ticket: @ticket }
+  (try @tickets_by(stand)).place(trip.to_stand, trip.loading)
 }
 
-// The truck's place, if it has joined the queue at the mill.
+// The truck's place in the mill's line, if its order takes it there.
 pub fn Truck.place_at_mill(self) -> Place? {
-  :deliver(delivery) | :go_home_by_mill(delivery) = @order else return none
-  if not delivery.to_mill.legs.is_empty() { return none }
-  Place { is_on_road: false, arrives: delivery.unloading.arrives, ticket: @ticket }
+  tickets = try @tickets
+  match try @order {
+    // It isn't at the gate until it's loaded, even if the stand is at the mill's junction.
+    :fetch(trip) => Place.on_road(trip.delivery.unloading.arrives, tickets.road)
+    :deliver(delivery) | :go_home_by_mill(delivery) =>
+      tickets.place(delivery.to_mill, delivery.unloading)
+    :go_home(_) | :wait(_) => none
+  }
+}
+
+// A truck whose route to its next stop has no legs has joined the queue there.
+fn Tickets.place(self, route: Route, visit: Visit) -> Place {
+  if route.legs.is_empty() {
+    Place.at_gate(visit.arrives, @gate)
+  } else {
+    Place.on_road(visit.arrives, @road)
+  }
+}
+
+// Replaces the truck's order with one that comes with `ticket`.
+pub fn Truck.take_order(edit self, take order: Order, ticket: Ticket) {
+  @tickets = @tickets_after(order, ticket)
+  @is_diverted = @is_diverted_by(order)
+  @order = order
+}
+
+// Ends or withdraws the truck's order, and all that it held by it.
+pub fn Truck.drop_order(edit self) {
+  @order = none
+  @tickets = none
+  @is_diverted = false
+}
+
+// A loading ends the order too, but a truck that was sent to this stand is still on its trip.
+pub fn Truck.take_load(edit self, cargo: Cargo, from: StandId) {
+  tickets = @tickets_by(from)
+  @drop_order()
+  @tickets = tickets
+  @cargo = cargo
+}
+
+fn Truck.tickets_after(self, order: Order, next: Ticket) -> Tickets? {
+  held = match order {
+    :fetch(trip) => @tickets_by(trip.stand)
+    :deliver(_) | :go_home_by_mill(_) => @tickets
+    :go_home(_) | :wait(_) => return none
+  }
+
+  tickets = held else return Tickets { road: next, gate: next }
+  if @stays_in_queue(order) { tickets } else { Tickets { ..tickets, gate: next } }
 }
 
 // Whether a new order leaves the truck in the queue that it has already joined.
 pub fn Truck.stays_in_queue(self, order: Order) -> Bool {
   match order {
-    :fetch(trip) => trip.to_stand.legs.is_empty() and @place_at_stand(trip.stand) is not none
+    :fetch(trip) =>
+      trip.to_stand.legs.is_empty() and @place_at_stand(trip.stand)?.is_on_road == false
     :deliver(delivery) | :go_home_by_mill(delivery) =>
-      delivery.to_mill.legs.is_empty() and @place_at_mill() is not none
+      delivery.to_mill.legs.is_empty() and @place_at_mill()?.is_on_road == false
     :go_home(_) | :wait(_) => false
   }
 }
 
 // Whether a new order diverts the truck, or keeps it on the trip that it was diverted to.
-pub fn Truck.is_diverted_by(self, order: Order) -> Bool {
+fn Truck.is_diverted_by(self, order: Order) -> Bool {
   @order is some(:fetch(before))
     and order is :fetch(after)
     and (@is_diverted or after.stand != before.stand)
@@ -177,7 +218,7 @@ pub fn promised_loads(trucks: Fleet, stand: StandId) -> Size {
 pub spec fn only_withdraws(before: Fleet, after: Fleet, listed: [TruckId]) -> Bool {
   every id: TruckId {
     if listed.has(id) {
-      before.get(id) is some(truck) and after.get(id) == Truck { ..truck, order: none }
+      before.get(id) is some(truck) and after.get(id) == without_order(truck)
     } else {
       after.get(id) == before.get(id)
     }
@@ -187,6 +228,7 @@ pub spec fn only_withdraws(before: Fleet, after: Fleet, listed: [TruckId]) -> Bo
 // Withdraws promises until no more are out than `loads_left`, starting with the truck that would be
 // loaded last. Returns the trucks that lost theirs.
 pub fn withdraw_excess(edit trucks: Fleet, stand: StandId, loads_left: u32) -> List<TruckId> {
+  proved require every _, truck in trucks { has_its_tickets(truck) }
   claim only_withdraws(old trucks, trucks, result)
   claim promises(trucks, stand) == min(promises(old trucks, stand), loads_left)
   claim result.is_empty() or promises(trucks, stand) == loads_left
@@ -202,7 +244,7 @@ pub fn withdraw_excess(edit trucks: Fleet, stand: StandId, loads_left: u32) -> L
     invariant every other: StandId { promises(trucks, other) <= promises(old trucks, other) }
 
     id = last_in_line(trucks, stand) else panic("a promise belongs to a truck")
-    trucks[id].order = none
+    trucks[id].drop_order()
     withdrawn.push(id)
   }
 
@@ -213,26 +255,21 @@ pub fn withdraw_excess(edit trucks: Fleet, stand: StandId, loads_left: u32) -> L
 fn last_in_line(trucks: Fleet, stand: StandId) -> TruckId? {
   claim if result is some(id) { are_last_in_line(trucks, trucks, stand, [id]) }
 
-  var last: (TruckId, (Bool, Moment, Int))? = none
+  var last: (TruckId, Place)? = none
   for id, truck in trucks {
     invariant if last is some((found, latest)) {
-      trucks.get(found) is some(it) and rank_at(it, stand) == latest
+      trucks.get(found) is some(it) and it.place_at_stand(stand) == latest
     }
 
     invariant every done, it in trucks {
-      if not _rest.has(done) and rank_at(it, stand) is some(seen) {
+      if not _rest.has(done) and it.place_at_stand(stand) is some(seen) {
         last is some((_, latest)) and seen <= latest
       }
     }
 
-    :fetch(trip) = truck.order else continue
-    if trip.stand != stand { continue }
-
-    is_on_road = not trip.to_stand.legs.is_empty()
-    rank =
-      (is_on_road, trip.loading.arrives, if is_on_road { truck.road_ticket } else { truck.ticket })
-    if last is some((_, latest)) and latest > rank { continue }
-    last = (id, rank)
+    place = truck.place_at_stand(stand) else continue
+    if last is some((_, latest)) and latest > place { continue }
+    last = (id, place)
   }
 
   (try last).0

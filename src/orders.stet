@@ -18,6 +18,15 @@ pub type Order =
   // Stay at this junction.
   | wait(Wait)
 
+// The part of the order that goes through the mill, if it has one.
+pub fn Order.delivery(self) -> read Delivery? {
+  match self {
+    :fetch(trip) => trip.delivery
+    :deliver(delivery) | :go_home_by_mill(delivery) => delivery
+    :go_home(_) | :wait(_) => none
+  }
+}
+
 // `delivery` is the rest of the trip, as it's expected to go.
 pub data Trip { stand: StandId, to_stand: Route, loading: Visit, delivery: Delivery }
 

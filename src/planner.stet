@@ -12,7 +12,7 @@ import ./mix { Yard }
 import ./orders { Delivery, Obstacle, Order, Trip, Wait }
 import ./policy { Policy }
 import ./predictions { after_all, allows_for_queues, keeps_place, queues_at_mill, turn, usable }
-import ./queues { Arrival, Place, Station }
+import ./queues { Approach, Arrival, Place, Station, Ticket }
 import ./roads { Departure, JunctionId, Route, Span, Ways }
 import ./rules {
   is_allowed, is_quickest_delivery, is_quickest_trip, is_sound_order, is_way_by_mill, margin_for,
@@ -23,8 +23,16 @@ import ./work {
   can_drive_trip, has_no_work, is_possible_trip, keeps_its_stand, misses_no_work, risks_no_margin,
 }
 
-// A truck at a junction, asking where to go.
-pub data Request { id: TruckId, truck: read Truck, shift: Shift, at: JunctionId, now: Moment }
+// A truck at a junction, asking where to go. Its new order comes with `ticket`, which is higher
+// than any that a truck holds.
+pub data Request {
+  id: TruckId,
+  truck: read Truck,
+  shift: Shift,
+  at: JunctionId,
+  now: Moment,
+  ticket: Ticket,
+}
 
 // Three searches of the map serve for all of the stands. A stretch only needs one of its own where
 // a warning is in the way.
@@ -129,13 +137,7 @@ fn Planner.deliver_in_time(self, margin: Span) -> Delivery fails Obstacle {
 
 // How the load that's on board would be delivered.
 fn Planner.plan_from_here(self, margin: Span) -> Delivery fails Obstacle {
-  at_gate = @request.truck.place_at_mill() else Place.joining(@request.now)
-  @plan_delivery(
-    @request.at,
-    Departure { leaves: @request.now, margin },
-    at_gate,
-    @request.truck.road_ticket,
-  )
+  @plan_delivery(@request.at, Departure { leaves: @request.now, margin }, @approach_to_mill())
 }
 
 // A trip that keeps every rule. `queueing` is this truck's wait at the stand and the waits that it
@@ -304,14 +306,13 @@ fn Planner.plan_trip(self, id: StandId, stand: Harvest, margin: Span) -> Candida
   is_under_way = @request.truck.is_bound_for(id)
   to_stand =
     @from_here.route_to(stand.site.junction, Departure { leaves: now, margin }) else fail :no_road
-  ticket = @request.truck.road_ticket_by(id)
-  place = place_after(to_stand, @request.truck.place_at_stand(id) else Place.joining(now), ticket)
+  place = @approach_to_stand(id, stand.site.junction).place(to_stand)
   forecast = stand.site.station.forecast(@traffic.at_stand(id), place, now)
   loading = forecast.visit
   proof later_is_no_sooner(stand.site.station, @traffic.at_stand(id), place, now)
 
-  delivery =
-    @plan_delivery(stand.site.junction, Departure { leaves: loading.ends, margin }, none, ticket)
+  onward = Departure { leaves: loading.ends, margin }
+  delivery = @plan_delivery(stand.site.junction, onward, :by_road(@road_ticket_by(id)))
   spare = if is_under_way { 0s } else { @policy.shift_margin }
   if delivery.to_home.arrives + spare > @request.shift.ends { fail :no_time }
 
@@ -327,13 +328,26 @@ fn Planner.plan_trip(self, id: StandId, stand: Harvest, margin: Span) -> Candida
   }
 }
 
-// `at_gate` is the place that the truck has if it's there already, and `ticket` is its road ticket.
-fn place_after(route: Route, at_gate: Place?, ticket: Int) -> Place {
-  if route.legs.is_empty() and at_gate is some(place) {
-    place
-  } else {
-    Place.on_road(route.arrives, ticket)
-  }
+fn Planner.road_ticket_by(self, stand: StandId) -> Ticket {
+  @request.truck.tickets_by(stand)?.road else @request.ticket
+}
+
+fn Planner.approach_to_stand(self, id: StandId, gate: JunctionId) -> Approach {
+  if @request.at != gate { return :by_road(@road_ticket_by(id)) }
+  :at_gate(@place_in_queue(@request.truck.place_at_stand(id)))
+}
+
+// This is for the load that's on board.
+fn Planner.approach_to_mill(self) -> Approach {
+  Request { truck, at, ticket, .. } = @request
+  if at != @forest.mill.junction { return :by_road(truck.tickets?.road else ticket) }
+  :at_gate(@place_in_queue(truck.place_at_mill()))
+}
+
+// A truck that's at a gate keeps the place that it has in the queue, or else joins the back.
+fn Planner.place_in_queue(self, held: Place?) -> Place {
+  if held is some(place) and not place.is_on_road { return place }
+  Place.at_gate(@request.now, @request.ticket)
 }
 
 // Plans the way home by the mill, whether or not the shift has time for it.
@@ -341,27 +355,18 @@ fn Planner.plan_delivery(
   self,
   from: JunctionId,
   departure: Departure,
-  at_gate: Place?,
-  ticket: Int,
+  approach: Approach,
 ) -> Delivery fails Obstacle {
   spec leaves = departure.leaves
   spec margin = departure.margin
-  proved require at_gate is none or leaves == @request.now
+  proved require approach is :by_road(_)
+    or (from == @forest.mill.junction and leaves == @request.now)
   claim if succeeds {
     is_way_by_mill(@forest, @request.truck, @request.shift, result, from, leaves, margin)
       and is_quickest_delivery(@forest, @request.truck, @request.shift, result, from, margin)
   }
 
-  claim if succeeds {
-    queues_at_mill(
-      @forest,
-      @trucks,
-      @request,
-      if from == @forest.mill.junction { at_gate } else { none },
-      ticket,
-      result,
-    )
-  }
+  claim if succeeds { queues_at_mill(@forest, @trucks, @request, approach, result) }
 
   claim if fails Obstacle(reason) { reason == :no_road }
   claim if succeeds {
@@ -373,20 +378,13 @@ fn Planner.plan_delivery(
         and is_way_by_mill(
           @forest, @request.truck, @request.shift, other, from, other.to_mill.leaves, margin,
         )
-        and queues_at_mill(
-          @forest,
-          @trucks,
-          @request,
-          if from == @forest.mill.junction { at_gate } else { none },
-          ticket,
-          other,
-        ) {
+        and queues_at_mill(@forest, @trucks, @request, approach, other) {
       succeeds and result.to_home.arrives <= other.to_home.arrives
     }
   }
 
   to_mill = @loaded_to_mill.route_from(from, departure) else fail :no_road
-  place = place_after(to_mill, at_gate, ticket)
+  place = approach.place(to_mill)
   unloading = @forest.mill.station.forecast(@traffic.at_mill, place, @request.now).visit
   proof later_is_no_sooner(@forest.mill.station, @traffic.at_mill, place, @request.now)
   to_home = @empty_from_mill.route_to(@request.shift.home, Departure {

@@ -1,11 +1,11 @@
 // How long a truck should queue, as the claims state it. Nothing here calls the code that it
 // judges.
 
-import ./fleet { Fleet, Truck, TruckId }
-import ./forest { Forest, Site, StandId }
+import ./fleet { Fleet, Tickets, Truck, TruckId }
+import ./forest { Forest, StandId }
 import ./orders { Delivery, Order, Trip }
 import ./planner { Request }
-import ./queues { Arrival, Machine, Place, Station, Visit, no_ticket }
+import ./queues { Approach, Arrival, Machine, Place, Station, Ticket, Visit }
 import ./roads { JunctionId, Route, Span }
 import ./rules { is_under_way }
 
@@ -61,34 +61,32 @@ pub spec fn turn(station: Station, line: [Arrival], place: Place, now: Moment) -
 }
 
 // A truck that isn't there yet can't have arrived before now.
-spec fn on_its_way(truck: Truck, visit: Visit, now: Moment) -> Arrival {
+spec fn on_its_way(tickets: Tickets, visit: Visit, now: Moment) -> Arrival {
   arrives = if visit.arrives > now { visit.arrives } else { now }
-  Arrival {
-    place: Place { is_on_road: true, arrives, ticket: truck.road_ticket },
-    not_before: arrives,
-  }
+  Arrival { place: Place { is_on_road: true, arrives, ticket: tickets.road }, not_before: arrives }
 }
 
 // A route with no legs ends when the truck asked for it, and no machine had started on it then.
-spec fn expected(truck: Truck, visit: Visit, route: Route, now: Moment) -> Arrival {
-  if route.legs.size > 0 { return on_its_way(truck, visit, now) }
+spec fn expected(tickets: Tickets, visit: Visit, route: Route, now: Moment) -> Arrival {
+  if route.legs.size > 0 { return on_its_way(tickets, visit, now) }
   Arrival {
-    place: Place { is_on_road: false, arrives: visit.arrives, ticket: truck.ticket },
+    place: Place { is_on_road: false, arrives: visit.arrives, ticket: tickets.gate },
     not_before: route.arrives,
   }
 }
 
+// Every truck that's bound for a stand or the mill has tickets, by `has_its_tickets`.
 pub spec fn expected_at_stand(truck: Truck, stand: StandId, now: Moment) -> Arrival? {
   :fetch(trip) = truck.order else return none
   if trip.stand != stand { return none }
-  expected(truck, trip.loading, trip.to_stand, now)
+  expected(try truck.tickets, trip.loading, trip.to_stand, now)
 }
 
 pub spec fn expected_at_mill(truck: Truck, now: Moment) -> Arrival? {
   match truck.order {
-    some(:fetch(trip)) => on_its_way(truck, trip.delivery.unloading, now)
+    some(:fetch(trip)) => on_its_way(try truck.tickets, trip.delivery.unloading, now)
     some(:deliver(delivery) | :go_home_by_mill(delivery)) =>
-      expected(truck, delivery.unloading, delivery.to_mill, now)
+      expected(try truck.tickets, delivery.unloading, delivery.to_mill, now)
     some(:go_home(_) | :wait(_)) | none => none
   }
 }
@@ -128,35 +126,47 @@ pub spec fn line_at_mill(trucks: Fleet, asking: TruckId, now: Moment) -> [Arriva
 
 // A truck that isn't at the gate is behind all that are, all that arrive sooner, and those that
 // arrive with it but have a lower ticket.
-pub spec fn place_for(at_gate: Place?, arrives: Moment, ticket: Int) -> Place {
-  at_gate else Place { is_on_road: true, arrives, ticket }
+spec fn place_for(approach: Approach, route: Route) -> Place {
+  match approach {
+    :at_gate(place) => place
+    :by_road(ticket) => Place { is_on_road: true, arrives: route.arrives, ticket }
+  }
 }
 
-// A trip that's under way keeps its ticket, and a new one has none yet.
-pub spec fn ticket_for(truck: Truck, stand: StandId) -> Int {
-  if is_under_way(truck, stand) { truck.road_ticket } else { no_ticket }
+// A truck keeps the road ticket that it holds. Without one, it's sent by this order.
+spec fn road_ticket(request: Request) -> Ticket {
+  if request.truck.tickets is some(held) { held.road } else { request.ticket }
+}
+
+// Only a trip that's under way keeps its road ticket.
+pub spec fn ticket_for(request: Request, stand: StandId) -> Ticket {
+  if is_under_way(request.truck, stand) { road_ticket(request) } else { request.ticket }
 }
 
 // A truck at the gate keeps the place that it holds, or else joins the back of the queue.
-spec fn place_at(request: Request, gate: JunctionId, held: Place?) -> Place? {
-  if request.at != gate { return none }
-  held else Place { is_on_road: false, arrives: request.now, ticket: no_ticket }
+spec fn approach_at(request: Request, gate: JunctionId, held: Place?, ticket: Ticket) -> Approach {
+  if request.at != gate { return :by_road(ticket) }
+  :at_gate(held else Place { is_on_road: false, arrives: request.now, ticket: request.ticket })
 }
 
 spec fn held_at_stand(request: Request, stand: StandId, gate: JunctionId) -> Place? {
   :fetch(trip) = request.truck.order else return none
   if request.at != gate or trip.stand != stand or trip.to_stand.legs.size > 0 { return none }
-  Place { is_on_road: false, arrives: trip.loading.arrives, ticket: request.truck.ticket }
+  tickets = try request.truck.tickets
+  Place { is_on_road: false, arrives: trip.loading.arrives, ticket: tickets.gate }
 }
 
 spec fn held_at_mill(request: Request, gate: JunctionId) -> Place? {
   :deliver(delivery) | :go_home_by_mill(delivery) = request.truck.order else return none
   if request.at != gate or delivery.to_mill.legs.size > 0 { return none }
-  Place { is_on_road: false, arrives: delivery.unloading.arrives, ticket: request.truck.ticket }
+  tickets = try request.truck.tickets
+  Place { is_on_road: false, arrives: delivery.unloading.arrives, ticket: tickets.gate }
 }
 
-pub spec fn at_mill_gate(forest: Forest, request: Request) -> Place? {
-  place_at(request, forest.mill.junction, held_at_mill(request, forest.mill.junction))
+// How the load that's on board comes to the mill.
+pub spec fn approach_with_load(forest: Forest, request: Request) -> Approach {
+  gate = forest.mill.junction
+  approach_at(request, gate, held_at_mill(request, gate), road_ticket(request))
 }
 
 spec fn is_turn(
@@ -175,12 +185,11 @@ pub spec fn queues_at_mill(
   forest: Forest,
   trucks: Fleet,
   request: Request,
-  at_gate: Place?,
-  ticket: Int,
+  approach: Approach,
   delivery: Delivery,
 ) -> Bool {
   line = line_at_mill(trucks, request.id, request.now)
-  place = place_for(at_gate, delivery.to_mill.arrives, ticket)
+  place = place_for(approach, delivery.to_mill)
   is_turn(forest.mill.station, line, place, delivery.unloading, request.now)
 }
 
@@ -188,8 +197,8 @@ pub spec fn queues_at_stand(forest: Forest, trucks: Fleet, request: Request, tri
   stand = forest.stands.get(trip.stand) else return false
   line = line_at_stand(trucks, request.id, trip.stand, request.now)
   held = held_at_stand(request, trip.stand, stand.site.junction)
-  at_gate = place_at(request, stand.site.junction, held)
-  place = place_for(at_gate, trip.to_stand.arrives, ticket_for(request.truck, trip.stand))
+  approach = approach_at(request, stand.site.junction, held, ticket_for(request, trip.stand))
+  place = place_for(approach, trip.to_stand)
   is_turn(stand.site.station, line, place, trip.loading, request.now)
 }
 
@@ -206,18 +215,11 @@ pub spec fn allows_for_queues(
         forest,
         trucks,
         request,
-        none,
-        ticket_for(request.truck, trip.stand),
+        :by_road(ticket_for(request, trip.stand)),
         trip.delivery,
       )
-    :deliver(delivery) | :go_home_by_mill(delivery) => queues_at_mill(
-      forest,
-      trucks,
-      request,
-      at_mill_gate(forest, request),
-      request.truck.road_ticket,
-      delivery,
-    )
+    :deliver(delivery) | :go_home_by_mill(delivery) =>
+      queues_at_mill(forest, trucks, request, approach_with_load(forest, request), delivery)
     :go_home(_) | :wait(_) => true
   }
 }
@@ -232,12 +234,28 @@ pub spec fn keeps_place(forest: Forest, request: Request, order: Order) -> Bool 
   }
 }
 
-// A truck that carries on to the same stops keeps its road ticket, and one that sets out gets
-// `next`.
-pub spec fn next_road_ticket(truck: Truck, order: Order, next: Int) -> Int {
-  match order {
-    :fetch(trip) => if is_under_way(truck, trip.stand) { truck.road_ticket } else { next }
-    :deliver(_) | :go_home_by_mill(_) => min(truck.road_ticket, next)
-    :go_home(_) | :wait(_) => no_ticket
+// A truck that carries on to the same stops keeps its road ticket, and one that stays in a queue
+// keeps its gate ticket. Any other is the one that comes with the order.
+pub spec fn next_tickets(forest: Forest, request: Request, order: Order) -> Tickets? {
+  road = match order {
+    :fetch(trip) => ticket_for(request, trip.stand)
+    :deliver(_) | :go_home_by_mill(_) => road_ticket(request)
+    :go_home(_) | :wait(_) => return none
+  }
+
+  if keeps_place(forest, request, order) and request.truck.tickets is some(held) {
+    Tickets { road, gate: held.gate }
+  } else {
+    Tickets { road, gate: request.ticket }
+  }
+}
+
+// A truck holds tickets just while it's on a trip, which may include the time from its loading
+// until it asks.
+pub spec fn has_its_tickets(truck: Truck) -> Bool {
+  match truck.order {
+    some(:fetch(_) | :deliver(_) | :go_home_by_mill(_)) => truck.tickets is not none
+    some(:go_home(_) | :wait(_)) => truck.tickets is none
+    none => truck.tickets is none or truck.cargo is not none
   }
 }

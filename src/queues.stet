@@ -3,7 +3,7 @@
 
 import ./facts { frees_one, sets_status }
 import ./predictions { after_all, after_one, next_turn, turn, usable, usable_from }
-import ./roads { Span }
+import ./roads { Route, Span }
 
 pub type MachineCount = u8 where it >= 1
 
@@ -14,22 +14,31 @@ pub type LoaderStatus =
   // Nobody knows how long the repair will take.
   | down
 
+// Orders are numbered as they're given, and trucks keep those numbers to settle ties.
+pub type Ticket = Int
+
 // A truck's place in a line. Those at the gate come before those on the road, however overdue. Of
 // the trucks that arrive together, the lowest ticket goes first.
-pub data Place { is_on_road: Bool, arrives: Moment, ticket: Int }
+pub data Place { is_on_road: Bool, arrives: Moment, ticket: Ticket }
 
 Place is Ordered
 
-// A truck that hasn't been given a ticket yet loses any tie.
-pub const no_ticket = Int.max_value()
+pub fn Place.at_gate(arrives: Moment, ticket: Ticket) -> Place {
+  Place { is_on_road: false, arrives, ticket }
+}
 
-pub fn Place.on_road(arrives: Moment, ticket: Int) -> Place {
+pub fn Place.on_road(arrives: Moment, ticket: Ticket) -> Place {
   Place { is_on_road: true, arrives, ticket }
 }
 
-// The place of a truck that has just reached the gate.
-pub fn Place.joining(now: Moment) -> Place {
-  Place { is_on_road: false, arrives: now, ticket: no_ticket }
+// How a truck that's asking would come to a line. By road, its place depends on the route.
+pub type Approach = at_gate(Place) | by_road(Ticket)
+
+pub fn Approach.place(self, route: Route) -> Place {
+  match self {
+    :at_gate(place) => place
+    :by_road(ticket) => Place.on_road(route.arrives, ticket)
+  }
 }
 
 // A truck in a station's line. Its turn doesn't start until `not_before`, which is when it's

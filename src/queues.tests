@@ -1,13 +1,13 @@
 fn at(minute: Int) -> Moment { Moment.epoch() + minute * 1m }
 
-fn place(minute: Int) -> Place { Place { is_on_road: true, arrives: at(minute), ticket: 0 } }
+fn place(minute: Int) -> Place { Place.on_road(at(minute), 0) }
 
 fn arrival(minute: Int) -> Arrival { Arrival { place: place(minute), not_before: at(minute) } }
 
 // Returns the minute when a truck's turn would start.
 fn Station.turn(self, others: [Int], arrives: Int, now: Int = 0) -> Int? {
   if not @can_serve(at(now)) { return none }
-  forecast = @forecast(others.map(arrival), Place.on_road(at(arrives), no_ticket), at(now))
+  forecast = @forecast(others.map(arrival), Place.on_road(at(arrives), 1), at(now))
   (forecast.visit.starts - at(0)) / 1m
 }
 

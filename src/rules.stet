@@ -226,9 +226,14 @@ pub spec fn is_idle(truck: Truck) -> Bool {
   truck.order is some(:wait(_) | :go_home(_) | :go_home_by_mill(_))
 }
 
+// The truck has no order, and holds nothing by the one that it had.
+pub spec fn without_order(truck: Truck) -> Truck {
+  Truck { weights: truck.weights, shift: truck.shift, cargo: truck.cargo }
+}
+
 // The truck has lost its trip. If that was a delivery, it's still expected at the mill as before.
 pub spec fn without_trip(truck: Truck) -> Truck {
-  :deliver(delivery) = truck.order else return Truck { ..truck, order: none }
+  :deliver(delivery) = truck.order else return without_order(truck)
   Truck { ..truck, order: :go_home_by_mill(delivery) }
 }
 
@@ -293,8 +298,9 @@ pub spec fn keeps_others(before: Fleet, after: Fleet, id: TruckId) -> Bool {
 pub spec fn rank_at(truck: Truck, stand: StandId) -> (Bool, Moment, Int)? {
   :fetch(trip) = truck.order else return none
   if trip.stand != stand { return none }
-  if trip.to_stand.legs.size > 0 { return (true, trip.loading.arrives, truck.road_ticket) }
-  (false, trip.loading.arrives, truck.ticket)
+  tickets = try truck.tickets
+  if trip.to_stand.legs.size > 0 { return (true, trip.loading.arrives, tickets.road) }
+  (false, trip.loading.arrives, tickets.gate)
 }
 
 // Each listed truck had a promise at the stand, and none that was behind it has kept one.

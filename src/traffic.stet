@@ -1,9 +1,9 @@
 // When the other trucks will reach each queue, going by their orders.
 
-import ./fleet { Fleet, Truck, TruckId }
+import ./fleet { Fleet, TruckId }
 import ./forest { StandId }
 import ./predictions { line_at_mill, line_at_stand, others_at_mill, others_at_stand }
-import ./queues { Arrival, Place, Visit }
+import ./queues { Arrival, Place }
 import ./roads { Route }
 
 // Each list of arrivals is in order.
@@ -32,15 +32,12 @@ pub fn Traffic.new(trucks: Fleet, asking: TruckId, now: Moment) -> Traffic {
     }
 
     if id == asking { continue }
-    match truck.order {
-      some(:fetch(trip)) => {
-        at_stands.get_or_insert(trip.stand, [])
-          .push(arrival(truck, trip.to_stand, trip.loading, now))
-        at_mill.push(on_the_way(truck, trip.delivery.unloading, now))
-      }
-      some(:deliver(delivery) | :go_home_by_mill(delivery)) =>
-        at_mill.push(arrival(truck, delivery.to_mill, delivery.unloading, now))
-      some(:go_home(_) | :wait(_)) | none => {}
+    if truck.order is some(:fetch(trip)) and truck.place_at_stand(trip.stand) is some(place) {
+      at_stands.get_or_insert(trip.stand, []).push(arrival(place, trip.to_stand, now))
+    }
+
+    if truck.place_at_mill() is some(place) and truck.order?.delivery() is some(delivery) {
+      at_mill.push(arrival(place, delivery.to_mill, now))
     }
   }
 
@@ -53,16 +50,12 @@ pub fn Traffic.new(trucks: Fleet, asking: TruckId, now: Moment) -> Traffic {
 
 pub fn Traffic.at_stand(self, stand: StandId) -> [Arrival] { @at_stands.get(stand) else [] }
 
-fn arrival(truck: Truck, route: Route, visit: Visit, now: Moment) -> Arrival {
-  if not route.legs.is_empty() { return on_the_way(truck, visit, now) }
-  Arrival {
-    place: Place { is_on_road: false, arrives: visit.arrives, ticket: truck.ticket },
-    not_before: route.arrives,
-  }
-}
+// `route` is the truck's way to this line. At the gate it has no legs, and ends when the truck last
+// asked.
+fn arrival(place: Place, route: Route, now: Moment) -> Arrival {
+  if not place.is_on_road { return Arrival { place, not_before: route.arrives } }
 
-// A truck that's overdue isn't in the queue until it says so, but it may turn up at any moment.
-fn on_the_way(truck: Truck, visit: Visit, now: Moment) -> Arrival {
-  arrives = max(visit.arrives, now)
-  Arrival { place: Place.on_road(arrives, truck.road_ticket), not_before: arrives }
+  // A truck that's overdue isn't in the queue until it says so, but it may turn up at any moment.
+  arrives = max(place.arrives, now)
+  Arrival { place: Place { ..place, arrives }, not_before: arrives }
 }

@@ -6,7 +6,7 @@ import ./forest { Forest, StandId }
 import ./orders { Delivery, Order, Trip }
 import ./planner { Request }
 import ./policy { Policy }
-import ./predictions { at_mill_gate, queues_at_mill, queues_at_stand, ticket_for }
+import ./predictions { approach_with_load, queues_at_mill, queues_at_stand, ticket_for }
 import ./roads { Span }
 import ./rules {
   is_safe_delivery, is_safe_trip, is_under_way, is_way_by_mill, is_way_by_stand, loads_at,
@@ -33,8 +33,7 @@ pub spec fn can_drive_trip(
       forest,
       trucks,
       request,
-      none,
-      ticket_for(request.truck, trip.stand),
+      :by_road(ticket_for(request, trip.stand)),
       trip.delivery,
     )
 }
@@ -47,14 +46,7 @@ pub spec fn can_drive_delivery(
   delivery: Delivery,
 ) -> Bool {
   is_way_by_mill(forest, request.truck, request.shift, delivery, request.at, request.now, 0s)
-    and queues_at_mill(
-      forest,
-      trucks,
-      request,
-      at_mill_gate(forest, request),
-      request.truck.road_ticket,
-      delivery,
-    )
+    and queues_at_mill(forest, trucks, request, approach_with_load(forest, request), delivery)
 }
 
 // A trip that keeps every rule. If it's new, it leaves the margin to spare in the shift too.
