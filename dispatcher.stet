@@ -13,10 +13,11 @@ import ./src/forest { AgeClass, Forest, Mill, Stand, StandId }
 import ./src/idleness { goes_home_soonest, idles_rightly, keeps_way_home }
 import ./src/mix { Recipe, Tonnes, Yard }
 import ./src/orders { Order }
-import ./src/planner { Request, choose_order }
+import ./src/planner { choose_order }
 import ./src/policy { Policy }
 import ./src/predictions { allows_for_queues, has_its_tickets, next_tickets }
 import ./src/queues { LoaderStatus }
+import ./src/request { Request }
 import ./src/roads { Condition, JunctionId, Kilograms, Network, Road, RoadId, Warning }
 import ./src/rules {
   are_last_in_line, calls_enough, is_home_in_time, is_idle, is_on_map, is_sound_order, is_under_way,

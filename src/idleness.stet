@@ -4,9 +4,9 @@
 import ./fleet { Fleet }
 import ./forest { Forest, StandId }
 import ./orders { Delivery, Obstacle, Order, Trip }
-import ./planner { Request }
 import ./policy { Policy }
 import ./predictions { usable }
+import ./request { Request }
 import ./roads { Route, Span }
 import ./rules { as_it_is, is_allowed, is_quickest, margin_for }
 import ./work { can_drive_delivery, can_drive_trip, has_wood }

@@ -4,8 +4,8 @@
 import ./fleet { Fleet, Tickets, Truck, TruckId }
 import ./forest { Forest, StandId }
 import ./orders { Delivery, Order, Trip }
-import ./planner { Request }
 import ./queues { Approach, Arrival, Machine, Place, Station, Ticket, Visit }
+import ./request { Request }
 import ./roads { JunctionId, Route, Span }
 import ./rules { is_under_way }
 

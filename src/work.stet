@@ -4,9 +4,9 @@
 import ./fleet { Fleet }
 import ./forest { Forest, StandId }
 import ./orders { Delivery, Order, Trip }
-import ./planner { Request }
 import ./policy { Policy }
 import ./predictions { approach_with_load, queues_at_mill, queues_at_stand, ticket_for }
+import ./request { Request }
 import ./roads { Span }
 import ./rules {
   is_safe_delivery, is_safe_trip, is_under_way, is_way_by_mill, is_way_by_stand, loads_at,
