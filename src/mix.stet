@@ -37,15 +37,20 @@ pub fn Yard.is_low(self, policy: Policy) -> Bool {
 
 // How much an age class is wanted. `handicap` is the time to add to the cost of fetching it, which
 // is negative if it's short. If it's running out, it comes before the others, so long as it costs
-// at most `detour` more than the truck's quickest trip.
+// at most `detour` more than the truck's cheapest trip.
 pub data Need { handicap: Duration, detour: Duration? }
 
-// Where a trip that costs this much ranks among a truck's choices. The lowest is the best.
-pub fn Need.rank(self, cost: Duration, quickest: Duration) -> (Int, Duration) {
-  if @detour is some(detour) and cost - detour <= quickest {
-    (0, cost - detour)
+// Where a trip ranks among a truck's choices. The lowest is the best, so any trip that's urgent
+// comes before all that can wait.
+pub data Rank { can_wait: Bool, cost: Duration }
+
+Rank is Ordered
+
+pub fn Need.rank(self, cost: Duration, lowest_cost: Duration) -> Rank {
+  if @detour is some(detour) and cost - detour <= lowest_cost {
+    Rank { can_wait: false, cost: cost - detour }
   } else {
-    (1, cost + @handicap)
+    Rank { can_wait: true, cost: cost + @handicap }
   }
 }
 

@@ -1,4 +1,5 @@
-// Chooses one truck's next order. It changes nothing.
+// Chooses one truck's next order, and changes nothing. An empty truck gets a trip to the best stand
+// and a loaded one delivers. If neither can be done, the truck waits or goes home.
 
 part planner/trips, planner/stands, planner/home, proofs/planner
 
@@ -16,7 +17,7 @@ import ./queues { Approach, Arrival, Place, Station, Ticket }
 import ./request { Request }
 import ./roads { Departure, JunctionId, Route, Span, Ways }
 import ./rules {
-  is_allowed, is_quickest_delivery, is_quickest_trip, is_sound_order, is_way_by_mill, margin_for,
+  is_allowed, is_quickest_delivery, is_quickest_trip, is_sound_order, is_way_by_mill,
   takes_quickest_roads,
 }
 import ./traffic { Traffic }
@@ -116,5 +117,5 @@ fn Planner.find_work(self) -> Order fails Obstacle {
   claim if fails Obstacle(reason) { is_reason(@forest, @trucks, @policy, @request, reason) }
 
   if @request.truck.cargo is none { return :fetch(@best_trip()) }
-  :deliver(@deliver_in_time(@policy.shift_margin) catch _ { @deliver_in_time(0s) })
+  :deliver(@with_margin_if_possible(margin => @delivery_in_time(margin)))
 }
