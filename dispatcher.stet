@@ -1,30 +1,33 @@
 // Sends each emptied timber truck to a harvest site. The calling service keeps the radios and the
 // clock. It reports what happens, and asks for an order whenever a truck reaches a junction.
 
-import ./src/facts {
-  adds_wood, frees_one, has_its_stand, has_opened_mill, has_opened_stand, is_in_order, is_set_back,
-  keeps_layout, keeps_other_stands, kilograms_of, loaders_at, sets_status,
+import ./src/claims/calling { calls_enough }
+import ./src/claims/diversions { keeps_its_stand, stays_diverted }
+import ./src/claims/idleness { goes_home_soonest, idles_rightly, keeps_way_home }
+import ./src/claims/predictions { allows_for_queues, next_tickets }
+import ./src/claims/promises { are_last_in_line, is_under_way, loads_at, promises }
+import ./src/claims/reports {
+  adds_wood, frees_one, has_opened_mill, has_opened_stand, is_set_back, keeps_layout,
+  keeps_other_stands, keeps_others, kilograms_of, loaders_at, only_frees, only_withdraws,
+  sets_loads, sets_status, sets_warning,
 }
+import ./src/claims/routes { is_on_map }
+import ./src/claims/shifts { is_home_in_time, is_idle, without_trip }
+import ./src/claims/state { cranes_all_work, has_its_stand, has_its_tickets, has_use_for_all_wood }
+import ./src/claims/timetables { is_sound_order, takes_quickest_roads }
+import ./src/claims/work { misses_no_work, risks_no_margin }
 import ./src/fleet {
-  Cargo, Fleet, Shift, Truck, TruckId, Weights, name_for_roads, name_where, only_frees,
-  only_withdraws, promised_loads, withdraw_excess,
+  Cargo, Fleet, Shift, Truck, TruckId, Weights, name_for_roads, name_where, promised_loads,
+  withdraw_excess,
 }
 import ./src/forest { AgeClass, Forest, Mill, Stand, StandId }
-import ./src/idleness { goes_home_soonest, idles_rightly, keeps_way_home }
 import ./src/mix { Recipe, Tonnes, Yard }
 import ./src/orders { Order }
 import ./src/planner { choose_order }
 import ./src/policy { Policy }
-import ./src/predictions { allows_for_queues, has_its_tickets, next_tickets }
 import ./src/queues { LoaderStatus }
 import ./src/request { Request }
 import ./src/roads { Condition, JunctionId, Kilograms, Network, Road, RoadId, Warning }
-import ./src/rules {
-  are_last_in_line, calls_enough, is_home_in_time, is_idle, is_on_map, is_sound_order, is_under_way,
-  keeps_others, loads_at, promises, sets_loads, sets_warning, stays_diverted, takes_quickest_roads,
-  without_trip,
-}
-import ./src/work { keeps_its_stand, misses_no_work, risks_no_margin }
 
 // The junctions are those that the roads end at.
 pub data Setup { roads: Map<RoadId, Road>, mill: Mill, recipe: Recipe, stands: Map<StandId, Stand> }
@@ -90,7 +93,7 @@ pub type Dispatcher {
   claim every method except [add_stand, report_loaded, report_loads_left] {
     every stand: StandId { loads_at(@forest, stand) == loads_at(old @forest, stand) }
   }
-  claim is_in_order(@forest, @yard)
+  claim cranes_all_work(@forest) and has_use_for_all_wood(@forest, @yard)
   claim every _, truck in @trucks { has_its_stand(@forest, truck) }
   claim every _, truck in @trucks {
     if truck.cargo is some(cargo) { cargo.gross > truck.weights.empty }

@@ -1,12 +1,13 @@
 // The trucks, and what each was last told.
 
-import ./facts { has_its_stand }
+import ./claims/calling { calls_enough }
+import ./claims/promises { are_last_in_line, promises }
+import ./claims/reports { only_frees, only_withdraws }
+import ./claims/state { has_its_stand, has_its_tickets }
 import ./forest { AgeClass, Forest, StandId }
 import ./orders { Delivery, Order }
-import ./predictions { has_its_tickets }
 import ./queues { Place, Ticket, Visit }
 import ./roads { JunctionId, Kilograms, Network, Rig, Route }
-import ./rules { are_last_in_line, calls_enough, promises, without_order }
 
 pub type TruckId = distinct Int
 
@@ -197,32 +198,10 @@ pub fn name_where(edit trucks: Fleet, must_ask: pure fn(Truck) -> Bool) -> List<
   named
 }
 
-// The listed trucks may be diverted again, and nothing else has changed.
-pub spec fn only_frees(before: Fleet, after: Fleet, listed: [TruckId]) -> Bool {
-  every id: TruckId {
-    if listed.has(id) {
-      before.get(id) is some(truck) and after.get(id) == Truck { ..truck, is_diverted: false }
-    } else {
-      after.get(id) == before.get(id)
-    }
-  }
-}
-
 pub fn promised_loads(trucks: Fleet, stand: StandId) -> Size {
   claim result == promises(trucks, stand)
 
   trucks.count((_, truck) => truck.is_bound_for(stand))
-}
-
-// The listed trucks have lost their orders, and nothing else has changed.
-pub spec fn only_withdraws(before: Fleet, after: Fleet, listed: [TruckId]) -> Bool {
-  every id: TruckId {
-    if listed.has(id) {
-      before.get(id) is some(truck) and after.get(id) == without_order(truck)
-    } else {
-      after.get(id) == before.get(id)
-    }
-  }
 }
 
 // Withdraws promises until no more are out than `loads_left`, starting with the truck that would be

@@ -1,6 +1,6 @@
 // Keeps the wood in the yard, and on its way there, close to the mill's mix of ages.
 
-import ./facts { has_its_stand }
+import ./claims/state { has_its_stand }
 import ./fleet { Fleet, TruckId }
 import ./forest { AgeClass, Forest }
 import ./policy { Policy }

@@ -3,27 +3,30 @@
 
 part planner/trips, planner/stands, planner/home, proofs/planner
 
-import ./facts { has_its_stand, is_in_order }
-import ./fleet { Fleet, promised_loads }
-import ./forest { AgeClass, Forest, Harvest, StandId }
-import ./idleness {
+import ./claims/diversions { keeps_its_stand }
+import ./claims/idleness {
   goes_home_soonest, idles_rightly, is_home_by, is_reason, keeps_way_home, obstacle_at,
 }
+import ./claims/predictions {
+  after_all, allows_for_queues, keeps_place, queues_at_mill, turn, usable,
+}
+import ./claims/routes { is_allowed }
+import ./claims/state { cranes_all_work, has_its_stand, has_use_for_all_wood }
+import ./claims/timetables {
+  is_quickest_delivery, is_quickest_trip, is_sound_order, is_way_by_mill, takes_quickest_roads,
+}
+import ./claims/work {
+  can_drive_trip, has_no_work, is_possible_trip, misses_no_work, risks_no_margin,
+}
+import ./fleet { Fleet, promised_loads }
+import ./forest { AgeClass, Forest, Harvest, StandId }
 import ./mix { Yard }
 import ./orders { Delivery, Obstacle, Order, Trip, Wait }
 import ./policy { Policy }
-import ./predictions { after_all, allows_for_queues, keeps_place, queues_at_mill, turn, usable }
 import ./queues { Approach, Arrival, Place, Station, Ticket }
 import ./request { Request }
 import ./roads { Departure, JunctionId, Route, Span, Ways }
-import ./rules {
-  is_allowed, is_quickest_delivery, is_quickest_trip, is_sound_order, is_way_by_mill,
-  takes_quickest_roads,
-}
 import ./traffic { Traffic }
-import ./work {
-  can_drive_trip, has_no_work, is_possible_trip, keeps_its_stand, misses_no_work, risks_no_margin,
-}
 
 // Three searches of the map serve for all of the stands. A stretch only needs one of its own where
 // a warning is in the way.
@@ -38,7 +41,8 @@ type Planner {
   loaded_to_mill: Ways,
   empty_from_mill: Ways,
 }
-  claim is_in_order(@forest, @yard) and every _, truck in @trucks { has_its_stand(@forest, truck) }
+  claim cranes_all_work(@forest) and has_use_for_all_wood(@forest, @yard)
+  claim every _, truck in @trucks { has_its_stand(@forest, truck) }
   claim has_its_stand(@forest, @request.truck)
   claim @traffic.is_view_of(@trucks, @request.id, @request.now)
   claim @from_here.is_search_of(@forest.network, @request.at, @request.truck.rig())
@@ -67,7 +71,7 @@ pub fn choose_order(
   policy: Policy,
   request: Request,
 ) -> Order {
-  proved require is_in_order(forest, yard)
+  proved require cranes_all_work(forest) and has_use_for_all_wood(forest, yard)
   proved require every _, truck in trucks { has_its_stand(forest, truck) }
   proved require has_its_stand(forest, request.truck)
   claim is_well_routed(forest, policy, request, result)

@@ -1,8 +1,8 @@
 // Predicts the queue at a station, which is a stand's loaders or the mill's cranes. Trucks are
 // served in the order that they arrive, each by the first machine that comes free.
 
-import ./facts { frees_one, sets_status }
-import ./predictions { after_all, after_one, next_turn, turn, usable, usable_from }
+import ./claims/predictions { after_all, after_one, next_turn, turn, usable, usable_from }
+import ./claims/reports { frees_one, sets_status }
 import ./roads { Route, Span }
 
 pub type MachineCount = u8 where it >= 1

@@ -2,7 +2,7 @@
 
 part proofs/roads
 
-import ./rules {
+import ./claims/routes {
   driving_time, is_allowed, is_drivable, is_in_time, is_on_map, is_passable, is_quickest,
   keeps_warnings,
 }

@@ -1,8 +1,8 @@
 // When the other trucks will reach each queue, going by their orders.
 
+import ./claims/predictions { line_at_mill, line_at_stand, others_at_mill, others_at_stand }
 import ./fleet { Fleet, TruckId }
 import ./forest { StandId }
-import ./predictions { line_at_mill, line_at_stand, others_at_mill, others_at_stand }
 import ./queues { Arrival, Place }
 import ./roads { Route }
 

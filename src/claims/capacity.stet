@@ -1,9 +1,9 @@
 // The harm that a wrong prediction would do is to count on more machines than there are, or on
 // fewer.
 
+import ../queues { Arrival, Machine, Place, Station }
+import ../roads { Span }
 import ./predictions { after_all, next_turn, turn, usable, usable_from }
-import ./queues { Arrival, Machine, Place, Station }
-import ./roads { Span }
 
 // When the truck at `index` in the line is predicted to start.
 pub spec fn start_of(

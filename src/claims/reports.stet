@@ -1,10 +1,12 @@
-// What each report says about the loaders, the cranes and the yard, as the claims state it. Nothing
-// here calls the code that it judges.
+// What each report changes, and what it leaves alone: first in the stands and the mill, then in
+// their machines, the roads, the yard and the trucks. Nothing here calls the code that it judges.
 
-import ./fleet { Truck }
-import ./forest { AgeClass, Forest, Mill, Site, Stand, StandId }
-import ./mix { Yard }
-import ./queues { LoaderStatus, Machine }
+import ../fleet { Fleet, Truck, TruckId }
+import ../forest { AgeClass, Forest, Mill, Site, Stand, StandId }
+import ../mix { Yard }
+import ../queues { LoaderStatus, Machine }
+import ../roads { Network, RoadId, Warning }
+import ./promises { loads_at }
 
 spec fn are_idle(machines: [Machine], count: Int, now: Moment) -> Bool {
   machines.size == count
@@ -25,16 +27,6 @@ pub spec fn has_opened_stand(forest: Forest, id: StandId, stand: Stand, now: Mom
     and are_idle(harvest.site.station.machines, stand.loaders, now)
 }
 
-pub spec fn loaders_at(forest: Forest, id: StandId) -> [Machine] {
-  if forest.stands.get(id) is some(harvest) { harvest.site.station.machines } else { [] }
-}
-
-pub spec fn keeps_other_stands(before: Forest, after: Forest, id: StandId) -> Bool {
-  every other: StandId {
-    other == id or identical(after.stands.get(other), before.stands.get(other))
-  }
-}
-
 // The mill and the stands are where they were, with the same wood and the same time for a truck.
 pub spec fn keeps_layout(before: Forest, after: Forest) -> Bool {
   after.mill.junction == before.mill.junction
@@ -45,6 +37,23 @@ pub spec fn keeps_layout(before: Forest, after: Forest) -> Bool {
         and same.site.station.takes == stand.site.station.takes
         and same.age_class == stand.age_class
     }
+}
+
+pub spec fn keeps_other_stands(before: Forest, after: Forest, id: StandId) -> Bool {
+  every other: StandId {
+    other == id or identical(after.stands.get(other), before.stands.get(other))
+  }
+}
+
+// One stand now has this many loads, and the others have what they had.
+pub spec fn sets_loads(before: Forest, after: Forest, stand: StandId, loads: Int) -> Bool {
+  every other: StandId {
+    loads_at(after, other) == if other == stand { loads } else { loads_at(before, other) }
+  }
+}
+
+pub spec fn loaders_at(forest: Forest, id: StandId) -> [Machine] {
+  if forest.stands.get(id) is some(harvest) { harvest.site.station.machines } else { [] }
 }
 
 // One machine has the status that was reported. If that's news, it's free from now.
@@ -87,6 +96,13 @@ pub spec fn frees_one(before: [Machine], after: [Machine], now: Moment) -> Bool 
   }
 }
 
+// One road now has this warning, or none, and the others have what they had.
+pub spec fn sets_warning(before: Network, after: Network, id: RoadId, warning: Warning?) -> Bool {
+  every other: RoadId {
+    after.warnings.get(other) == if other == id { warning } else { before.warnings.get(other) }
+  }
+}
+
 pub spec fn kilograms_of(yard: Yard, class: AgeClass) -> Int { yard.stock.get(class) else 0 }
 
 pub spec fn adds_wood(before: Yard, after: Yard, class: AgeClass, kilograms: Int) -> Bool {
@@ -96,12 +112,34 @@ pub spec fn adds_wood(before: Yard, after: Yard, class: AgeClass, kilograms: Int
   }
 }
 
-// The mill's cranes all work, and it has a use for every stand's wood.
-pub spec fn is_in_order(forest: Forest, yard: Yard) -> Bool {
-  (every crane in forest.mill.station.machines { crane.status == :working })
-    and every _, stand in forest.stands { yard.recipe.has(stand.age_class) }
+// No other truck has changed.
+pub spec fn keeps_others(before: Fleet, after: Fleet, id: TruckId) -> Bool {
+  every other: TruckId { other == id or after.get(other) == before.get(other) }
 }
 
-pub spec fn has_its_stand(forest: Forest, truck: Truck) -> Bool {
-  if truck.order is some(:fetch(trip)) { forest.stands.has(trip.stand) }
+// The listed trucks may be diverted again, and nothing else has changed.
+pub spec fn only_frees(before: Fleet, after: Fleet, listed: [TruckId]) -> Bool {
+  every id: TruckId {
+    if listed.has(id) {
+      before.get(id) is some(truck) and after.get(id) == Truck { ..truck, is_diverted: false }
+    } else {
+      after.get(id) == before.get(id)
+    }
+  }
+}
+
+// The truck has no order, and holds nothing by the one that it had.
+pub spec fn without_order(truck: Truck) -> Truck {
+  Truck { weights: truck.weights, shift: truck.shift, cargo: truck.cargo }
+}
+
+// The listed trucks have lost their orders, and nothing else has changed.
+pub spec fn only_withdraws(before: Fleet, after: Fleet, listed: [TruckId]) -> Bool {
+  every id: TruckId {
+    if listed.has(id) {
+      before.get(id) is some(truck) and after.get(id) == without_order(truck)
+    } else {
+      after.get(id) == before.get(id)
+    }
+  }
 }

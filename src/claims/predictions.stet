@@ -1,13 +1,13 @@
 // How long a truck should queue, as the claims state it. Nothing here calls the code that it
 // judges.
 
-import ./fleet { Fleet, Tickets, Truck, TruckId }
-import ./forest { Forest, StandId }
-import ./orders { Delivery, Order, Trip }
-import ./queues { Approach, Arrival, Machine, Place, Station, Ticket, Visit }
-import ./request { Request }
-import ./roads { JunctionId, Route, Span }
-import ./rules { is_under_way }
+import ../fleet { Fleet, Tickets, Truck, TruckId }
+import ../forest { Forest, StandId }
+import ../orders { Delivery, Order, Trip }
+import ../queues { Approach, Arrival, Machine, Place, Station, Ticket, Visit }
+import ../request { Request }
+import ../roads { JunctionId, Route, Span }
+import ./promises { is_under_way }
 
 // When a machine can next be counted on, if it can.
 pub spec fn usable_from(machine: Machine, now: Moment) -> Moment? {
@@ -247,15 +247,5 @@ pub spec fn next_tickets(forest: Forest, request: Request, order: Order) -> Tick
     Tickets { road, gate: held.gate }
   } else {
     Tickets { road, gate: request.ticket }
-  }
-}
-
-// A truck holds tickets just while it's on a trip, which may include the time from its loading
-// until it asks.
-pub spec fn has_its_tickets(truck: Truck) -> Bool {
-  match truck.order {
-    some(:fetch(_) | :deliver(_) | :go_home_by_mill(_)) => truck.tickets is not none
-    some(:go_home(_) | :wait(_)) => truck.tickets is none
-    none => truck.tickets is none or truck.cargo is not none
   }
 }

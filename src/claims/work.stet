@@ -1,16 +1,19 @@
 // When a truck has to be given work, as the claims state it. Nothing here calls the code that it
 // judges.
 
-import ./fleet { Fleet }
-import ./forest { Forest, StandId }
-import ./orders { Delivery, Order, Trip }
-import ./policy { Policy }
+import ../fleet { Fleet, Truck }
+import ../forest { Forest, StandId }
+import ../orders { Delivery, Order, Trip }
+import ../policy { Policy }
+import ../request { Request }
+import ../roads { Span }
 import ./predictions { approach_with_load, queues_at_mill, queues_at_stand, ticket_for }
-import ./request { Request }
-import ./roads { Span }
-import ./rules {
-  is_safe_delivery, is_safe_trip, is_under_way, is_way_by_mill, is_way_by_stand, loads_at,
-  margin_for, promises,
+import ./promises { is_under_way, loads_at, promises }
+import ./timetables { is_safe_delivery, is_safe_trip, is_way_by_mill, is_way_by_stand }
+
+// The time that a trip to this stand has to leave spare, before each warning and the shift's end.
+pub spec fn margin_for(policy: Policy, truck: Truck, stand: StandId) -> Span {
+  if is_under_way(truck, stand) { 0s } else { policy.shift_margin }
 }
 
 pub spec fn has_wood(forest: Forest, trucks: Fleet, request: Request, stand: StandId) -> Bool {
@@ -118,25 +121,5 @@ pub spec fn risks_no_margin(
         }
       }
     :go_home(_) | :go_home_by_mill(_) | :wait(_) => true
-  }
-}
-
-// A truck that has been diverted keeps its new stand, while any trip there is possible.
-pub spec fn keeps_its_stand(
-  forest: Forest,
-  trucks: Fleet,
-  policy: Policy,
-  request: Request,
-  order: Order,
-) -> Bool {
-  truck = request.truck
-  if not truck.is_diverted or (order is :fetch(trip) and is_under_way(truck, trip.stand)) {
-    return true
-  }
-
-  every other: Trip {
-    if is_under_way(truck, other.stand) {
-      not is_possible_trip(forest, trucks, policy, request, other)
-    }
   }
 }

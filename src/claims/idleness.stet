@@ -1,15 +1,16 @@
 // What a truck with no work should be told, as the claims state it. Nothing here calls the code
 // that it judges.
 
-import ./fleet { Fleet }
-import ./forest { Forest, StandId }
-import ./orders { Delivery, Obstacle, Order, Trip }
-import ./policy { Policy }
+import ../fleet { Fleet }
+import ../forest { Forest, StandId }
+import ../orders { Delivery, Obstacle, Order, Trip }
+import ../policy { Policy }
+import ../request { Request }
+import ../roads { Route, Span }
 import ./predictions { usable }
-import ./request { Request }
-import ./roads { Route, Span }
-import ./rules { as_it_is, is_allowed, is_quickest, margin_for }
-import ./work { can_drive_delivery, can_drive_trip, has_wood }
+import ./routes { is_allowed, is_quickest }
+import ./timetables { as_it_is }
+import ./work { can_drive_delivery, can_drive_trip, has_wood, margin_for }
 
 // What stops a trip to this stand, given that something does.
 pub spec fn obstacle_at(
