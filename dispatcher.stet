@@ -26,7 +26,7 @@ import ./src/orders { Order }
 import ./src/planner { choose_order }
 import ./src/policy { Policy }
 import ./src/queues { LoaderStatus }
-import ./src/request { Request }
+import ./src/request { Request, request_of }
 import ./src/roads { Condition, JunctionId, Kilograms, Network, Road, RoadId, Warning }
 
 // The junctions are those that the roads end at.
@@ -295,23 +295,54 @@ export fn Dispatcher.next_order(edit self, id: TruckId, at: JunctionId, now: Mom
   // The exceptions are for overflow, in the count of tickets and in sums of kilograms.
   claim never panics except [Dispatcher.next_order, Yard.needs, mix.need, prelude.Slice.sum]
   claim succeeds == (@forest.network.has_junction(at) and (old @trucks).get(id)?.shift is not none)
-  claim if succeeds and (old @trucks).get(id) is some(before) and before.shift is some(on_duty) {
-    asked = Request { id, truck: before, shift: on_duty, at, now, ticket: @last_ticket }
-    tickets = next_tickets(@forest, asked, result)
-    is_diverted = stays_diverted(before, result)
-    is_sound_order(@forest, before, on_duty, result, at, now)
-      and takes_quickest_roads(@forest, @policy, before, on_duty, result, at)
-      and allows_for_queues(@forest, old @trucks, asked, result)
-      and misses_no_work(@forest, old @trucks, @policy, asked, result)
-      and risks_no_margin(@forest, old @trucks, @policy, asked, result)
-      and keeps_its_stand(@forest, old @trucks, @policy, asked, result)
-      and idles_rightly(@forest, old @trucks, @policy, asked, result)
-      and goes_home_soonest(@forest, old @trucks, asked, result)
-      and keeps_way_home(@forest, old @trucks, asked, result)
-      and @trucks.get(id) == Truck { ..before, order: result, tickets, is_diverted }
+
+  spec before = old @trucks
+  spec asked = request_of(before, id, at, now, old @last_ticket + 1)
+
+  // The order keeps off closed and weak roads, obeys each warning, and if it's a trip, ends within
+  // the shift.
+  claim if succeeds and asked is some(it) {
+    is_sound_order(@forest, it.truck, it.shift, result, at, now)
   }
 
-  claim if succeeds { @last_ticket > old @last_ticket }
+  // Each stretch takes the quickest roads that it may.
+  claim if succeeds and asked is some(it) {
+    takes_quickest_roads(@forest, @policy, it.truck, it.shift, result, at)
+  }
+
+  // Each turn is predicted to come after those of all the trucks ahead.
+  claim if succeeds and asked is some(it) { allows_for_queues(@forest, before, it, result) }
+
+  // No truck is left idle while it could work, and a new trip has its load and its margin.
+  claim if succeeds and asked is some(it) { misses_no_work(@forest, before, @policy, it, result) }
+
+  // Work that's under way only uses up the margin before a warning if it has to.
+  claim if succeeds and asked is some(it) { risks_no_margin(@forest, before, @policy, it, result) }
+
+  // A diverted truck isn't diverted again while its trip can be made.
+  claim if succeeds and asked is some(it) { keeps_its_stand(@forest, before, @policy, it, result) }
+
+  // A wait has a true reason, and no driver is told to wait past the time to leave for home.
+  claim if succeeds and asked is some(it) { idles_rightly(@forest, before, @policy, it, result) }
+
+  // A loaded truck that can't deliver in time goes home by the soonest way.
+  claim if succeeds and asked is some(it) { goes_home_soonest(@forest, before, it, result) }
+
+  // No driver is told to wait until a warning takes the way home.
+  claim if succeeds and asked is some(it) { keeps_way_home(@forest, before, it, result) }
+
+  // The truck holds the order, keeps the places in line that it still needs, and is otherwise as it
+  // was.
+  claim if succeeds and asked is some(it) {
+    @trucks.get(id) == Truck {
+      ..it.truck,
+      order: result,
+      tickets: next_tickets(@forest, it, result),
+      is_diverted: stays_diverted(it.truck, result),
+    }
+  }
+
+  claim if succeeds { @last_ticket == old @last_ticket + 1 }
   claim keeps_others(old @trucks, @trucks, id)
 
   check_junction(@forest.network, at)

@@ -1,6 +1,6 @@
 // What a truck asks. The planner answers it, and the claims judge the answer by it.
 
-import ./fleet { Shift, Truck, TruckId }
+import ./fleet { Fleet, Shift, Truck, TruckId }
 import ./queues { Ticket }
 import ./roads { JunctionId }
 
@@ -13,4 +13,16 @@ pub data Request {
   at: JunctionId,
   now: Moment,
   ticket: Ticket,
+}
+
+// What a call of `next_order` asks, if its truck has a driver.
+pub spec fn request_of(
+  trucks: Fleet,
+  id: TruckId,
+  at: JunctionId,
+  now: Moment,
+  ticket: Ticket,
+) -> Request? {
+  truck = try trucks.get(id)
+  Request { id, truck, shift: try truck.shift, at, now, ticket }
 }
