@@ -1,5 +1,6 @@
-// Puts the dispatcher through random days, beside a plain record of what it has been told. That
-// record says when a truck could certainly have been given work, which no claim covers.
+// Puts the dispatcher through generated steps, beside a plain record of what it has been told. That
+// record says when a truck could certainly have been given work. `misses_no_work` claims that too,
+// but this check shares none of the claims' terms, and predicts no queue.
 
 import ../dispatcher { Dispatcher, Loads, Setup }
 import ../src/fleet { TruckId }

@@ -1,15 +1,15 @@
 // A slow, plain dispatcher, written from README.md and NOTES.md. It counts in whole minutes, tries
 // every road again and again, and watches each queue minute by minute. It calls none of the
-// library's code.
+// library's code. books.tests keeps it up to date.
 
-import ../dispatcher { Setup }
-import ../src/fleet { TruckId, Weights }
-import ../src/forest { AgeClass, StandId }
-import ../src/orders { Obstacle, Order }
-import ../src/policy { Policy }
-import ../src/queues { LoaderStatus }
-import ../src/roads { Condition, JunctionId, RoadId, Warning }
-import ./helpers/common { minute_of, minutes }
+import /dispatcher { Setup }
+import /src/fleet { TruckId, Weights }
+import /src/forest { AgeClass, StandId }
+import /src/orders { Obstacle, Order }
+import /src/policy { Policy }
+import /src/queues { LoaderStatus }
+import /src/roads { Condition, JunctionId, RoadId, Route, Warning }
+import ../helpers/common { minute_of, minutes }
 
 pub type Stop = stand(StandId) | mill
 pub data Machine { status: LoaderStatus, free_since: Int }
@@ -66,6 +66,23 @@ pub fn Lorry.is_stuck(self) -> Bool {
     or (@order is some(:wait(wait)) and [Obstacle.no_road, :no_way_home].has(wait.reason))
 }
 
+pub fn Lorry.is_idle(self) -> Bool { @order is some(:wait(_) | :go_home(_) | :go_home_by_mill(_)) }
+
+// When its order has the driver home, if that goes by the mill.
+pub fn Lorry.returns(self) -> Int? {
+  match @order {
+    some(:fetch(trip)) => minute_of(trip.delivery.to_home.arrives)
+    some(:deliver(delivery) | :go_home_by_mill(delivery)) => minute_of(delivery.to_home.arrives)
+    some(:go_home(_) | :wait(_)) | none => none
+  }
+}
+
+// Whether the plan leaves it in the queue that it has joined.
+pub fn Lorry.stays_in_queue(self, plan: Plan) -> Bool {
+  first = plan.turns[0].booking
+  first.is_there and @bookings.first() == first
+}
+
 pub fn Lorry.withdraw(edit self) {
   @order = none
   @bookings = []
@@ -82,6 +99,27 @@ pub fn Reference.may_use(self, id: RoadId, gross: Int, until: Int) -> Bool {
   if is_too_weak(@world.roads[id].condition, gross) { return false }
   warning = @warnings.get(id) else return true
   until <= minute_of(warning.starts) or not is_too_weak(warning.condition, gross)
+}
+
+// Whether every road of the order may be used at its expected time.
+pub fn Reference.can_drive(self, lorry: Lorry, order: Order) -> Bool {
+  stretches: List<(Route, Bool)> = match order {
+    :fetch(trip) => [
+      (trip.to_stand, false),
+      (trip.delivery.to_mill, true),
+      (trip.delivery.to_home, false),
+    ]
+    :deliver(delivery) | :go_home_by_mill(delivery) => [
+      (delivery.to_mill, true),
+      (delivery.to_home, false),
+    ]
+    :go_home(route) => [(route, lorry.load is not none)]
+    :wait(_) => []
+  }
+
+  stretches.all(((route, is_loaded)) => route.legs.all(leg => {
+    @may_use(leg.road, lorry.gross(is_loaded), minute_of(leg.arrives))
+  }))
 }
 
 // Returns the first minute when the truck could be there, with `spare` minutes before each warning.
@@ -266,7 +304,7 @@ pub fn Reference.options(self, lorry: Lorry, here: JunctionId) -> (List<Plan>, L
 }
 
 // The plan of a loaded truck that has no time to deliver, if the mill is its soonest way home.
-pub fn Reference.way_by_mill(self, lorry: Lorry, here: JunctionId) -> Plan? {
+fn Reference.way_by_mill(self, lorry: Lorry, here: JunctionId) -> Plan? {
   if lorry.load is none or here == lorry.home { return none }
   plan = @delivery(lorry, here, @now) catch _ { return none }
   straight = @drive(lorry, true, here, lorry.home, @now) else return plan
@@ -325,4 +363,62 @@ pub fn Reference.best(self, lorry: Lorry, plans: [Plan]) -> List<Plan> {
   }
 
   best.map(it => it.plan)
+}
+
+// What a truck should be told.
+pub type Answer =
+  // Any one of these trips or deliveries.
+  | work(List<Plan>)
+  | home_by_mill(Plan)
+  // The minute when the driver gets home, and why there's no work.
+  | home(Int, Obstacle)
+  // The minute when the truck asks again, and why there's no work.
+  | wait(Int, Obstacle)
+
+// An answer, with the truck's options and those of them that fit its shift.
+pub data Choice { answer: Answer, plans: List<Plan>, fitting: List<Plan> }
+
+pub fn Reference.choose(self, lorry: Lorry, here: JunctionId) -> Choice {
+  ends = lorry.shift_ends else panic("it has a driver")
+  (plans, obstacles) = @options(lorry, here)
+  fitting = plans.filter(plan => @needs_until(lorry, plan) <= ends)
+  kept =
+    fitting.filter(it => lorry.must_keep is some(id) and it.turns[0].booking.stop == :stand(id))
+  answer: Answer = if not kept.is_empty() {
+    :work(kept)
+  } else if not fitting.is_empty() {
+    :work(@best(lorry, fitting))
+  } else if @way_by_mill(lorry, here) is some(plan) {
+    :home_by_mill(plan)
+  } else {
+    @idle(lorry, here, ends, obstacles + plans.map(_ => Obstacle.no_time))
+  }
+
+  Choice { answer, plans, fitting }
+}
+
+fn Reference.idle(
+  self,
+  lorry: Lorry,
+  here: JunctionId,
+  ends: Int,
+  obstacles: [Obstacle],
+) -> Answer {
+  asks_again = @now + minutes(@policy.ask_again_after)
+  at_home = @drive(lorry, lorry.load is not none, here, lorry.home, @now)
+    else return :wait(asks_again, :no_way_home)
+  reason = [Obstacle.no_time, :no_road, :no_loader].first_where(it => obstacles.has(it))
+    else Obstacle.no_wood
+  may_wait = @home_after_a_wait(lorry, here) is some(returns) and returns <= ends
+  if here != lorry.home and (reason == :no_time or not may_wait) {
+    :home(at_home, reason)
+  } else {
+    :wait(asks_again, reason)
+  }
+}
+
+// When the driver would be home after one more wait, with the margin before each warning.
+pub fn Reference.home_after_a_wait(self, lorry: Lorry, here: JunctionId) -> Int? {
+  leaves = @now + minutes(@policy.ask_again_after)
+  @drive(lorry, lorry.load is not none, here, lorry.home, leaves, minutes(@policy.shift_margin))
 }
