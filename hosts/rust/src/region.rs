@@ -16,6 +16,10 @@ pub fn minutes(count: i64) -> Micros {
     Micros::from_secs(count * 60)
 }
 
+pub fn whole_minutes(time: Micros) -> u64 {
+    time.0 as u64 / 60_000_000
+}
+
 /// A loaded truck takes a third longer.
 pub fn road(from: i64, to: i64, empty_minutes: i64, condition: Condition) -> Road {
     Road {

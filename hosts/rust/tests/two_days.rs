@@ -1,6 +1,6 @@
-//! Whole runs of the service, which also checks each order against its own roads, stands and shifts.
+//! Whole runs of the service. Its simulation also checks each order against its own roads and shifts.
 use dispatch_service::region::{self, clock, minutes, Incident};
-use dispatch_service::service::{Service, Tally};
+use dispatch_service::{service::Service, simulation::Tally};
 use stet_dispatcher::{
     AgeClass, Condition, JunctionId, LoaderStatus, Policy, RoadId, Setup, StandId,
 };
