@@ -36,7 +36,7 @@ fn in_dry_weather_drivers_are_home_on_time_and_trucks_keep_their_stands() {
 fn every_driver_gets_home_when_the_road_to_the_depot_only_bears_empty_trucks() {
     // With no margin, the trucks' small delays often make one too late to deliver.
     let policy = Policy { shift_margin: minutes(0), ..Policy::default() };
-    let tally = run(policy.clone(), &[(0, Incident::Road(RoadId(0), Condition::Open(30_000)))]);
+    let tally = run(policy, &[(0, Incident::Road(RoadId(0), Condition::Open(30_000)))]);
     assert!(tally.orders_home_by_mill > 0);
     assert_eq!(tally.shift_changes.len(), run(policy, &[]).shift_changes.len());
     assert!(tally.shift_changes.iter().all(|late| *late <= 5));
